@@ -1,0 +1,95 @@
+// A House is a plan that keeps the rules. The page draws nothing else, and `inspect` is the only
+// way to get one.
+import ./flues { Flue, run_flues, vents }
+import ./plan { Plan, Room, Shaft, Stair, is_indoors }
+import ./routes { Route, find_routes, leads_to }
+
+pub type Fault = shared_cell | unreachable_room | stray_fireplace | bad_flue | bad_shaft
+
+pub type House {
+  pub readonly rooms: List<Room>,
+  pub readonly stairs: List<Stair>,
+  pub readonly shaft: Shaft,
+  pub readonly flues: List<Flue>,
+  pub readonly routes: List<Route>,
+}
+  // No grid cell belongs to two rooms.
+  claim has_no_shared_cell(@rooms)
+  // Every room can be reached from the front door.
+  claim @routes.size == @rooms.size
+  claim every i in 0..@rooms.size { leads_to(@routes[i], i, @rooms, @stairs) }
+  // Every fireplace has a flue to the roof.
+  claim every room in @rooms {
+    if room.fireplace is some(column) {
+      room.spans(column) and (any flue in @flues { vents(flue, room.floor, column, @rooms) })
+    }
+  }
+  // No smoke comes out of the lawn, or gets into the dinner.
+  claim every flue in @flues { flue.top >= 0 and flue.column != @shaft.column }
+  // One straight shaft serves the kitchen and the dining room, and is indoors all the way.
+  claim any room in @rooms { room.kind == :kitchen }
+  claim any room in @rooms { room.kind == :dining_room }
+  claim every room in @rooms {
+    (if room.kind == :kitchen { room.has_cell(@shaft.kitchen_floor, @shaft.column) })
+      and (if room.kind == :dining_room { room.has_cell(@shaft.dining_floor, @shaft.column) })
+  }
+  claim every floor in @shaft.bottom()..=@shaft.top() { is_indoors(@rooms, floor, @shaft.column) }
+
+spec fn has_no_shared_cell(rooms: [Room]) -> Bool {
+  every i in 0..rooms.size {
+    every j in 0..i {
+      every column in rooms[i].left..rooms[i].right() {
+        not rooms[j].has_cell(rooms[i].floor, column)
+      }
+    }
+  }
+}
+
+fn are_apart(rooms: [Room]) -> Bool {
+  claim if result { has_no_shared_cell(rooms) }
+
+  for i, room in rooms {
+    if rooms[..i].any(other => room.overlaps(other)) { return false }
+  }
+
+  true
+}
+
+fn is_on_shaft(room: Room, shaft: Shaft) -> Bool {
+  match room.kind {
+    :kitchen => room.has_cell(shaft.kitchen_floor, shaft.column)
+    :dining_room => room.has_cell(shaft.dining_floor, shaft.column)
+    else => true
+  }
+}
+
+fn serves_dinner(shaft: Shaft, rooms: [Room]) -> Bool {
+  for floor in shaft.bottom()..=shaft.top() {
+    if not is_indoors(rooms, floor, shaft.column) { return false }
+  }
+
+  rooms.any(room => room.kind == :kitchen)
+    and rooms.any(room => room.kind == :dining_room)
+    and rooms.all(room => is_on_shaft(room, shaft))
+}
+
+pub fn inspect(take proposal: Plan) -> House fails Fault {
+  claim if succeeds { result.plan() == proposal }
+
+  Plan { rooms, stairs, shaft } = take proposal
+  if not are_apart(rooms) { fail Fault.shared_cell }
+  if not serves_dinner(shaft, rooms) { fail Fault.bad_shaft }
+  if rooms.any(room => room.fireplace is some(column) and not room.spans(column)) {
+    fail Fault.stray_fireplace
+  }
+
+  flues = run_flues(rooms)
+  if flues.any(flue => flue.top < 0 or flue.column == shaft.column) { fail Fault.bad_flue }
+
+  routes = find_routes(rooms, stairs)
+  if routes.any(route => route.is_empty()) { fail Fault.unreachable_room }
+
+  House { rooms, stairs, shaft, flues, routes }
+}
+
+pub fn House.plan(self) -> Plan { Plan { rooms: @rooms, stairs: @stairs, shaft: @shaft } }

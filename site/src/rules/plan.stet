@@ -1,0 +1,86 @@
+// A plan is a proposal for a house, on a grid of columns and floors. It may break any rule, until
+// house.stet has passed it.
+import ./kinds { Kind }
+
+// The plot has room for the longest list of rooms on a single floor, and for turrets on the tallest
+// house. Floor 0 is the ground floor, and floor -1 is the cellar.
+pub const plot_reach = 300
+pub const top_floor = 9
+
+pub type Column = Int where -plot_reach <= it <= plot_reach
+pub type Floor = Int where -1 <= it <= top_floor
+pub type Width = Int where 1 <= it <= 12
+pub type Level = Int where 0 <= it <= 5
+
+// The front door is on the ground floor, in the far wall of this column.
+pub const door_column = -2
+
+// All that decides how a room is furnished. A room has its own copy, so that a locked room keeps
+// its look when the dials turn.
+pub data Decor {
+  seed: u32 = 0,
+  wealth: Level = 0,
+  grandeur: Level = 0,
+  eccentricity: Level = 0,
+  clutter: Level = 0,
+}
+
+pub data Room {
+  kind: Kind,
+  floor: Floor,
+  left: Column,
+  width: Width,
+  fireplace: Column? = none,
+  wish: Int? = none,  // The id of the entry in the storyteller's list that asked for this room.
+  decor: Decor = Decor {},
+  is_locked: Bool = false,
+}
+
+// The first column past the room.
+pub fn Room.right(self) -> Int { @left + @width }
+
+pub fn Room.spans(self, column: Int) -> Bool { @left <= column < @right() }
+
+pub fn Room.has_cell(self, floor: Int, column: Int) -> Bool { @floor == floor and @spans(column) }
+
+pub fn Room.overlaps(self, other: Room) -> Bool {
+  @floor == other.floor and @left < other.right() and other.left < @right()
+}
+
+// Every wall that two rooms share has a doorway in it.
+pub fn Room.is_beside(self, other: Room) -> Bool {
+  @floor == other.floor and (@right() == other.left or other.right() == @left)
+}
+
+// A stair climbs from its cell to the cell above.
+pub data Stair { floor: Floor, column: Column, is_spiral: Bool = false }
+
+pub fn Stair.climbs(self, lower: Room, upper: Room) -> Bool {
+  lower.has_cell(@floor, @column) and upper.has_cell(@floor + 1, @column)
+}
+
+pub fn Stair.touches(self, room: Room) -> Bool {
+  room.has_cell(@floor, @column) or room.has_cell(@floor + 1, @column)
+}
+
+// The dumbwaiter's shaft has just one column, so it can only be straight.
+pub data Shaft { column: Column, kitchen_floor: Floor, dining_floor: Floor }
+
+pub fn Shaft.bottom(self) -> Floor { min(@kitchen_floor, @dining_floor) }
+
+pub fn Shaft.top(self) -> Floor { max(@kitchen_floor, @dining_floor) }
+
+pub fn Shaft.crosses(self, room: Room) -> Bool {
+  room.spans(@column) and @bottom() <= room.floor <= @top()
+}
+
+pub data Plan { rooms: List<Room>, stairs: List<Stair>, shaft: Shaft }
+
+// The position of the room that has this cell.
+pub fn room_at(rooms: [Room], floor: Int, column: Int) -> Size? {
+  rooms.find_where(room => room.has_cell(floor, column))
+}
+
+pub fn is_indoors(rooms: [Room], floor: Int, column: Int) -> Bool {
+  rooms.any(room => room.has_cell(floor, column))
+}
