@@ -38,5 +38,9 @@ pub table Kind  | title: Str       | use: Use   | width: Int | loft: Int | fire_
   landing       | "Landing"        | :stairwell | 4          | 5         | none
   cellar_stairs | "Cellar stairs"  | :stairwell | 4          | 0         | none
   box_room      | "Box room"       | :filler    | 3          | 5         | none
+  spare_room    | "Spare room"     | :filler    | 3          | 5         | none
+  sewing_room   | "Sewing room"    | :filler    | 3          | 5         | none
+  passage       | "Passage"        | :filler    | 3          | 5         | none
+  coal_hole     | "Coal hole"      | :filler    | 3          | 0         | none
   nook          | "Nook"           | :filler    | 1          | 5         | none
 }
