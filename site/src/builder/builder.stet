@@ -9,6 +9,7 @@ import ./orders { Order, orders_for }
 import ./plot { Plot }
 import ./stairwell { add_stairwell, main_stairs }
 import ./storeys { add_storeys }
+import ./turrets { add_spiral_stairs, add_turrets }
 
 pub fn build(brief: Brief) -> House fails Fault {
   var plot = Plot(brief, [])
@@ -19,9 +20,11 @@ pub fn build(brief: Brief) -> House fails Fault {
   kitchen = take_order(edit orders, :kitchen)
   dining_room = take_order(edit orders, :dining_room)
   shaft = add_dumbwaiter(edit plot, kitchen, dining_room, wing)
+  add_turrets(edit plot, edit orders, wing * 3 / 4)
   add_storeys(edit plot, orders, shaft)
 
   var plan = Plan { rooms: plot.rooms, stairs: main_stairs(plot), shaft }
+  add_spiral_stairs(edit plan, plot.storeys())
   add_fireplaces(edit plan)
 
   // The page lists the rooms in reading order, from the top left.

@@ -30,3 +30,11 @@ test "the longest list of the widest rooms fits on one floor" {
   house = build(Brief(7, dials, [Kind.ballroom; 30]))
   expect house.rooms.count(room => room.kind == :ballroom) == 22
 }
+
+test "each level of eccentricity puts one more room in a turret" {
+  eccentricity = each(0..6)
+  house =
+    build(Brief(3, Dials { wealth: 5, family: 5, height: 2, eccentricity }, [:study, :studio]))
+  expect house.rooms.count(room => room.floor > 2) == eccentricity
+  expect house.stairs.count(stair => stair.is_spiral) == eccentricity
+}

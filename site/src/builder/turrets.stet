@@ -1,0 +1,80 @@
+// Turrets stand on the top floor, away from the main stairs, so they have spiral stairs of their
+// own.
+import ../rules/plan { Plan, Room, Stair, room_at }
+import ./orders { Order }
+import ./plot { Plot }
+import ./stairwell
+
+const widest_turret = 4
+const most_rooms_in_one = 2
+
+// Moves the loftiest orders into one or two turrets, near the ends of wings of this length. There's
+// a room for each level of eccentricity, if the house can spare that many.
+pub fn add_turrets(edit plot: Plot, edit orders: List<Order>, wing: Int) {
+  standing = plot.rooms.count(room => room.floor >= plot.storeys())
+  wanted = min(plot.brief.dials.eccentricity - standing, (orders.size + 1) / 3)
+  var chosen = List<Order>()
+  while chosen.size < wanted {
+    next = orders.find_last_where(order => order.kind.width <= widest_turret) else break
+    chosen.insert(0, orders.remove(next))
+  }
+
+  is_on_left = plot.rng.chance(0.5)
+  split = if chosen.size > most_rooms_in_one { chosen.size / 2 } else { 0 }
+  add_turret(edit plot, chosen[split..], is_on_left, wing)
+  add_turret(edit plot, chosen[..split], not is_on_left, wing)
+}
+
+fn add_turret(edit plot: Plot, orders: [Order], is_on_left: Bool, wing: Int) {
+  width = orders.map(order => order.kind.width).max() else return
+  var distance = max(0, wing - width)
+  while not is_clear(plot, left_at(distance, width, is_on_left), width) { distance += 1 }
+  for i, order in orders {
+    plot.rooms.push(
+      Order { ..order, width }.built_at(plot.storeys() + i, left_at(distance, width, is_on_left))
+    )
+    distance += if distance == 0 or plot.rng.chance(0.6) {
+      plot.overhang()
+    } else {
+      -plot.overhang()
+    }
+  }
+}
+
+// The first column of a room that's this far from the stairwell.
+fn left_at(distance: Int, width: Int, is_on_left: Bool) -> Int {
+  if is_on_left { stairwell.left - distance - width } else { stairwell.right + distance }
+}
+
+// A turret needs two columns on each side to lean into.
+fn is_clear(plot: Plot, left: Int, width: Int) -> Bool {
+  plot.rooms.all(
+    room => room.floor < plot.storeys() or room.right() <= left - 2 or left + width + 2 <= room.left
+  )
+}
+
+// Joins each room above the main floors to the one below it.
+pub fn add_spiral_stairs(edit plan: Plan, storeys: Int) {
+  for room in plan.rooms.filter(it => it.floor >= storeys) {
+    var options = List<(Int, Stair)>()
+    for column in room.left..room.right() {
+      below = plan.rooms[room_at(plan.rooms, room.floor - 1, column) else continue]
+      cost = nuisance(column, room, plan) + nuisance(column, below, plan)
+      options.push((cost, Stair { floor: below.floor, column, is_spiral: true }))
+    }
+
+    if options.min_by(option => option.0) is some((_, stair)) { plan.stairs.push(stair) }
+  }
+}
+
+// How much a stair in this column would be in the room's way.
+fn nuisance(column: Int, room: Room, plan: Plan) -> Int {
+  if room.fireplace == column or (plan.shaft.crosses(room) and plan.shaft.column == column) {
+    return 100
+  }
+
+  if plan.stairs.any(stair => stair.column == column and stair.touches(room)) { return -2 }
+
+  is_by_wall = column == room.left or column == room.right() - 1
+  if is_by_wall { 0 } else if room.width > 3 { 2 } else { 8 }
+}
