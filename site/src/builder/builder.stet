@@ -2,24 +2,47 @@
 import ../brief { Brief }
 import ../rules/house { Fault, House, inspect }
 import ../rules/kinds { Kind }
-import ../rules/plan { Plan }
-import ./dumbwaiter { add_dumbwaiter }
+import ../rules/plan { Plan, Room, Shaft }
+import ./dumbwaiter { End, add_dumbwaiter }
 import ./fireplaces { add_fireplaces }
 import ./orders { Order, orders_for }
 import ./plot { Plot }
 import ./stairwell { add_stairwell, main_stairs }
 import ./storeys { add_storeys }
-import ./turrets { add_spiral_stairs, add_turrets }
+import ./turrets { add_spiral_stairs, add_turrets, prop_up }
 
-pub fn build(brief: Brief) -> House fails Fault {
-  var plot = Plot(brief, [])
-  var orders = orders_for(brief, [])
+pub data LostRoom {}
+
+pub fn build(brief: Brief) -> House fails Fault { inspect(propose(brief, [], none)) }
+
+// Builds a new house around the locked rooms of this one.
+pub fn rebuild(before: House, brief: Brief) -> House fails Fault | LostRoom {
+  claim if succeeds {
+    every room in before.rooms {
+      if room.is_locked { result.rooms.has(room) }
+    }
+  }
+
+  locked = before.rooms.filter(room => room.is_locked)
+  if locked.is_empty() { return build(brief) }
+
+  after = inspect(propose(brief, locked, before.shaft))
+  if not locked.all(room => after.rooms.has(room)) { fail LostRoom {} }
+  after
+}
+
+fn propose(brief: Brief, locked: [Room], previous_shaft: Shaft?) -> Plan {
+  var plot = Plot(brief, locked)
+  var orders = orders_for(brief, locked)
   add_stairwell(edit plot)
 
-  wing = orders.sum(order => order.width) / (plot.storeys() + 1) / 2
-  kitchen = take_order(edit orders, :kitchen)
-  dining_room = take_order(edit orders, :dining_room)
-  shaft = add_dumbwaiter(edit plot, kitchen, dining_room, wing)
+  total_width = orders.sum(order => order.width) + locked.sum(room => room.width)
+  wing = total_width / (plot.storeys() + 1) / 2
+  kitchen = take_end(edit orders, locked, :kitchen)
+  dining_room = take_end(edit orders, locked, :dining_room)
+  shaft =
+    add_dumbwaiter(edit plot, kitchen, dining_room, wing, previous_shaft) else fail Fault.bad_shaft
+  prop_up(edit plot, edit orders, shaft)
   add_turrets(edit plot, edit orders, wing * 3 / 4)
   add_storeys(edit plot, orders, shaft)
 
@@ -29,9 +52,12 @@ pub fn build(brief: Brief) -> House fails Fault {
 
   // The page lists the rooms in reading order, from the top left.
   plan.rooms.sort_by(room => (-room.floor, room.left))
-  inspect(plan)
+  plan
 }
 
-fn take_order(edit orders: List<Order>, kind: Kind) -> Order {
-  orders.remove(orders.find_where(order => order.kind == kind) else panic("every brief lists one"))
+fn take_end(edit orders: List<Order>, locked: [Room], kind: Kind) -> End {
+  if locked.first_where(it => it.kind == kind) is some(room) { return :locked(room) }
+
+  position = orders.find_where(order => order.kind == kind) else fail Fault.bad_shaft
+  :free(orders.remove(position))
 }

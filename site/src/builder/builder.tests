@@ -1,28 +1,74 @@
+import random
 import ../brief { Dials }
-import ../rules/plan { is_indoors }
+import ../rules/plan { is_indoors, room_at }
 
-test "every brief gets a house, with each listed room once" (
-  seed: u32,
-  dials: Dials,
-  kinds: List<Kind>,
-) {
-  brief = Brief(seed, dials, kinds)
-  house = build(brief)
+// What a house owes its brief, beyond the rules that every House keeps.
+fn expect_well_built(house: House, brief: Brief) {
+  rooms = house.rooms
   for wish in brief.wishes {
-    expect house.rooms.filter(room => room.wish == wish.id).map(room => room.kind) == [wish.kind]
+    expect rooms.filter(room => room.wish == wish.id).map(room => room.kind) == [wish.kind]
   }
 
-  expect house.rooms.count(room => room.kind == :landing) == dials.height
-  expect house.rooms.all(room => room.kind != :kitchen or room.fireplace is not none)
-}
+  expect rooms.count(room => room.kind == :landing) == brief.dials.height
+  expect rooms.all(room => room.kind != :kitchen or room.fireplace is not none)
 
-test "no room juts out by more than a column" (seed: u32, dials: Dials, kinds: List<Kind>) {
-  rooms = build(Brief(seed, dials, kinds)).rooms
+  // No room juts out by more than a column.
   for room in rooms.filter(it => it.floor > 0) {
     for column in room.left + 1..room.right() - 1 {
       expect is_indoors(rooms, room.floor - 1, column)
     }
   }
+}
+
+test "every brief gets a house" (seed: u32, dials: Dials, kinds: List<Kind>) {
+  brief = Brief(seed, dials, kinds)
+  expect_well_built(build(brief), brief)
+}
+
+fn any_dials(edit rng: random.Rng) -> Dials {
+  Dials {
+    wealth: rng.below(6),
+    family: rng.below(6),
+    eccentricity: rng.below(6),
+    height: rng.below(6),
+    grandeur: rng.below(6),
+  }
+}
+
+fn lock_and_rebuild_at_random(seed: u32, kinds: [Kind]) {
+  var rng = random.stream(seed, kinds.size)
+  var house = build(Brief(seed, any_dials(edit rng), kinds))
+  for _ in 0..8 {
+    share = rng.float() * rng.float()
+    for i in 0..house.rooms.size {
+      if rng.chance(share) { house.toggle_lock(i) }
+    }
+
+    brief = Brief(u32.wrap(rng.next()), any_dials(edit rng), kinds)
+    after = rebuild(house, brief)
+    expect_well_built(after, brief)
+    locked = house.rooms.filter(room => room.is_locked)
+    expect after.rooms.filter(room => room.is_locked) == locked
+    expect locked.all(room => after.shaft.crosses(room) == house.shaft.crosses(room))
+    house = after
+  }
+}
+
+test "a house can be rebuilt around any locks" (seed: u32, kinds: List<Kind>) {
+  lock_and_rebuild_at_random(seed, kinds)
+}
+
+test "a dining room in a turret keeps clear of the stairwell, which may grow" {
+  lock_and_rebuild_at_random(1417055571, [:nook])
+}
+
+test "a locked room is left on a turret when the house is lowered" {
+  var house = build(Brief(5, Dials { family: 5, wealth: 3, height: 3 }, []))
+  top = room_at(house.rooms, 3, 2) else room_at(house.rooms, 3, -3) else panic("no top room")
+  house.toggle_lock(top)
+  after = rebuild(house, Brief(5, Dials { family: 5, wealth: 3 }, []))
+  expect after.rooms.filter(room => room.floor > 0).map(room => room.floor) == [3, 2, 1]
+  expect after.stairs.count(stair => stair.is_spiral) == 3
 }
 
 test "the longest list of the widest rooms fits on one floor" {

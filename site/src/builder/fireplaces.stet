@@ -8,7 +8,10 @@ pub fn add_fireplaces(edit plan: Plan) {
 }
 
 fn wants_fire(room: Room) -> Bool {
-  room.fireplace is none and room.kind.fire_from is some(wealth) and room.decor.wealth >= wealth
+  not room.is_locked
+    and room.fireplace is none
+    and room.kind.fire_from is some(wealth)
+    and room.decor.wealth >= wealth
 }
 
 fn best_column(room: Room, plan: Plan) -> Int? {

@@ -1,11 +1,15 @@
 // The main stairs, which climb the middle of the house from the cellar to the top floor.
 import ../rules/kinds { Kind }
-import ../rules/plan { Stair, door_column }
+import ../rules/plan { Room, Stair, door_column }
 import ./orders { Order, order_for }
 import ./plot { Plot }
 
 pub const left = door_column
 pub const right = left + Kind.hall.width
+
+// Nothing may stand over the stairwell even above the roof, since it could be locked there when the
+// house grows taller.
+pub fn is_in_the_way(room: Room) -> Bool { room.left < right and left < room.right() }
 
 pub fn add_stairwell(edit plot: Plot) {
   for floor in -1..plot.storeys() {

@@ -1,6 +1,6 @@
 // Turrets stand on the top floor, away from the main stairs, so they have spiral stairs of their
 // own.
-import ../rules/plan { Plan, Room, Stair, room_at }
+import ../rules/plan { Plan, Room, Shaft, Stair, is_indoors, room_at, top_floor }
 import ./orders { Order }
 import ./plot { Plot }
 import ./stairwell
@@ -51,6 +51,39 @@ fn is_clear(plot: Plot, left: Int, width: Int) -> Bool {
   plot.rooms.all(
     room => room.floor < plot.storeys() or room.right() <= left - 2 or left + width + 2 <= room.left
   )
+}
+
+// A locked room may be higher than the main floors now go. This builds a turret up to it.
+pub fn prop_up(edit plot: Plot, edit orders: List<Order>, shaft: Shaft) {
+  for floor in reverse plot.storeys()..top_floor {
+    for above in plot.rooms_on(floor + 1) {
+      for (left, width) in gaps_under(above, plot.rooms) {
+        may_jut = width == 1
+          and above.width >= 3
+          and left != shaft.column
+          and (left == above.left or left == above.right() - 1)
+        if may_jut { continue }
+
+        suitable =
+          orders.find_last_where(order => width >= 3 and (order.kind.width - width).abs() <= 1)
+        prop = if suitable is some(i) { orders.remove(i) } else { plot.filler(floor, width) }
+        plot.rooms.push(Order { ..prop, width }.built_at(floor, left))
+      }
+    }
+  }
+}
+
+// The first column and the width of each stretch of thin air under a room.
+fn gaps_under(room: Room, rooms: [Room]) -> List<(Int, Int)> {
+  var gaps = List<(Int, Int)>(), start: Int = room.left
+  for column in room.left..=room.right() {
+    if column == room.right() or is_indoors(rooms, room.floor - 1, column) {
+      if column > start { gaps.push((start, column - start)) }
+      start = column + 1
+    }
+  }
+
+  gaps
 }
 
 // Joins each room above the main floors to the one below it.

@@ -93,3 +93,17 @@ pub fn inspect(take proposal: Plan) -> House fails Fault {
 }
 
 pub fn House.plan(self) -> Plan { Plan { rooms: @rooms, stairs: @stairs, shaft: @shaft } }
+
+// For a change that no rule looks at, such as to a room's lock or its decor.
+pub fn House.retouch(edit self, change: fn(edit List<Room>)) {
+  var proposal = @plan()
+  change(edit proposal.rooms)
+  self = inspect(proposal) catch _ { panic("a retouch broke a rule") }
+}
+
+pub fn House.toggle_lock(edit self, position: Size) {
+  @retouch(
+    rooms => rooms[position].is_locked =
+      rooms[position].can_lock() and not rooms[position].is_locked
+  )
+}

@@ -39,6 +39,9 @@ pub data Room {
 // The first column past the room.
 pub fn Room.right(self) -> Int { @left + @width }
 
+// The stairwell never moves, so there's nothing to lock.
+pub fn Room.can_lock(self) -> Bool { @kind.use != :stairwell }
+
 pub fn Room.spans(self, column: Int) -> Bool { @left <= column < @right() }
 
 pub fn Room.has_cell(self, floor: Int, column: Int) -> Bool { @floor == floor and @spans(column) }
