@@ -1,11 +1,17 @@
 // Puts the whole illustration together.
 import ../rules/house { House }
+import ./grounds { garden, landscape }
+import ./roofs { roofs }
+import ../brief { Dials }
 import ./figure { Figure }
 import ./wallpaper { far_wall }
 import ./walls { walls }
 
-pub fn compose(house: House) -> List<Figure> {
-  var figures = house.rooms.map(far_wall)
+pub fn compose(house: House, dials: Dials) -> List<Figure> {
+  var figures = landscape(house.rooms, "#c5e2e6")
+  figures.append(garden(house.rooms, dials.grandeur))
+  figures.append(roofs(house.rooms, dials))
+  figures.append(house.rooms.map(far_wall))
   figures.append(walls(house.rooms))
   figures
 }
