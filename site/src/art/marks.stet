@@ -4,7 +4,7 @@ import ./paint { Paint }
 
 pub type Style = outlined | flat | stroke(width: F64)
 
-// Each of these is a class in style.css.
+// Each of these is a class in views/illustration.css.
 pub type Motion = flicker | drift | rise | bob | swing | hoist
 
 pub data Mark { path: Text, paint: Paint, style: Style = :outlined, motion: Motion? = none }

@@ -17,6 +17,7 @@ pub data Figure {
   is_flipped: Bool = false,
   scale: F64 = 1.0,
   name: Text? = none,
+  travel: Int? = none,  // How far its marks rise when they're hoisted.
 }
 
 pub fn edge_x(column: Int) -> Int { column * cell_width }

@@ -3,6 +3,9 @@ import ../rules/house { House }
 import ./grounds { garden, landscape }
 import ./roofs { roofs }
 import ../brief { Dials }
+import ./chimneys { chimney, fireplace }
+import ./shaft { dumbwaiter }
+import ./stairs { front_door, stair_figure }
 import ./figure { Figure }
 import ./wallpaper { far_wall }
 import ./walls { walls }
@@ -13,5 +16,9 @@ pub fn compose(house: House, dials: Dials) -> List<Figure> {
   figures.append(roofs(house.rooms, dials))
   figures.append(house.rooms.map(far_wall))
   figures.append(walls(house.rooms))
+  figures.append(house.flues.map(flue => chimney(flue, dials.eccentricity)))
+  figures.append(house.rooms.filter_map(fireplace))
+  figures.extend([dumbwaiter(house.shaft), front_door()])
+  figures.append(house.stairs.map(stair => stair_figure(stair, dials.grandeur)))
   figures
 }

@@ -22,7 +22,7 @@ pub view Illustration(figures: [Figure]) {
 }
 
 view Drawing(figure: Figure) {
-  <g transform={placement(figure)} data-name={figure.name}>
+  <g transform={placement(figure)} data-name={figure.name} style.--travel={figure.travel}>
     for i, mark in figure.marks key i {
       color = figure.palette.color(mark.paint)
       <path
@@ -30,6 +30,7 @@ view Drawing(figure: Figure) {
         d={mark.path}
         fill={if mark.style is :stroke(_) { "none" } else { color }}
         stroke={stroke_color(mark, color)}
+        stroke-dasharray={if mark.motion == :rise { "2 12" }}
         stroke-width={if mark.style is :stroke(width) { width }}
       />
     }
