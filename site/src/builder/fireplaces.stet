@@ -1,5 +1,6 @@
 // Gives fireplaces to the rooms that can afford them, lined up so that they share chimneys.
 import ../rules/plan { Plan, Room }
+import ./clearance { is_taken, leaves_space }
 
 pub fn add_fireplaces(edit plan: Plan) {
   for i in 0..plan.rooms.size {
@@ -18,40 +19,26 @@ fn best_column(room: Room, plan: Plan) -> Int? {
   var columns = List<Int>()
   for column in room.left..room.right() {
     if column == plan.shaft.column { continue }
-    if room.kind == :kitchen or leaves_space(column, room, plan) { columns.push(column) }
+    if room.kind == :kitchen or suits(column, room, plan) { columns.push(column) }
   }
 
   columns.max_by(column => merit(column, room, plan))
 }
 
-// Whether the shaft or a stair stands in this column of the room.
-fn is_taken(column: Int, room: Room, plan: Plan) -> Bool {
-  (plan.shaft.crosses(room) and plan.shaft.column == column)
-    or plan.stairs.any(stair => stair.column == column and stair.touches(room))
-}
-
-// A bed or a table needs two free columns side by side.
-fn leaves_space(fireplace: Int, room: Room, plan: Plan) -> Bool {
-  if is_taken(fireplace, room, plan) { return false }
-  for start in room.left..room.right() - 1 {
-    if [start, start + 1].all(column => column != fireplace and not is_taken(column, room, plan)) {
-      return true
-    }
-  }
-
-  false
+fn suits(column: Int, room: Room, plan: Plan) -> Bool {
+  not is_taken(column, room, plan) and leaves_space(column, room, plan)
 }
 
 fn merit(column: Int, room: Room, plan: Plan) -> Int {
   var score = if room.left < column < room.right() - 1 { 3 } else { 0 }
   if plan.rooms.any(other => other.fireplace == column) { score += 20 }
   if plan.stairs.any(stair => stair.column == column) { score -= 30 }
-  if not leaves_space(column, room, plan) { score -= 100 }
+  if not suits(column, room, plan) { score -= 100 }
   for other in plan.rooms {
     if not other.spans(column) { continue }
 
     // A flue is welcome in a room that could share it, and is in the way in any other.
-    if wants_fire(other) and leaves_space(column, other, plan) {
+    if wants_fire(other) and suits(column, other, plan) {
       score += 4
     } else if other.floor > room.floor {
       score -= 2

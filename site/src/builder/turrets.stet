@@ -1,6 +1,7 @@
 // Turrets stand on the top floor, away from the main stairs, so they have spiral stairs of their
 // own.
 import ../rules/plan { Plan, Room, Shaft, Stair, is_indoors, room_at, top_floor }
+import ./clearance { is_taken, leaves_space }
 import ./orders { Order }
 import ./plot { Plot }
 import ./stairwell
@@ -25,19 +26,15 @@ pub fn add_turrets(edit plot: Plot, edit orders: List<Order>, wing: Int) {
   add_turret(edit plot, chosen[..split], not is_on_left, wing)
 }
 
+// A turret that leans needs its full width, since its stairs can't keep to one wall.
 fn add_turret(edit plot: Plot, orders: [Order], is_on_left: Bool, wing: Int) {
-  width = orders.map(order => order.kind.width).max() else return
+  is_slim = plot.overhang() == 0 and orders.all(order => order.kind.width < widest_turret)
+  width = if is_slim { widest_turret - 1 } else { widest_turret }
   var distance = max(0, wing - width)
   while not is_clear(plot, left_at(distance, width, is_on_left), width) { distance += 1 }
   for i, order in orders {
-    plot.rooms.push(
-      Order { ..order, width }.built_at(plot.storeys() + i, left_at(distance, width, is_on_left))
-    )
-    distance += if distance == 0 or plot.rng.chance(0.6) {
-      plot.overhang()
-    } else {
-      -plot.overhang()
-    }
+    left = left_at(distance + i % 2 * plot.overhang(), width, is_on_left)
+    plot.rooms.push(Order { ..order, width }.built_at(plot.storeys() + i, left))
   }
 }
 
@@ -46,7 +43,7 @@ fn left_at(distance: Int, width: Int, is_on_left: Bool) -> Int {
   if is_on_left { stairwell.left - distance - width } else { stairwell.right + distance }
 }
 
-// A turret needs two columns on each side to lean into.
+// A turret needs two columns on each side, to lean into and for its eaves.
 fn is_clear(plot: Plot, left: Int, width: Int) -> Bool {
   plot.rooms.all(
     room => room.floor < plot.storeys() or room.right() <= left - 2 or left + width + 2 <= room.left
@@ -102,12 +99,9 @@ pub fn add_spiral_stairs(edit plan: Plan, storeys: Int) {
 
 // How much a stair in this column would be in the room's way.
 fn nuisance(column: Int, room: Room, plan: Plan) -> Int {
-  if room.fireplace == column or (plan.shaft.crosses(room) and plan.shaft.column == column) {
-    return 100
-  }
+  if plan.stairs.any(stair => stair.column == column and stair.touches(room)) { return 0 }
+  if is_taken(column, room, plan) { return 100 }
+  if not leaves_space(column, room, plan) { return 30 }
 
-  if plan.stairs.any(stair => stair.column == column and stair.touches(room)) { return -2 }
-
-  is_by_wall = column == room.left or column == room.right() - 1
-  if is_by_wall { 0 } else if room.width > 3 { 2 } else { 8 }
+  if column == room.left or column == room.right() - 1 { 2 } else { 4 }
 }

@@ -2,14 +2,38 @@
 import random
 import ../rules/house { House }
 import ../rules/plan { Room }
-import ./figure { Figure, floor_y }
+import ./figure { Figure, edge_x, floor_y }
 import ./floor_space { Placed, arrange, free_columns }
-import ./recipes { furniture_for }
+import ./recipes { furniture_for, luxuries, oddities }
 import ./wallpaper { palette_of }
+import ../art/piece
 
 pub fn furniture_in(room: Room, house: House) -> List<Placed> {
   var rng = random.new(room.decor.seed)
-  arrange(furniture_for(room), free_columns(room, house), edit rng)
+  pieces = choose_furniture(room, edit rng)
+  placed = arrange(pieces, free_columns(room, house), edit rng)
+  main_piece = pieces[0]
+  if room.kind.use == :filler or placed.any(it => it.piece.name == main_piece.name) {
+    return placed
+  }
+
+  // A shaft or a stair has cut this room in two. A bedroom still needs its bed, so that stands in
+  // front.
+  [Placed { piece: main_piece, x: edge_x(room.left + 1) }]
+}
+
+fn choose_furniture(room: Room, edit rng: random.Rng) -> List<piece.Piece> {
+  var pieces = furniture_for(room)
+  pieces.truncate(2 + room.decor.wealth)
+  if rng.below(14) < room.decor.eccentricity {
+    pieces.insert(1, oddities[rng.below(oddities.size)])
+  }
+
+  if room.floor >= 0 and room.kind != :servants_room {
+    pieces.append(rng.sample(luxuries, room.decor.wealth / 2))
+  }
+
+  pieces
 }
 
 pub fn figure_of(placed: Placed, room: Room) -> Figure {

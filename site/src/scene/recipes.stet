@@ -1,5 +1,7 @@
 // What goes in each kind of room.
 import ../art/living
+import ../art/pastimes
+import ../art/secrets
 import ../art/piece { Piece }
 import ../art/service
 import ../art/sleeping
@@ -40,6 +42,43 @@ pub fn furniture_for(room: Room) -> List<Piece> {
     :passage => [living.sideboard, living.chair, living.palm, living.hat_stand]
     :cellar_stairs => [service.barrel, service.broom]
     :nook => [service.broom, service.trunks]
-    else => [service.trunks]
+    :conservatory => [
+      pastimes.lemon_tree,
+      pastimes.flower_bench,
+      living.palm,
+      secrets.flytrap,
+      living.palm,
+    ]
+    :armory => [secrets.armor, secrets.cannon, secrets.armor, service.barrel]
+    :studio => [pastimes.easel, pastimes.canvases, living.bust, living.tea_table]
+    :observatory => [pastimes.telescope, pastimes.orrery, living.chair, living.globe]
+    :laboratory => [pastimes.apparatus, pastimes.lightning_coil, pastimes.specimens, service.sink]
+    :seance_room => [pastimes.crystal_ball, pastimes.floating_chair, secrets.candles, living.chair]
+    :museum => [pastimes.skeleton, pastimes.specimens, secrets.mummy_case, living.urn]
+    :aquarium => [pastimes.fish_tank, pastimes.diving_suit, living.armchair, living.palm]
+    :workshop => [service.workbench, pastimes.bicycle, living.clock, service.barrel]
+    :treasury => [secrets.gold, secrets.safe, living.urn, secrets.armor]
+    :crypt => [secrets.tomb, secrets.coffin, secrets.candles, secrets.candles]
   }
 }
+
+// An eccentric house may have one of these in any room.
+pub const oddities: List<Piece> = [
+  secrets.giraffe,
+  secrets.flytrap,
+  secrets.mummy_case,
+  secrets.armor,
+  secrets.cannon,
+  pastimes.diving_suit,
+  pastimes.bicycle,
+  pastimes.floating_chair,
+]
+
+// A rich house puts these wherever there's space left.
+pub const luxuries: List<Piece> = [
+  living.palm,
+  living.urn,
+  living.bust,
+  living.standard_lamp,
+  living.tea_table,
+]

@@ -1,0 +1,18 @@
+// Keeps fireplaces and stairs from crowding out a room's furniture, or each other.
+import ../rules/plan { Plan, Room }
+
+// Whether a fireplace, the shaft or a stair stands in this column of the room.
+pub fn is_taken(column: Int, room: Room, plan: Plan) -> Bool {
+  room.fireplace == column
+    or (plan.shaft.crosses(room) and plan.shaft.column == column)
+    or plan.stairs.any(stair => stair.column == column and stair.touches(room))
+}
+
+// Whether something in this column would leave two side by side, as a bed or a table needs.
+pub fn leaves_space(column: Int, room: Room, plan: Plan) -> Bool {
+  for start in room.left..room.right() - 1 {
+    if [start, start + 1].all(it => it != column and not is_taken(it, room, plan)) { return true }
+  }
+
+  false
+}
