@@ -2,13 +2,20 @@
 import random
 import ../rules/house { House }
 import ../rules/plan { Room }
+import ./dressing { clutter_in, hangings_in }
 import ./figure { Figure, edge_x, floor_y }
 import ./floor_space { Placed, arrange, free_columns }
 import ./recipes { furniture_for, luxuries, oddities }
 import ./wallpaper { palette_of }
 import ../art/piece
 
-pub fn furniture_in(room: Room, house: House) -> List<Placed> {
+// Everything in the room, from the back to the front.
+pub fn furnish(room: Room, house: House) -> List<Placed> {
+  furniture = furniture_in(room, house)
+  hangings_in(room, furniture, house) + furniture + clutter_in(room, furniture)
+}
+
+fn furniture_in(room: Room, house: House) -> List<Placed> {
   var rng = random.new(room.decor.seed)
   pieces = choose_furniture(room, edit rng)
   placed = arrange(pieces, free_columns(room, house), edit rng)

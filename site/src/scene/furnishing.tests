@@ -13,3 +13,27 @@ test "each room that was asked for has the piece that shows its purpose" (
     expect names.has(furniture_for(room)[0].name)
   }
 }
+
+fn contents(seed: u32, dials: Dials) -> List<Text> {
+  house = build(Brief(seed, dials, [:parlor]))
+  house.rooms.flat_map(
+    room => furnish(room, house).map(it => "{it.piece.name} at {it.x} on {room.floor}")
+  )
+}
+
+test "each step of clutter adds things, and moves none" {
+  clutter = each(0..5)
+  less = contents(9, Dials { wealth: 3, family: 3, clutter })
+  more = contents(9, Dials { wealth: 3, family: 3, clutter: clutter + 1 })
+  expect more.size > less.size and less.all(thing => more.has(thing))
+}
+
+test "furniture stays between its room's walls" (seed: u32, dials: Dials, kinds: List<Kind>) {
+  house = build(Brief(seed, dials, kinds))
+  for room in house.rooms {
+    for placed in furniture_in(room, house) {
+      half = placed.piece.width / 2
+      expect edge_x(room.left) <= placed.x - half and placed.x + half <= edge_x(room.right())
+    }
+  }
+}

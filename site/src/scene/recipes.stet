@@ -1,4 +1,5 @@
 // What goes in each kind of room.
+import ../art/hangings
 import ../art/living
 import ../art/pastimes
 import ../art/secrets
@@ -59,6 +60,24 @@ pub fn furniture_for(room: Room) -> List<Piece> {
     :workshop => [service.workbench, pastimes.bicycle, living.clock, service.barrel]
     :treasury => [secrets.gold, secrets.safe, living.urn, secrets.armor]
     :crypt => [secrets.tomb, secrets.coffin, secrets.candles, secrets.candles]
+  }
+}
+
+pub fn hangings_for(room: Room) -> List<Piece> {
+  match room.kind {
+    :kitchen => [hangings.pans, hangings.hams, hangings.shelf]
+    :pantry | :wine_cellar => [hangings.hams, hangings.shelf]
+    :laundry => [hangings.washing]
+    :servants_room | :sewing_room => [hangings.washing, hangings.cameos]
+    :workshop | :coal_hole | :cellar_stairs | :box_room | :nook => [hangings.tools, hangings.shelf]
+    :armory | :crypt | :treasury => [hangings.shield]
+    :observatory | :laboratory => [hangings.moon_chart, hangings.shelf]
+    :nursery => [hangings.bunting, hangings.seascape]
+    :bathroom | :ballroom => [hangings.mirror]
+    :billiard_room | :museum | :study => [hangings.antlers, hangings.seascape]
+    :gallery => [hangings.portrait, hangings.seascape, hangings.portrait, hangings.cameos]
+    _ if room.decor.wealth <= 1 => [hangings.cameos, hangings.shelf]
+    else => [hangings.portrait, hangings.seascape, hangings.cameos, hangings.mirror]
   }
 }
 

@@ -6,7 +6,7 @@ import ../brief { Dials }
 import ./chimneys { chimney, fireplace }
 import ./shaft { dumbwaiter }
 import ./stairs { front_door, stair_figure }
-import ./furnishing { figure_of, furniture_in }
+import ./furnishing { figure_of, furnish }
 import ./figure { Figure }
 import ./wallpaper { far_wall }
 import ./walls { walls }
@@ -22,7 +22,7 @@ pub fn compose(house: House, dials: Dials) -> List<Figure> {
   figures.extend([dumbwaiter(house.shaft), front_door()])
   figures.append(house.stairs.map(stair => stair_figure(stair, dials.grandeur)))
   for room in house.rooms {
-    figures.append(furniture_in(room, house).map(placed => figure_of(placed, room)))
+    figures.append(furnish(room, house).map(placed => figure_of(placed, room)))
   }
 
   figures
