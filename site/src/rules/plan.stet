@@ -42,6 +42,11 @@ pub fn Room.right(self) -> Int { @left + @width }
 // The stairwell never moves, so there's nothing to lock.
 pub fn Room.can_lock(self) -> Bool { @kind.use != :stairwell }
 
+// Whether visitors would see it, as they wouldn't a store room or a garret.
+pub fn Room.is_for_show(self) -> Bool {
+  @floor >= 0 and 1 <= @kind.loft <= 6 and @kind is not (:workshop | :box_room | :nook)
+}
+
 pub fn Room.spans(self, column: Int) -> Bool { @left <= column < @right() }
 
 pub fn Room.has_cell(self, floor: Int, column: Int) -> Bool { @floor == floor and @spans(column) }

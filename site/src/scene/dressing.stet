@@ -19,7 +19,7 @@ pub fn hangings_in(room: Room, furniture: [Placed], house: House) -> List<Placed
   var placed = List<Placed>()
   for i, column in bare {
     is_window = room.floor >= 0 and room.kind != :gallery and i % 3 == 0
-    is_wanted = is_window or room.kind == :gallery or i <= room.decor.clutter
+    is_wanted = is_window or room.kind == :gallery or i <= min(room.decor.clutter, choices.size)
     has_flue = house.flues.any(flue => flue.column == column and flue.bottom <= room.floor)
     if is_wanted and not has_flue {
       piece = if is_window { window } else { choices[i % choices.size] }
@@ -39,7 +39,7 @@ fn light_in(room: Room, furniture: [Placed], house: House) -> List<Placed> {
   free = free_columns(room, house)
   edges = free.filter(column => free.has(column - 1) and not is_hidden(edge_x(column), furniture))
   edge = edges.min_by(column => (2 * column - room.left - room.right()).abs()) else return []
-  is_grand = room.decor.grandeur >= 3 and room.floor >= 0 and room.kind.loft <= 6
+  is_grand = room.decor.grandeur >= 3 and room.is_for_show()
   [Placed { piece: if is_grand { hangings.chandelier } else { hangings.lantern }, x: edge_x(edge) }]
 }
 

@@ -7,7 +7,7 @@ import ./figure { Figure, edge_x, floor_y }
 import ./floor_space { Placed, arrange, free_columns }
 import ./recipes { furniture_for, luxuries, oddities }
 import ./wallpaper { palette_of }
-import ../art/piece
+import ../art/piece { Piece }
 
 // Everything in the room, from the back to the front.
 pub fn furnish(room: Room, house: House) -> List<Placed> {
@@ -29,16 +29,14 @@ fn furniture_in(room: Room, house: House) -> List<Placed> {
   [Placed { piece: main_piece, x: edge_x(room.left + 1) }]
 }
 
-fn choose_furniture(room: Room, edit rng: random.Rng) -> List<piece.Piece> {
+fn choose_furniture(room: Room, edit rng: random.Rng) -> List<Piece> {
   var pieces = furniture_for(room)
   pieces.truncate(2 + room.decor.wealth)
   if rng.below(14) < room.decor.eccentricity {
     pieces.insert(1, oddities[rng.below(oddities.size)])
   }
 
-  if room.floor >= 0 and room.kind != :servants_room {
-    pieces.append(rng.sample(luxuries, room.decor.wealth / 2))
-  }
+  if room.is_for_show() { pieces.append(rng.sample(luxuries, room.decor.wealth / 2)) }
 
   pieces
 }

@@ -70,7 +70,7 @@ pub fn hangings_for(room: Room) -> List<Piece> {
     :laundry => [hangings.washing]
     :servants_room | :sewing_room => [hangings.washing, hangings.cameos]
     :workshop | :coal_hole | :cellar_stairs | :box_room | :nook => [hangings.tools, hangings.shelf]
-    :armory | :crypt | :treasury => [hangings.shield]
+    :armory | :crypt | :treasury => [hangings.shield, hangings.portrait]
     :observatory | :laboratory => [hangings.moon_chart, hangings.shelf]
     :nursery => [hangings.bunting, hangings.seascape]
     :bathroom | :ballroom => [hangings.mirror]

@@ -41,7 +41,7 @@ pub fn far_wall(room: Room) -> Figure {
   width = edge_x(room.width)
   var marks: List<Mark> = match finish_of(room.kind, room.floor < 0) {
     :papered => papered_wall(room)
-    :boarded => [coat(:pine, width), coat(:planks, width)]
+    :boarded => [coat(:pine, width), coat(:glass, width), coat(:planks, width)]
     :stone => [coat(:stone, width), coat(:blocks, width), vaults(width)]
     :tiled => [coat(:cream, width), box(:white, 0, 0, width, 50), box(:tiles, 0, 0, width, 50)]
     :glazed => [coat(:sky, width), glazing_bars(width), box(:brick, 0, 0, width, 18)]
@@ -86,9 +86,10 @@ fn papered_wall(room: Room) -> List<Mark> {
   }
 
   if wealth >= 3 {
-    marks.push(box(:cream, 0, 0, width, 30))
+    marks.push(box(:main, 0, 0, width, 30))
+    marks.push(box(:shadow, 0, 0, width, 30))
     marks.push(
-      line(if wealth == 5 { :brass } else { :pine }, 1.0, row(4, width - 20, 25, 8, "h17v16h-17z"))
+      line(if wealth == 5 { :light } else { :haze }, 1.0, row(4, width - 20, 25, 8, "h17v16h-17z"))
     )
   }
 
