@@ -13,7 +13,7 @@ live house = build(Brief(1, dials, [:parlor, :library, :conservatory, :music_roo
 view Page() {
   <main>
     <svg viewBox={frame_around(@house.rooms).view_box()} role="img" aria-label="A house, cut open">
-      <Illustration figures={compose(@house, dials)}/>
+      <Illustration figures={compose(@house, Brief(1, dials, []), :afternoon)}/>
     </svg>
   </main>
 }

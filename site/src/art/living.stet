@@ -61,6 +61,7 @@ pub const clock = Piece {
 pub const dining_table = Piece {
   name: "a table laid for dinner",
   width: 88,
+  is_table: true,
   marks: [
     line(:wood, 3.0, "M-42 1v46M-42 18h12V1M42 1v46M42 18H30V1M-22 1v20M22 1v20"),
     shape(:white, "M-32 31h64l1-16q-8 3-16-1q-8 3-17 0q-9 3-17 0q-8 4-16 1z"),

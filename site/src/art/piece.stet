@@ -6,6 +6,7 @@ pub data Piece {
   name: Text,
   width: Int = 16,
   is_tall: Bool = false,           // Whether it would hide a picture on the wall behind it.
+  is_table: Bool = false,          // Whether people gather behind it.
   surface: Int? = none,            // The height at which a trinket can stand on it.
   pillows: List<(Int, Int)> = [],  // Where a sleeper's head goes.
   marks: List<Mark>,

@@ -7,6 +7,7 @@ import ./figure { Figure, edge_x, floor_y }
 import ./floor_space { Placed, arrange, free_columns }
 import ./recipes { furniture_for, luxuries, oddities }
 import ./wallpaper { palette_of }
+import ../art/paint { Palette }
 import ../art/piece { Piece }
 
 // Everything in the room, from the back to the front.
@@ -41,12 +42,12 @@ fn choose_furniture(room: Room, edit rng: random.Rng) -> List<Piece> {
   pieces
 }
 
-pub fn figure_of(placed: Placed, room: Room) -> Figure {
+pub fn figure_of(placed: Placed, room: Room, sky: Literal) -> Figure {
   Figure {
     marks: placed.piece.marks,
     x: placed.x,
     y: floor_y(room.floor) + placed.y,
-    palette: palette_of(room),
+    palette: Palette { ..palette_of(room), sky },
     is_flipped: placed.is_flipped,
     name: placed.piece.name,
   }

@@ -1,29 +1,65 @@
-// Puts the whole illustration together.
+// Puts the whole illustration together, from the back to the front.
+import ../brief { Brief, Dials }
+import ../household { Resident }
 import ../rules/house { House }
-import ./grounds { garden, landscape }
-import ./roofs { roofs }
-import ../brief { Dials }
+import ../rules/plan { Room }
+import ../whereabouts { Hour, whereabouts }
+import ./bounds { frame_around }
 import ./chimneys { chimney, fireplace }
+import ./figure { Figure }
+import ./furnishing { figure_of, furnish }
+import ./grounds { garden, landscape }
+import ./lighting { lighting_at, moon, shade_outdoors, shade_room, stars }
+import ./residents { residents_in }
+import ./roofs { roofs }
 import ./shaft { dumbwaiter }
 import ./stairs { front_door, stair_figure }
-import ./furnishing { figure_of, furnish }
-import ./figure { Figure }
 import ./wallpaper { far_wall }
 import ./walls { walls }
 
-pub fn compose(house: House, dials: Dials) -> List<Figure> {
-  var figures = landscape(house.rooms, "#c5e2e6")
-  figures.append(garden(house.rooms, dials.grandeur))
-  figures.append(roofs(house.rooms, dials))
-  figures.append(house.rooms.map(far_wall))
+pub fn compose(house: House, brief: Brief, hour: Hour) -> List<Figure> {
+  var figures = outdoors(house.rooms, brief.dials, hour)
+  figures.append(structure(house, brief.dials))
+  everyone = whereabouts(house.rooms, brief, hour)
+  for i, room in house.rooms {
+    residents = everyone.filter(it => it.room == i).map(it => it.resident)
+    figures.append(interior(room, house, residents, hour))
+  }
+
+  figures
+}
+
+fn outdoors(rooms: [Room], dials: Dials, hour: Hour) -> List<Figure> {
+  lighting = lighting_at(hour)
+  var figures = landscape(rooms, lighting.sky)
+  if hour == :midnight { figures.push(stars(frame_around(rooms))) }
+  figures.append(garden(rooms, dials.grandeur))
+  figures.append(roofs(rooms, dials))
+  figures.push(shade_outdoors(lighting))
+  if hour == :midnight { figures.push(moon(frame_around(rooms))) }
+
+  figures
+}
+
+fn structure(house: House, dials: Dials) -> List<Figure> {
+  var figures = house.rooms.map(far_wall)
   figures.append(walls(house.rooms))
   figures.append(house.flues.map(flue => chimney(flue, dials.eccentricity)))
   figures.append(house.rooms.filter_map(fireplace))
   figures.extend([dumbwaiter(house.shaft), front_door()])
   figures.append(house.stairs.map(stair => stair_figure(stair, dials.grandeur)))
-  for room in house.rooms {
-    figures.append(furnish(room, house).map(placed => figure_of(placed, room)))
-  }
+  figures
+}
 
+fn interior(room: Room, house: House, residents: [Resident], hour: Hour) -> List<Figure> {
+  lighting = lighting_at(hour)
+  things = furnish(room, house)
+  var figures =
+    things.filter(it => not it.piece.is_table).map(it => figure_of(it, room, lighting.sky))
+  figures.append(residents_in(room, residents, things, hour))
+  figures.append(
+    things.filter(it => it.piece.is_table).map(it => figure_of(it, room, lighting.sky))
+  )
+  figures.push(shade_room(room, lighting))
   figures
 }
