@@ -1,19 +1,22 @@
-import ./brief { Brief, Dials }
-import ./builder/builder { build }
-import ./scene/bounds { frame_around }
-import ./scene/scene { compose }
-import ./views/illustration { Illustration }
+import site
+import widgets/toasts
+import widgets/tooltips
+import ./views/dials { DialBoard }
+import ./views/stage { Stage }
+import ./views/toolbar { Toolbar }
 
-const dials = Dials { wealth: 3, family: 3, eccentricity: 3, height: 2, grandeur: 3, clutter: 3 }
-
-live house = build(Brief(1, dials, [:parlor, :library, :conservatory, :music_room])) catch _ {
-  panic("the sample is sound")
-}
+const config = site.Config { base: "./" }
 
 view Page() {
-  <main>
-    <svg viewBox={frame_around(@house.rooms).view_box()} role="img" aria-label="A house, cut open">
-      <Illustration figures={compose(@house, Brief(1, dials, []), :afternoon)}/>
-    </svg>
+  <main class="workshop light">
+    <header class="masthead">
+      <h1>"The House Cut Open"</h1>
+      <p>"Turn the dials, and see where your tale happens."</p>
+    </header>
+    <Toolbar/>
+    <div class="controls"><DialBoard/></div>
+    <Stage/>
+    <toasts.ToastList/>
+    <tooltips.Tooltips/>
   </main>
 }

@@ -1,6 +1,47 @@
-import test_tabs { css, open_tab }
+import test_tabs { BrowserTab, css, open_tab }
 
-test "the page draws a house" with test_tabs {
+with test_tabs
+
+// The names of the rooms in the picture, from the top left.
+fn labels(tab: BrowserTab) -> List<Text> { tab.texts(css(".picture text")) }
+
+fn drawn(tab: BrowserTab, name: Str) -> Int { tab.count(css("[data-name='{name}']")) }
+
+test "each dial regrows the house, and says where it stands" {
   tab = open_tab("/")
-  expect tab.count(css("[data-name='a doorway']")) > 10
+  expect drawn(tab, "a flight of stairs") == 3 and drawn(tab, "a four-poster bed") == 2
+  tab.type("Height", "4")
+  expect drawn(tab, "a flight of stairs") == 5
+  tab.type("Family", "5")
+  expect drawn(tab, "a four-poster bed") == 3 and drawn(tab, "uncle") == 1
+  expect drawn(tab, "cook") == 1 and drawn(tab, "a spiral stair") == 3
+  tab.type("Wealth", "0")
+  expect drawn(tab, "a four-poster bed") == 0 and drawn(tab, "cook") == 0
+  tab.type("Eccentricity", "1")
+  expect drawn(tab, "a spiral stair") == 1 and drawn(tab, "a chandelier") > 0
+  tab.type("Grandeur", "2")
+  expect drawn(tab, "a chandelier") == 0
+  expect tab.texts(css(".reading"))
+    == ["Penniless", "Ten", "Quaint", "5 floors", "Handsome", "Busy"]
+}
+
+test "clutter moves no room" {
+  tab = open_tab("/")
+  before = labels(tab)
+  expect drawn(tab, "cobwebs") == 0
+  tab.type("Clutter", "5")
+  expect drawn(tab, "cobwebs") > 0 and labels(tab) == before
+}
+
+test "a rebuild can be undone and redone" {
+  tab = open_tab("/")
+  first = labels(tab)
+  expect tab.is_disabled("Undo")
+  tab.click("Rebuild")
+  second = labels(tab)
+  expect second != first
+  tab.click("Undo")
+  expect labels(tab) == first
+  tab.click("Redo")
+  expect labels(tab) == second and tab.is_disabled("Redo")
 }

@@ -1,10 +1,16 @@
-// Draws a scene in SVG.
+// Draws the house in SVG.
 import ../art/marks { Mark }
 import ../art/paint { Paint }
 import ../art/patterns { Patterns }
-import ../scene/figure { Figure }
+import ../rules/plan { Room }
+import ../scene/figure { Figure, edge_x, floor_y }
+import ../scene/scene { compose }
+import ../tale { Tale }
+import ../whereabouts { Hour }
 
-pub view Illustration(figures: [Figure]) {
+pub view Illustration(tale: Tale, hour: Hour) {
+  live figures = compose(tale.house, tale.brief, hour)
+
   <Patterns/>
 
   // The scene's y goes up.
@@ -15,10 +21,39 @@ pub view Illustration(figures: [Figure]) {
     stroke-linecap="round"
     stroke-linejoin="round"
   >
-    for i, figure in figures key i {
+    for i, figure in @figures key i {
       <Drawing figure={figure}/>
     }
   </g>
+  <g
+    font-family="Georgia, 'Liberation Serif', serif"
+    font-size="13.5"
+    text-anchor="middle"
+    fill={Paint.cream.color}
+    stroke={Paint.walnut.color}
+    stroke-width="3"
+    stroke-linejoin="round"
+    paint-order="stroke"
+  >
+    for i, room in tale.house.rooms key i {
+      <text x={edge_x(room.left + room.right()) / 2} y={12 - floor_y(room.floor)}>
+        {shortened(tale.room_name(room), room)}
+      </text>
+    }
+  </g>
+}
+
+// A room's name is written on the edge of its floor, where about seven letters fit in a cell.
+fn shortened(name: Str, room: Room) -> Text {
+  limit = room.width * 7
+  if name.char_count() <= limit { return name }
+
+  var kept = ""
+  for letter in name.chars {
+    if kept.char_count() < limit - 1 { kept.push_char(letter) }
+  }
+
+  "{kept.trim()}…"
 }
 
 view Drawing(figure: Figure) {

@@ -1,0 +1,58 @@
+// What the page knows. Every change to the tale goes through `change`, so that it can be undone.
+import extra/undo
+import widgets/toasts
+import ./brief { Dial }
+import ./examples { Example }
+import ./rules/plan { Level }
+import ./tale { Tale }
+import ./whereabouts { Hour }
+
+// The changes of one drag, or of one burst of typing, are undone together.
+type Gesture = turning(Dial) | typing_title
+
+pub var tale = Example.manor.tale()
+pub var hour = Hour.afternoon
+var history = undo.History<Tale>.new(max_steps: 200)
+var gesture: Gesture? = none
+
+pub live can_undo = @history.can_undo()
+pub live can_redo = @history.can_redo()
+
+fn change<E>(make_change: fn(edit Tale) fails E, part_of: Gesture? = none) {
+  var changed = @tale
+  make_change(edit changed) catch _ {
+    toasts.show("That won’t fit around the locked rooms. Try unlocking one.", kind: :warning)
+    return
+  }
+
+  if changed == @tale { return }
+
+  if part_of is none or part_of != @gesture { @history.record(@tale) }
+  @gesture = part_of
+  @tale = changed
+}
+
+pub fn end_gesture() { @gesture = none }
+
+pub fn step_back() {
+  end_gesture()
+  @history.undo(edit @tale)
+}
+
+pub fn step_forward() {
+  end_gesture()
+  @history.redo(edit @tale)
+}
+
+pub fn set_hour(chosen: Hour) { @hour = chosen }
+
+pub fn turn(dial: Dial, level: Level) {
+  change(it => it.turn(dial, level), part_of: :turning(dial))
+}
+
+pub fn rebuild() {
+  seed = u32.wrap(Random.below(1 << 32))
+  change(it => it.reshuffle(seed))
+}
+
+pub fn rename_house(title: Str) { change(it => it.title = title, part_of: :typing_title) }
