@@ -37,6 +37,22 @@ input.quiet:not(:hover, :focus) { border-color: transparent; background: none; b
 .stage { grid-area: stage; min-height: 0; margin: 0 0.9rem 0.9rem 0; overflow: hidden; border: 2px solid var(--walnut); border-radius: 0.6rem; }
 .stage .picture { display: block; width: 100%; height: 100%; overflow: visible; }
 
+.notebook [role="tabpanel"] { padding-top: 0.6rem; }
+.notebook [role="combobox"] { width: 100%; }
+.aside { margin: 0.5rem 0 0; font-size: 0.8rem; color: var(--muted-foreground); }
+
+.entries { margin: 0.3rem 0 0; padding: 0; list-style: none; outline: none; }
+.entries li { display: flex; align-items: center; gap: 0.2rem; border-bottom: 1px solid var(--rule); }
+.entries label { flex: 1; gap: 0; min-width: 0; padding-bottom: 0.25rem; }
+.entries input { flex: 1; min-width: 0; min-height: 0; height: 2rem; padding: 0 0.4rem; font: 1.05rem var(--font-heading); }
+.entries input:not(:focus)::placeholder { color: var(--foreground); opacity: 1; }
+.entries small { padding-inline: 0.45rem; font-size: 0.75rem; color: var(--muted-foreground); }
+.residents input { height: 1.6rem; }
+.residents .place { max-width: 50%; font-size: 0.85rem; text-align: end; white-space: normal; overflow-wrap: anywhere; }
+.examples button { display: grid; flex: 1; justify-content: start; padding-block: 0.5rem; text-align: start; }
+.examples button:hover { background: #fffaf0; }
+.examples strong { padding-inline: 0.45rem; font: italic 1.1rem var(--font-heading); }
+
 @media (max-width: 56rem) {
   .workshop { grid-template: "masthead" "toolbar" "stage" min(92vw, 75dvh) "card" "controls" / minmax(0, 1fr); height: auto; }
   .toolbar { padding: 0.2rem 0.6rem 0.6rem; justify-content: space-between; }

@@ -2,6 +2,7 @@ import site
 import widgets/toasts
 import widgets/tooltips
 import ./views/dials { DialBoard }
+import ./views/notebook { Notebook }
 import ./views/stage { Stage }
 import ./views/toolbar { Toolbar }
 
@@ -14,7 +15,7 @@ view Page() {
       <p>"Turn the dials, and see where your tale happens."</p>
     </header>
     <Toolbar/>
-    <div class="controls"><DialBoard/></div>
+    <div class="controls"><DialBoard/><Notebook/></div>
     <Stage/>
     <toasts.ToastList/>
     <tooltips.Tooltips/>

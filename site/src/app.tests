@@ -1,11 +1,7 @@
-import test_tabs { BrowserTab, css, open_tab }
+import test_tabs { css, open_tab }
+import ./helpers { drawn, labels }
 
 with test_tabs
-
-// The names of the rooms in the picture, from the top left.
-fn labels(tab: BrowserTab) -> List<Text> { tab.texts(css(".picture text")) }
-
-fn drawn(tab: BrowserTab, name: Str) -> Int { tab.count(css("[data-name='{name}']")) }
 
 test "each dial regrows the house, and says where it stands" {
   tab = open_tab("/")

@@ -5,16 +5,19 @@ import ./brief { Dial }
 import ./examples { Example }
 import ./rules/plan { Level }
 import ./tale { Tale }
-import ./whereabouts { Hour }
+import ./whereabouts { Hour, whereabouts }
+import ./household { Resident }
+import ./rules/kinds { Kind }
 
 // The changes of one drag, or of one burst of typing, are undone together.
-type Gesture = turning(Dial) | typing_title
+type Gesture = turning(Dial) | naming_house | naming_room(id: Int) | naming_resident(Resident)
 
 pub var tale = Example.manor.tale()
 pub var hour = Hour.afternoon
 var history = undo.History<Tale>.new(max_steps: 200)
 var gesture: Gesture? = none
 
+pub live everyone = whereabouts(@tale.house.rooms, @tale.brief, @hour)
 pub live can_undo = @history.can_undo()
 pub live can_redo = @history.can_redo()
 
@@ -55,4 +58,18 @@ pub fn rebuild() {
   change(it => it.reshuffle(seed))
 }
 
-pub fn rename_house(title: Str) { change(it => it.title = title, part_of: :typing_title) }
+pub fn rename_house(title: Str) { change(it => it.title = title, part_of: :naming_house) }
+
+pub fn rename_room(id: Int, name: Str) {
+  change(it => it.rename_room(id, name), part_of: :naming_room(id))
+}
+
+pub fn rename_resident(resident: Resident, name: Str) {
+  change(it => it.names[resident] = name, part_of: :naming_resident(resident))
+}
+
+pub fn add_room(kind: Kind) { change(it => it.add_room(kind)) }
+
+pub fn remove_room(id: Int) { change(it => it.remove_room(id)) }
+
+pub fn open_example(example: Example) { change(it => it = example.tale()) }

@@ -1,10 +1,12 @@
 // All of the storyteller's work, and the changes that she can make to it.
 import ./brief { Brief, Dial }
 import ./builder/builder { build, rebuild }
+import ./household { Resident }
+import ./rules/kinds { Kind }
 import ./rules/house { House }
 import ./rules/plan { Level, Room }
 
-pub data Tale { title: Text, brief: Brief, house: House }
+pub data Tale { title: Text, brief: Brief, house: House, names: Map<Resident, Text> = Map() }
 
 pub fn Tale.new(title: Str, brief: Brief) -> Tale { Tale { title, brief, house: build(brief) } }
 
@@ -26,6 +28,31 @@ pub fn Tale.turn(edit self, dial: Dial, level: Level) {
       if not room.is_locked { room.decor.clutter = level }
     }
   })
+}
+
+pub fn Tale.add_room(edit self, kind: Kind) {
+  @brief.add(kind)
+  @regrow()
+}
+
+// A room that's struck from the list goes, even if it was locked.
+pub fn Tale.remove_room(edit self, id: Int) {
+  @brief.remove(id)
+  if @house.rooms.find_where(room => room.wish == id and room.is_locked) is some(position) {
+    @house.toggle_lock(position)
+  }
+
+  @regrow()
+}
+
+pub fn Tale.rename_room(edit self, id: Int, name: Str) {
+  for edit wish in @brief.wishes {
+    if wish.id == id { wish.name = name }
+  }
+}
+
+pub fn Tale.resident_name(self, resident: Resident) -> Text {
+  or_default(@names.get(resident) else "", resident.first_name)
 }
 
 pub fn Tale.room_name(self, room: Room) -> Text {

@@ -1,0 +1,12 @@
+// Steps and questions that the page tests share.
+import test_tabs { BrowserTab, css, role }
+
+// The names of the rooms in the picture, from the top left.
+pub fn labels(tab: BrowserTab) -> List<Text> { tab.texts(css(".picture text")) }
+
+pub fn drawn(tab: BrowserTab, name: Str) -> Int { tab.count(css("[data-name='{name}']")) }
+
+pub fn add_room(tab: BrowserTab, title: Str) {
+  tab.type("Add a room", title)
+  tab.click(role(:option, title))
+}

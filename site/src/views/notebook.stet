@@ -1,0 +1,77 @@
+// The tabs under the dials.
+import widgets/tabs
+import ../examples { Example }
+import ../state
+import ./room_list { RoomList }
+
+table Section | title: Str {
+  rooms       | "Rooms"
+  residents   | "Residents"
+  examples    | "Other houses"
+}
+
+pub view Notebook() {
+  var section = Section.rooms
+
+  <section class="notebook">
+    <tabs.Tabs
+      id="notebook"
+      aria-label="Notebook"
+      items={Section.all}
+      selected={@section}
+      on.select={@section = value}
+    >
+      view label(item) { {item.title} }
+    </tabs.Tabs>
+    <tabs.Panel id="notebook">
+      match @section {
+        :rooms => <RoomList/>
+        :residents => <ResidentList/>
+        :examples => <ExampleList/>
+      }
+    </tabs.Panel>
+  </section>
+}
+
+view ResidentList() {
+  <ul class="entries residents">
+    for presence in state.everyone {
+      resident = presence.resident
+      <li>
+        <label>
+          <input
+            class="quiet"
+            aria-label="Rename {resident.first_name}"
+            placeholder={resident.first_name}
+            maxlength="30"
+            value={state.tale.names.get(resident) else ""}
+            on.input={state.rename_resident(resident, value)}
+            on.change={state.end_gesture()}
+          />
+          <small>{resident.role}</small>
+        </label>
+        <span class="place">{state.tale.room_name(state.tale.house.rooms[presence.room])}</span>
+      </li>
+    }
+  </ul>
+}
+
+view ExampleList() {
+  <ul class="entries examples">
+    for example in Example.all {
+      <li>
+        <button
+          class="plain"
+          aria-label="Open {example.title}"
+          on.click={state.open_example(example)}
+        >
+          <strong>{example.title}</strong>
+          <small>{example.blurb}</small>
+        </button>
+      </li>
+    }
+  </ul>
+  <p class="aside">
+    "Opening one replaces your house. Undo brings yours back, until you leave the page."
+  </p>
+}

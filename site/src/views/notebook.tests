@@ -1,0 +1,83 @@
+import test_tabs { css, open_tab, role }
+import ../helpers { add_room, drawn, labels }
+
+with test_tabs
+
+test "a listed room is built and furnished, and goes when it's removed" {
+  tab = open_tab("/")
+  expect drawn(tab, "a billiard table") == 0
+  add_room(tab, "Billiard room")
+  expect labels(tab).has("Billiard room") and drawn(tab, "a billiard table") == 1
+  expect tab.value("Add a room") == ""
+  expect tab.has_text(css(".notebook .aside"), "added {labels(tab).size - 8} more rooms")
+  tab.click("Remove Billiard room")
+  expect not labels(tab).has("Billiard room") and drawn(tab, "a billiard table") == 0
+}
+
+test "the kitchen can't be removed or added again, and a room is found without its accent" {
+  tab = open_tab("/")
+  expect tab.is_disabled("Remove Kitchen") and tab.is_disabled("Remove Dining room")
+  tab.type("Add a room", "kitchen")
+  expect tab.is_visible("Add the nearest thing, and then rename it.")
+  tab.press("enter")
+  expect tab.is_disabled("Undo")
+  tab.type("Add a room", "seance")
+  tab.press("enter")
+  expect labels(tab).has("Séance room")
+}
+
+test "a full list says so, until a room is removed" {
+  set_time_limit(120s)
+  tab = open_tab("/")
+  for _ in 0..17 { add_room(tab, "Study") }
+
+  expect labels(tab).count(name => name == "Study") == 17
+  expect tab.is_visible("The list holds 24 rooms. Remove one to add another.")
+  tab.click("Remove Parlor")
+  expect tab.is_visible("Add a room")
+}
+
+test "a room's name is written on it, and shortened to fit" {
+  tab = open_tab("/")
+  tab.type("Rename Library", "The Red Room")
+  expect labels(tab).has("The Red Room") and not labels(tab).has("Library")
+  tab.type("Rename Observatory", "é".repeat(40))
+  expect labels(tab).any(name => name.starts_with("é") and name.ends_with("é…"))
+  tab.type("Rename Library", "  ")
+  expect labels(tab).has("Library")
+}
+
+test "a burst of typing is undone at once" {
+  tab = open_tab("/")
+  tab.type("Rename Library", "D")
+  tab.type("Rename Library", "Den")
+  tab.press("enter")
+  tab.type("Rename Library", "Lair")
+  tab.click("Undo")
+  expect tab.value("Rename Library") == "Den"
+  tab.click("Undo")
+  expect tab.value("Rename Library") == "" and tab.is_disabled("Undo")
+}
+
+test "the family comes down to dinner, and goes up to bed" {
+  tab = open_tab("/")
+  tab.click(role(:tab, "Residents"))
+  expect tab.count(css(".residents li")) == 6 + 2 + 4
+  tab.click("Dinner")
+  expect tab.texts(css(".place"))[..7].join(", ") == "Dining room, ".repeat(6) + "Kitchen"
+  tab.click("Midnight")
+  expect tab.texts(css(".place"))[..7].join(", ")
+    == "Bedroom, Bedroom, Nursery, Nursery, Bedroom, Bedroom, Servants’ room"
+}
+
+test "each example opens, and Undo brings the last house back" {
+  tab = open_tab("/")
+  tab.click(role(:tab, "Other houses"))
+  for example in Example.all {
+    tab.click("Open {example.title}")
+    expect tab.value("Name of the house") == example.title
+  }
+
+  tab.click("Undo")
+  expect tab.value("Name of the house") == "Highmarch" and tab.value("Wealth") == "5"
+}

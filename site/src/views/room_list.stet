@@ -1,0 +1,72 @@
+// The storyteller's list of the rooms that she needs.
+import icons { Icon }
+import text_search
+import widgets/combobox
+import ../brief { Wish, max_wishes }
+import ../rules/kinds { Kind }
+import ../state
+
+pub view RoomList() {
+  live others = state.tale.house.rooms.size - state.tale.brief.wishes.size
+
+  if state.tale.brief.is_full() {
+    <p class="aside" role="status">
+      "The list holds {max_wishes} rooms. Remove one to add another."
+    </p>
+  } else {
+    <RoomPicker/>
+  }
+  <ul class="entries" aria-label="Rooms that the tale needs" tabindex="-1">
+    for wish in state.tale.brief.wishes.reversed() {
+      <Entry wish={wish}/>
+    }
+  </ul>
+  <p class="aside">
+    "The builder added {@others.with_noun("more room", "more rooms")}, for the household and its stairs."
+  </p>
+}
+
+view RoomPicker() {
+  var query = ""
+  live matches =
+    Kind.all.filter(kind => kind.use == :optional and text_search.contains(kind.title, @query))
+
+  <combobox.Combobox
+    aria-label="Add a room"
+    placeholder="Add a room: ballroom, crypt, laboratory…"
+    text={@query}
+    options={@matches.sorted_by(kind => kind.name)}
+    mode={:auto_highlight}
+    no_options="Add the nearest thing, and then rename it."
+    on.input={@query = value}
+    on.pick={
+      state.add_room(value)
+      @query = ""
+    }
+  >
+    view row(kind) { {kind.title} }
+  </combobox.Combobox>
+}
+
+view Entry(wish: Wish) {
+  <li>
+    <input
+      class="quiet"
+      aria-label="Rename {wish.kind.title}"
+      placeholder={wish.kind.title}
+      maxlength="40"
+      value={wish.name}
+      on.input={state.rename_room(wish.id, value)}
+      on.change={state.end_gesture()}
+    />
+    if not wish.name.is_blank() { <small>{wish.kind.title}</small> }
+    <button
+      class="ghost icon small"
+      aria-label="Remove {wish.kind.title}"
+      disabled={wish.kind.use == :essential}
+      on.click={state.remove_room(wish.id)}
+    >
+      <Icon name={icons.x}/>
+    </button>
+  </li>
+}
