@@ -53,6 +53,17 @@ input.quiet:not(:hover, :focus) { border-color: transparent; background: none; b
 .examples button:hover { background: #fffaf0; }
 .examples strong { padding-inline: 0.45rem; font: italic 1.1rem var(--font-heading); }
 
+.entries li.chosen { background: #ffd94a38; }
+button.locked, button.locked:hover { background: #ffd94a; color: var(--walnut); }
+
+.room-card { grid-area: card; max-height: 38dvh; margin: 0.4rem 0.9rem 0.9rem; padding: 0.65rem 0.8rem; overflow-y: auto; overflow-wrap: anywhere; border: 1px solid var(--brass); border-radius: 0.6rem; background: #fffdf6; outline: none; }
+.room-card header { display: flex; align-items: center; gap: 0.3rem; }
+.room-card header > :first-child { flex: 1; margin: 0; }
+.room-card h2 { margin: 0; font: bold 1.35rem/1.1 var(--font-heading); }
+.room-card p { margin: 0.35rem 0 0; font: 0.97rem/1.3 var(--font-heading); }
+.room-card .directions { font-style: italic; }
+.room-card .inventory, .room-card small { color: var(--muted-foreground); }
+
 @media (max-width: 56rem) {
   .workshop { grid-template: "masthead" "toolbar" "stage" min(92vw, 75dvh) "card" "controls" / minmax(0, 1fr); height: auto; }
   .toolbar { padding: 0.2rem 0.6rem 0.6rem; justify-content: space-between; }

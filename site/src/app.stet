@@ -3,6 +3,7 @@ import widgets/toasts
 import widgets/tooltips
 import ./views/dials { DialBoard }
 import ./views/notebook { Notebook }
+import ./views/room_card { RoomCard }
 import ./views/stage { Stage }
 import ./views/toolbar { Toolbar }
 
@@ -17,6 +18,7 @@ view Page() {
     <Toolbar/>
     <div class="controls"><DialBoard/><Notebook/></div>
     <Stage/>
+    <RoomCard/>
     <toasts.ToastList/>
     <tooltips.Tooltips/>
   </main>

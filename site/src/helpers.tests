@@ -6,6 +6,8 @@ pub fn labels(tab: BrowserTab) -> List<Text> { tab.texts(css(".picture text")) }
 
 pub fn drawn(tab: BrowserTab, name: Str) -> Int { tab.count(css("[data-name='{name}']")) }
 
+pub fn room(title: Str) -> Text { css(".room[aria-label^='{title},']") }
+
 pub fn add_room(tab: BrowserTab, title: Str) {
   tab.type("Add a room", title)
   tab.click(role(:option, title))

@@ -3,7 +3,7 @@ import extra/undo
 import widgets/toasts
 import ./brief { Dial }
 import ./examples { Example }
-import ./rules/plan { Level }
+import ./rules/plan { Level, Room }
 import ./tale { Tale }
 import ./whereabouts { Hour, whereabouts }
 import ./household { Resident }
@@ -17,6 +17,10 @@ pub var hour = Hour.afternoon
 var history = undo.History<Tale>.new(max_steps: 200)
 var gesture: Gesture? = none
 
+// The room as it was when it was chosen. It stays chosen for as long as it can be found again.
+var chosen_room: Room? = none
+
+pub live chosen = if @chosen_room is some(room) { @tale.find_again(room) } else { none }
 pub live everyone = whereabouts(@tale.house.rooms, @tale.brief, @hour)
 pub live can_undo = @history.can_undo()
 pub live can_redo = @history.can_redo()
@@ -72,4 +76,15 @@ pub fn add_room(kind: Kind) { change(it => it.add_room(kind)) }
 
 pub fn remove_room(id: Int) { change(it => it.remove_room(id)) }
 
-pub fn open_example(example: Example) { change(it => it = example.tale()) }
+pub fn open_example(example: Example) {
+  choose(none)
+  change(it => it = example.tale())
+}
+
+pub fn choose(position: Size?) { @chosen_room = position.map(it => @tale.house.rooms[it]) }
+
+pub fn toggle_lock(position: Size) { change(it => it.house.toggle_lock(position)) }
+
+pub fn toggle_chosen_lock() { toggle_lock(@chosen else return) }
+
+pub fn unlock_all() { change(it => it.unlock_all()) }

@@ -51,6 +51,23 @@ pub fn Tale.rename_room(edit self, id: Int, name: Str) {
   }
 }
 
+pub fn Tale.unlock_all(edit self) {
+  @house.retouch(rooms => {
+    for edit room in rooms { room.is_locked = false }
+  })
+}
+
+// Finds a room of an earlier house. A listed room is found wherever it has gone, and any other only
+// if it hasn't moved.
+pub fn Tale.find_again(self, earlier: Room) -> Size? {
+  @house.rooms.find_where(room => {
+    has_stayed = room.floor == earlier.floor and room.left == earlier.left
+    room.kind == earlier.kind
+      and room.wish == earlier.wish
+      and (has_stayed or room.wish is not none)
+  })
+}
+
 pub fn Tale.resident_name(self, resident: Resident) -> Text {
   or_default(@names.get(resident) else "", resident.first_name)
 }

@@ -41,7 +41,7 @@ fn merit(column: Int, room: Room, plan: Plan) -> Int {
     if wants_fire(other) and suits(column, other, plan) {
       score += 4
     } else if other.floor > room.floor {
-      score -= 2
+      score -= if other.is_locked { 10 } else { 2 }
     }
   }
 

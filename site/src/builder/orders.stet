@@ -39,7 +39,7 @@ pub fn order_for(kind: Kind, copy_number: Int, brief: Brief) -> Order {
     kind,
     decor: Decor { seed: u32.wrap(rng.next()), wealth, grandeur, eccentricity, clutter },
     width: kind.width + (grandeur + rng.below(4)) / 5,
-    loft: kind.loft * 100 + rng.below(100) * (2 + eccentricity * eccentricity / 3),
+    loft: kind.loft * 100 + rng.below(100) * (2 + eccentricity * eccentricity / 4),
   }
 }
 

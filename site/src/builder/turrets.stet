@@ -93,14 +93,24 @@ pub fn add_spiral_stairs(edit plan: Plan, storeys: Int) {
       options.push((cost, Stair { floor: below.floor, column, is_spiral: true }))
     }
 
-    if options.min_by(option => option.0) is some((_, stair)) { plan.stairs.push(stair) }
+    if options.min_by(option => option.0) is some((_, stair)) { add_stair(edit plan, stair) }
+  }
+}
+
+// A locked room's furniture doesn't make way, so a new stair there has to go behind it.
+fn add_stair(edit plan: Plan, stair: Stair) {
+  plan.stairs.push(stair)
+  for edit room in plan.rooms {
+    if stair.touches(room) and not room.is_locked { room.aisles.push(stair.column) }
   }
 }
 
 // How much a stair in this column would be in the room's way.
 fn nuisance(column: Int, room: Room, plan: Plan) -> Int {
-  if plan.stairs.any(stair => stair.column == column and stair.touches(room)) { return 0 }
+  if room.aisles.has(column) { return 0 }
+  if plan.stairs.any(stair => stair.column == column and stair.touches(room)) { return 1 }
   if is_taken(column, room, plan) { return 100 }
+  if room.is_locked { return 60 }
   if not leaves_space(column, room, plan) { return 30 }
 
   if column == room.left or column == room.right() - 1 { 2 } else { 4 }

@@ -4,8 +4,8 @@
 // the stairs or to fill a gap.
 pub type Use = essential | optional | stairwell | filler
 
-// `width` is in grid cells. `loft` is how high the room likes to be, from 0 for the cellar to 9 for
-// a turret. `fire_from` is the least wealth at which it gets a fireplace.
+// `width` is in grid cells. `loft` is how high the room likes to be, from 0 for the cellar to 15
+// for a turret. `fire_from` is the least wealth at which it gets a fireplace.
 pub table Kind  | title: Str       | use: Use   | width: Int | loft: Int | fire_from: Int? {
   kitchen       | "Kitchen"        | :essential | 5          | 0         | 0
   dining_room   | "Dining room"    | :essential | 5          | 2         | 2
@@ -23,7 +23,7 @@ pub table Kind  | title: Str       | use: Use   | width: Int | loft: Int | fire_
   bathroom      | "Bathroom"       | :optional  | 3          | 6         | none
   servants_room | "Servants’ room" | :optional  | 4          | 8         | 5
   studio        | "Studio"         | :optional  | 3          | 8         | none
-  observatory   | "Observatory"    | :optional  | 3          | 9         | none
+  observatory   | "Observatory"    | :optional  | 3          | 15        | none
   laboratory    | "Laboratory"     | :optional  | 4          | 8         | 4
   seance_room   | "Séance room"    | :optional  | 3          | 7         | none
   museum        | "Museum"         | :optional  | 4          | 5         | none

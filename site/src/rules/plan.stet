@@ -31,6 +31,7 @@ pub data Room {
   left: Column,
   width: Width,
   fireplace: Column? = none,
+  aisles: List<Column> = [],  // Its furniture keeps out of these, to leave space for spiral stairs.
   wish: Int? = none,  // The id of the entry in the storyteller's list that asked for this room.
   decor: Decor = Decor {},
   is_locked: Bool = false,

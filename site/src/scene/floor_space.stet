@@ -17,15 +17,16 @@ pub fn free_columns(room: Room, house: House) -> List<Int> {
 
 fn is_taken(column: Int, room: Room, house: House) -> Bool {
   room.fireplace == column
+    or room.aisles.has(column)
     or (house.shaft.crosses(room) and house.shaft.column == column)
     or (room.floor == 0 and column == door_column)
-    or house.stairs.any(stair => stair.touches(room) and blocks(stair, room.floor, column))
+    or house.stairs.any(
+      stair => not stair.is_spiral and stair.touches(room) and blocks(stair, room.floor, column)
+    )
 }
 
 // A main flight is three columns wide, but there's space under its high end.
 fn blocks(stair: Stair, floor: Int, column: Int) -> Bool {
-  if stair.is_spiral { return column == stair.column }
-
   forward = if climbs_leftward(stair.floor) { -1 } else { 1 }
   if floor > stair.floor { return column == stair.column + forward }
 

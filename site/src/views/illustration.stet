@@ -31,7 +31,7 @@ pub view Illustration(tale: Tale, hour: Hour) {
     text-anchor="middle"
     fill={Paint.cream.color}
     stroke={Paint.walnut.color}
-    stroke-width="3"
+    stroke-width="4.5"
     stroke-linejoin="round"
     paint-order="stroke"
   >

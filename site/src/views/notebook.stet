@@ -50,7 +50,9 @@ view ResidentList() {
           />
           <small>{resident.role}</small>
         </label>
-        <span class="place">{state.tale.room_name(state.tale.house.rooms[presence.room])}</span>
+        <button class="link place" on.click={state.choose(presence.room)}>
+          {state.tale.room_name(state.tale.house.rooms[presence.room])}
+        </button>
       </li>
     }
   </ul>

@@ -49,7 +49,10 @@ view RoomPicker() {
 }
 
 view Entry(wish: Wish) {
-  <li>
+  position = state.tale.house.rooms.find_where(it => it.wish == wish.id) else return
+  is_locked = state.tale.house.rooms[position].is_locked
+
+  <li class.chosen={state.chosen == position}>
     <input
       class="quiet"
       aria-label="Rename {wish.kind.title}"
@@ -62,7 +65,26 @@ view Entry(wish: Wish) {
     if not wish.name.is_blank() { <small>{wish.kind.title}</small> }
     <button
       class="ghost icon small"
+      aria-label="Find {wish.kind.title}"
+      data-tip="Show the way there"
+      on.click={state.choose(position)}
+    >
+      <Icon name={icons.footprints}/>
+    </button>
+    <button
+      class="ghost icon small"
+      class.locked={is_locked}
+      aria-label="Lock {wish.kind.title}"
+      aria-pressed={is_locked}
+      data-tip="Lock it in place"
+      on.click={state.toggle_lock(position)}
+    >
+      <Icon name={if is_locked { icons.lock } else { icons.lock_open }}/>
+    </button>
+    <button
+      class="ghost icon small"
       aria-label="Remove {wish.kind.title}"
+      data-tip={if wish.kind.use == :essential { "The dumbwaiter needs it" } else { "Remove it" }}
       disabled={wish.kind.use == :essential}
       on.click={state.remove_room(wish.id)}
     >

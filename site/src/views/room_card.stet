@@ -1,0 +1,52 @@
+// Describes the chosen room, and has the button that locks it.
+import icons { Icon }
+import ../describe
+import ../state
+
+pub view RoomCard() {
+  <section class="room-card" aria-label="The chosen room" aria-live="polite" tabindex="-1">
+    if state.chosen is some(position) {
+      <Description position={position}/>
+    } else {
+      <Hint/>
+    }
+  </section>
+}
+
+view Hint() {
+  live locks = state.tale.house.rooms.count(room => room.is_locked)
+
+  <header>
+    if @locks == 0 {
+      <p>
+        "Pick a room in the picture to find the way there, or to lock it and rebuild around it."
+      </p>
+    } else {
+      <p>"Rebuilding keeps {@locks.with_noun("locked room", "locked rooms")}."</p>
+      <button class="small" on.click={state.unlock_all()}>"Unlock all"</button>
+    }
+  </header>
+}
+
+view Description(position: Size) {
+  room = state.tale.house.rooms.get(position) else return
+
+  <header>
+    <hgroup>
+      <h2>{state.tale.room_name(room)}</h2>
+      <small>{describe.floor_name(room.floor)}</small>
+    </hgroup>
+    if room.can_lock() {
+      <button class="small" class.locked={room.is_locked} on.click={state.toggle_chosen_lock()}>
+        <Icon name={if room.is_locked { icons.lock } else { icons.lock_open }}/>
+        if room.is_locked { "Unlock" } else { "Lock" }
+      </button>
+    }
+    <button class="ghost icon small" aria-label="Close" on.click={state.choose(none)}>
+      <Icon name={icons.x}/>
+    </button>
+  </header>
+  <p class="directions">{describe.directions(state.tale, position)}</p>
+  <p class="company">{describe.company(state.tale, state.everyone, position)}</p>
+  <p class="inventory">{describe.inventory(state.tale.house, room)}</p>
+}

@@ -1,0 +1,90 @@
+// The answers here were read off a picture of the first house:
+//
+//             Observatory
+//             Nursery                        Servants’ room
+//             Bedroom      | Landing       | Bedroom | Bathroom
+//   Parlor  | Dining room  | Landing       | Music room
+//   Library | Conservatory | Front hall    | Museum  | Nook
+//             Kitchen      | Cellar stairs | Laundry | Pantry
+import test_tabs { css, open_tab, role }
+import ../helpers { labels, room }
+
+with test_tabs
+
+test "the card tells the way from the front door" {
+  tab = open_tab("/")
+  for (title, way) in [
+    ("Front hall", "The front door opens into it."),
+    ("Library", "From the front door, go left through the conservatory."),
+    ("Pantry", "From the front door, go down 1 flight, then go right through the laundry."),
+    (
+      "Observatory",
+      "From the front door, go up 2 flights, then go left into the bedroom, then climb the spiral stair through the nursery.",
+    ),
+  ] {
+    tab.click(room(title))
+    expect tab.texts(css(".room-card h2")) == [title] and tab.texts(css(".directions")) == [way]
+  }
+}
+
+test "the trail goes up the stairs, and goes when the card is closed" {
+  tab = open_tab("/")
+  tab.click("Find Parlor")
+  expect tab.texts(css(".room-card small")) == ["Second floor"]
+  expect tab.attribute(css(".trail :first-child"), "points") == "-75,-14 -35,-14 85,-148 -500,-148"
+  tab.click("Close")
+  expect tab.count(css(".trail")) == 0
+}
+
+test "the card says who is there and what is there" {
+  tab = open_tab("/")
+  tab.type("Eccentricity", "0")
+  tab.click(role(:tab, "Residents"))
+  tab.type("Rename Hester", "Jo")
+  tab.click("Midnight")
+  tab.press_in(room("Nursery"), "enter")
+  expect tab.texts(css(".company")) == ["Jo and Barnaby are here."]
+  expect tab.has_text(css(".inventory"), "Look for a fireplace, bunk beds, ")
+  tab.click(room("Library"))
+  expect tab.texts(css(".company")) == ["Nobody is here just now."]
+}
+
+test "a locked room keeps its place and its furniture while all else changes" {
+  tab = open_tab("/")
+  piano = css("[data-name='a grand piano']")
+  place = tab.attribute(piano, "transform")
+  tab.click(room("Music room"))
+  tab.click("Lock")
+  for (dial, level) in [("Wealth", "0"), ("Height", "0"), ("Clutter", "5"), ("Height", "5")] {
+    tab.type(dial, level)
+    tab.click("Rebuild")
+    expect tab.attribute(piano, "transform") == place
+    expect tab.texts(css(".room-card h2")) == ["Music room"]
+    expect not tab.has_text(css(".inventory"), "cobwebs")
+  }
+
+  tab.click("Unlock")
+  tab.click("Rebuild")
+  expect tab.attribute(piano, "transform") != place and tab.has_text(css(".inventory"), "cobwebs")
+}
+
+test "locks are counted and can all be undone, and the stairs have none" {
+  tab = open_tab("/")
+  tab.click("Lock Kitchen")
+  tab.click("Lock Library")
+  expect tab.is_visible("Rebuilding keeps 2 locked rooms.") and tab.count(css(".padlock")) == 2
+  tab.click("Unlock all")
+  expect tab.count(css(".padlock")) == 0
+  tab.click(room("Front hall"))
+  expect not tab.is_visible("Lock")
+}
+
+test "a locked room can still be removed from the list" {
+  tab = open_tab("/")
+  tab.click("Find Library")
+  tab.click("Lock")
+  tab.click("Remove Library")
+  expect not labels(tab).has("Library") and tab.count(css(".room-card h2")) == 0
+  tab.click("Undo")
+  expect tab.is_visible("Library, Ground floor, locked")
+}
