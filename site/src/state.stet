@@ -1,6 +1,8 @@
 // What the page knows. Every change to the tale goes through `change`, so that it can be undone.
+import storage
 import extra/undo
 import widgets/toasts
+import ./saved { Saved }
 import ./brief { Dial }
 import ./examples { Example }
 import ./rules/plan { Level, Room }
@@ -12,7 +14,10 @@ import ./rules/kinds { Kind }
 // The changes of one drag, or of one burst of typing, are undone together.
 type Gesture = turning(Dial) | naming_house | naming_room(id: Int) | naming_resident(Resident)
 
-pub var tale = Example.manor.tale()
+live store =
+  storage.slot("tale", Saved.of(Example.manor.tale()), on.outside_change: follow_other_tab())
+
+pub var tale = stored_tale()
 pub var hour = Hour.afternoon
 var history = undo.History<Tale>.new(max_steps: 200)
 var gesture: Gesture? = none
@@ -24,6 +29,17 @@ pub live chosen = if @chosen_room is some(room) { @tale.find_again(room) } else 
 pub live everyone = whereabouts(@tale.house.rooms, @tale.brief, @hour)
 pub live can_undo = @history.can_undo()
 pub live can_redo = @history.can_redo()
+
+fn stored_tale() -> Tale { @store.value.restore() else Example.manor.tale() }
+
+// The history has to go, or Undo would erase the other tab's work.
+fn follow_other_tab() {
+  @tale = stored_tale()
+  @history.clear()
+  end_gesture()
+}
+
+fn save() { @store.set(Saved.of(@tale)) }
 
 fn change<E>(make_change: fn(edit Tale) fails E, part_of: Gesture? = none) {
   var changed = @tale
@@ -37,18 +53,19 @@ fn change<E>(make_change: fn(edit Tale) fails E, part_of: Gesture? = none) {
   if part_of is none or part_of != @gesture { @history.record(@tale) }
   @gesture = part_of
   @tale = changed
+  save()
 }
 
 pub fn end_gesture() { @gesture = none }
 
 pub fn step_back() {
   end_gesture()
-  @history.undo(edit @tale)
+  if @history.undo(edit @tale) { save() }
 }
 
 pub fn step_forward() {
   end_gesture()
-  @history.redo(edit @tale)
+  if @history.redo(edit @tale) { save() }
 }
 
 pub fn set_hour(chosen: Hour) { @hour = chosen }

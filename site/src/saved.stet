@@ -1,0 +1,29 @@
+// A tale as the browser keeps it. The whole plan is saved, since a house with locked rooms can't be
+// grown again from its brief alone.
+import json { Json }
+import ./brief { Brief }
+import ./household { Resident }
+import ./rules/house { inspect }
+import ./rules/plan { Plan }
+import ./tale { Tale }
+
+pub data Saved { title: Text, brief: Brief, plan: Plan, names: Map<Resident, Text> }
+pub Saved is Json
+
+pub fn Saved.of(tale: Tale) -> Saved {
+  Saved { title: tale.title, brief: tale.brief, plan: tale.house.plan(), names: tale.names }
+}
+
+// What was saved may have been damaged since, so it's inspected like any other plan.
+pub fn Saved.restore(self) -> Tale? {
+  house = inspect(@plan) catch _ { return none }
+  if not @matches_brief() { return none }
+
+  Tale { title: @title, brief: @brief, house, names: @names }
+}
+
+fn Saved.matches_brief(self) -> Bool {
+  listed = @brief.wishes.map(wish => (wish.id, Int(wish.kind)))
+  built = @plan.rooms.filter_map(room => room.wish.map(id => (id, Int(room.kind))))
+  Set.of(listed.map(it => it.0)).size == listed.size and listed.sorted() == built.sorted()
+}

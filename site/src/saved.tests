@@ -1,0 +1,51 @@
+import test_tabs { open_tab, role, wait }
+import ./helpers { labels }
+
+with test_tabs
+
+test "the house, its names and its locks outlast a reload" {
+  tab = open_tab("/")
+  tab.type("Name of the house", "Gormley")
+  tab.type("Rename Parlor", "Snug")
+  tab.click("Lock Library")
+  tab.click(role(:tab, "Residents"))
+  tab.type("Rename Hester", "Jo")
+  tab.click("Rebuild")
+  before = labels(tab)
+  tab.click("Rebuild")
+  tab.click("Undo")
+  tab.reload()
+  expect labels(tab) == before and before.has("Snug")
+  expect tab.value("Name of the house") == "Gormley"
+  expect tab.is_visible("Library, Ground floor, locked")
+  tab.click(role(:tab, "Residents"))
+  expect tab.value("Rename Hester") == "Jo"
+}
+
+test "a damaged save is never drawn" {
+  (sound, damaged) = each((`"width":4`, `"width":9`), (`"id":3`, `"id":2`), (`"rooms"`, "rooms"))
+  tab = open_tab("/")
+  first = labels(tab)
+  tab.type("Height", "5")
+  text = tab.stored(:local, "tale") else panic("nothing was saved")
+  tab.store(:local, "tale", text.replace(sound, damaged), is_heard: false)
+  tab.reload()
+  expect labels(tab) == first
+}
+
+test "two tabs show one house, and neither can undo the other's work" {
+  (one, other) = (open_tab("/"), open_tab("/"))
+  one.type("Height", "4")
+  wait(100ms)
+  other.click("Rebuild")
+  wait(100ms)
+  expect labels(one) == labels(other) and other.value("Height") == "4"
+  expect one.is_disabled("Undo") and not other.is_disabled("Undo")
+}
+
+test "the page goes on working when the storage is full" {
+  tab = open_tab("/")
+  tab.set_storage_full(true)
+  tab.type("Height", "5")
+  expect labels(tab).count(name => name == "Landing") == 5
+}
