@@ -4,13 +4,15 @@ import widgets/tooltips
 import ./views/dials { DialBoard }
 import ./views/notebook { Notebook }
 import ./views/room_card { RoomCard }
+import ./views/keys
+import ./views/poster { PosterPress }
 import ./views/stage { Stage }
 import ./views/toolbar { Toolbar }
 
 const config = site.Config { base: "./" }
 
 view Page() {
-  <main class="workshop light">
+  <main class="workshop light" on.keydown={keys.press(event)}>
     <header class="masthead">
       <h1>"The House Cut Open"</h1>
       <p>"Turn the dials, and see where your tale happens."</p>
@@ -19,6 +21,7 @@ view Page() {
     <div class="controls"><DialBoard/><Notebook/></div>
     <Stage/>
     <RoomCard/>
+    <PosterPress/>
     <toasts.ToastList/>
     <tooltips.Tooltips/>
   </main>

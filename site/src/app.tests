@@ -1,5 +1,5 @@
 import test_tabs { css, open_tab }
-import ./helpers { drawn, labels }
+import ./helpers { drawn, labels, room }
 
 with test_tabs
 
@@ -40,4 +40,31 @@ test "a rebuild can be undone and redone" {
   expect labels(tab) == first
   tab.click("Redo")
   expect labels(tab) == second and tab.is_disabled("Redo")
+}
+
+test "the keys lock, rebuild and undo, but not while a name is being typed" {
+  tab = open_tab("/")
+  first = labels(tab)
+  tab.press_in(room("Library"), "enter")
+  tab.press("l")
+  tab.press("r")
+  expect labels(tab) != first and tab.is_visible("Library, Ground floor, locked")
+  tab.press("ctrl+z")
+  tab.press("escape")
+  expect labels(tab) == first and tab.is_visible("Rebuilding keeps 1 locked room.")
+  tab.press_in("Name of the house", "r")
+  expect labels(tab) == first
+}
+
+test "the saved picture is the one on the page, with its names escaped" {
+  tab = open_tab("/")
+  tab.type("Name of the house", "Cat & Fiddle")
+  tab.type("Rename Parlor", "<Snug>")
+  tab.click("Midnight")
+  tab.click("Save the picture")
+  [file] = tab.downloads() else panic("expected one file")
+  svg = file.text()
+  expect file.name == "Cat & Fiddle.svg" and svg.contains(`xmlns="http://www.w3.org/2000/svg"`)
+  expect svg.contains("Cat &amp; Fiddle") and svg.contains("&lt;Snug&gt;")
+  expect svg.split_text("<path").list().size - 1 == tab.count(css(".picture path"))
 }

@@ -8,9 +8,9 @@ import ../scene/scene { compose }
 import ../tale { Tale }
 import ../whereabouts { Hour }
 
-pub view Illustration(tale: Tale, hour: Hour) {
-  live figures = compose(tale.house, tale.brief, hour)
+pub const lettering = "Georgia, 'Liberation Serif', serif"
 
+pub view Illustration(tale: Tale, hour: Hour) {
   <Patterns/>
 
   // The scene's y goes up.
@@ -21,12 +21,12 @@ pub view Illustration(tale: Tale, hour: Hour) {
     stroke-linecap="round"
     stroke-linejoin="round"
   >
-    for i, figure in @figures key i {
+    for i, figure in compose(tale.house, tale.brief, hour) key i {
       <Drawing figure={figure}/>
     }
   </g>
   <g
-    font-family="Georgia, 'Liberation Serif', serif"
+    font-family={lettering}
     font-size="13.5"
     text-anchor="middle"
     fill={Paint.cream.color}

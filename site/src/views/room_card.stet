@@ -37,7 +37,13 @@ view Description(position: Size) {
       <small>{describe.floor_name(room.floor)}</small>
     </hgroup>
     if room.can_lock() {
-      <button class="small" class.locked={room.is_locked} on.click={state.toggle_chosen_lock()}>
+      <button
+        class="small"
+        class.locked={room.is_locked}
+        data-tip="A locked room stays as it is"
+        data-tip-keys="L"
+        on.click={state.toggle_chosen_lock()}
+      >
         <Icon name={if room.is_locked { icons.lock } else { icons.lock_open }}/>
         if room.is_locked { "Unlock" } else { "Lock" }
       </button>

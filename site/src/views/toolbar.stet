@@ -1,6 +1,7 @@
 import icons { Icon }
 import ../state
 import ../whereabouts { Hour }
+import ./poster
 
 pub view Toolbar() {
   <div class="toolbar">
@@ -39,8 +40,21 @@ pub view Toolbar() {
       >
         <Icon name={icons.redo_2}/>
       </button>
+      <button
+        class="ghost icon"
+        aria-label="Save the picture"
+        data-tip="Save the picture"
+        on.click={poster.save()}
+      >
+        <Icon name={icons.download}/>
+      </button>
     </div>
-    <button class="primary rebuild" on.click={state.rebuild()}>
+    <button
+      class="primary rebuild"
+      data-tip="Shuffle all but the locked rooms"
+      data-tip-keys="R"
+      on.click={state.rebuild()}
+    >
       <Icon name={icons.dices}/>"Rebuild"
     </button>
   </div>
