@@ -84,3 +84,10 @@ test "each level of eccentricity puts one more room in a turret" {
   expect house.rooms.count(room => room.floor > 2) == eccentricity
   expect house.stairs.count(stair => stair.is_spiral) == eccentricity
 }
+
+test "a small house keeps its kitchen and dining room beside the stairs" (seed: u32) {
+  rooms = build(Brief(seed, Dials { height: 1 }, [:parlor])).rooms
+  for room in rooms.filter(it => it.kind.use == :essential) {
+    expect room.left == 2 or room.right() == -2
+  }
+}

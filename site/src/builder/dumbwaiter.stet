@@ -34,7 +34,8 @@ pub fn add_dumbwaiter(
 
     cooking = seat_for(kitchen, plot.rooms, shaft.kitchen_floor, shaft.column) else continue
     eating = seat_for(dining_room, plot.rooms, shaft.dining_floor, shaft.column) else continue
-    cost = cooking.cost + eating.cost + distance_between(shaft, ideal)
+    sprawl = overreach(cooking.room, wing) + overreach(eating.room, wing)
+    cost = cooking.cost + eating.cost + distance_between(shaft, ideal) + 2 * sprawl
     options.push(Option { shaft, rooms: [cooking.room, eating.room], cost })
   }
 
@@ -55,6 +56,13 @@ fn shafts_near(ideal: Shaft, previous: Shaft) -> List<Shaft> {
   }
 
   shafts
+}
+
+// How far past the end of the wing a room is pushed. The builder would have to pad the house out to
+// it.
+fn overreach(room: Room, wing: Int) -> Int {
+  reach = max(stairwell.left - room.left, room.right() - stairwell.right)
+  max(0, reach - max(wing, room.width))
 }
 
 // Being on the right floors matters much more than being in the right column.
