@@ -65,9 +65,11 @@ button.locked, button.locked:hover { background: #ffd94a; color: var(--walnut); 
 .room-card .inventory, .room-card small { color: var(--muted-foreground); }
 
 @media (max-width: 56rem) {
-  .workshop { grid-template: "masthead" "toolbar" "stage" min(92vw, 75dvh) "card" "controls" / minmax(0, 1fr); height: auto; }
+  .workshop { grid-template: "masthead" "toolbar" "stage" min(92vw, 50dvh) "card" "controls" / minmax(0, 1fr); height: auto; }
   .toolbar { padding: 0.2rem 0.6rem 0.6rem; justify-content: space-between; }
   .toolbar .title { flex-basis: 55%; }
   .toolbar .segmented, .toolbar .rebuild { order: 1; }
-  .stage { margin: 0 0.6rem; }
+
+  /* The house stays in sight while the dials and the list scroll under it. */
+  .stage { position: sticky; top: 0; z-index: 1; margin: 0 0.6rem; }
 }

@@ -1,5 +1,6 @@
 // The small things that the clutter dial scatters about.
-import ./marks { box, disc, line, oval, shape, slab }
+import ./marks { Mark, box, disc, line, oval, shape, slab }
+import ./paint { Paint }
 import ./piece { Piece }
 
 // These stand on furniture.
@@ -99,3 +100,17 @@ pub const litter: List<Piece> = [
     marks: [line(:oak, 1.0, "M-8 1v14a8 9 0 0 0 16 0V1zM-4 1v14a4 9 0 0 0 8 0V1M0 1v27M-8 13H8")],
   },
 ]
+
+// These tower over the furniture in a hoarder's house.
+pub const heaps: List<Piece> = [
+  Piece { name: "a tower of books", marks: teetering(15, 5, [:red, :straw, :blue, :forest]) },
+  Piece { name: "years of newspapers", marks: teetering(11, 5, [:white, :cream]) },
+  Piece { name: "a tower of hatboxes", marks: teetering(6, 11, [:pink, :water, :cream, :plum]) },
+]
+
+fn teetering(count: Size, thickness: Int, paints: [Paint]) -> List<Mark> {
+  List.filled_by(
+    count,
+    i => box(paints[i % paints.size], i * i % 7 - 11, i * thickness, 18 - i % 3, thickness),
+  )
+}

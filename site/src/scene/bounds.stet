@@ -19,7 +19,7 @@ pub fn Bounds.of(rooms: [Room]) -> Bounds {
 // What the picture shows, which is the house with its roofs and some garden.
 pub fn frame_around(rooms: [Room]) -> Bounds {
   Bounds { left, right, bottom, top } = Bounds.of(rooms)
-  Bounds { left: left - 90, right: right + 90, bottom: bottom - 50, top: top + 165 }
+  Bounds { left: left - 100, right: right + 100, bottom: bottom - 50, top: top + 175 }
 }
 
 pub fn Bounds.width(self) -> Int { @right - @left }

@@ -7,8 +7,11 @@ import ./figure { Figure, floor_y, in_cell }
 const mantel_height = 46
 const stack_height = 104
 
-pub fn chimney(flue: Flue, eccentricity: Level) -> Figure {
-  top = floor_y(flue.top + 1 - flue.bottom) + stack_height
+pub fn chimney(flue: Flue, rooms: [Room], eccentricity: Level) -> Figure {
+  // A chimney that stands against a higher wall goes on up past it.
+  beside = rooms.filter(room => room.spans(flue.column - 1) or room.spans(flue.column + 1))
+  highest = max(flue.top, beside.map(room => room.floor).max() else flue.top)
+  top = floor_y(highest + 1 - flue.bottom) + stack_height
 
   // An eccentric chimney is crooked, once it's clear of the rooms.
   kink = max(0, eccentricity - 1) * (if flue.column % 2 == 0 { 3 } else { -3 })

@@ -1,7 +1,7 @@
 // What goes in a room once its furniture is in: windows, pictures, a light and the clutter.
 import random
 import ../art/hangings
-import ../art/trinkets { litter, ornaments }
+import ../art/trinkets { heaps, litter, ornaments }
 import ../rules/house { House }
 import ../rules/plan { Room }
 import ./figure { edge_x, middle_x }
@@ -62,13 +62,17 @@ pub fn clutter_in(room: Room, furniture: [Placed]) -> List<Placed> {
     placed.push(Placed { piece, x: x + rng.between(-5, 5), is_flipped: rng.chance(0.5) })
   }
 
-  if clutter >= 4 {
-    placed.push(Placed { piece: hangings.cobweb, x: edge_x(room.left) + 4 })
-  }
-
-  if clutter == 5 {
-    placed.push(Placed { piece: hangings.cobweb, x: edge_x(room.right()) - 4, is_flipped: true })
-  }
+  if clutter >= 4 { placed.append(neglected_corner(room, false)) }
+  if clutter == 5 { placed.append(neglected_corner(room, true)) }
 
   placed
+}
+
+fn neglected_corner(room: Room, is_flipped: Bool) -> List<Placed> {
+  (wall, inward) = if is_flipped { (edge_x(room.right()), -1) } else { (edge_x(room.left), 1) }
+  heap = heaps[(Int(room.decor.seed) + 1 + inward) % heaps.size]
+  [
+    Placed { piece: hangings.cobweb, x: wall + 4 * inward, is_flipped },
+    Placed { piece: heap, x: wall + 17 * inward },
+  ]
 }

@@ -1,11 +1,11 @@
 // How each hour lights the scene.
 import random
-import ../art/marks { box, disc, line, shape, slab }
+import ../art/marks { Mark, box, disc, line, shape, slab }
 import ../art/paint { Palette }
 import ../rules/plan { Room }
 import ../whereabouts { Hour }
 import ./bounds { Bounds }
-import ./figure { Figure, edge_x, in_room, room_height }
+import ./figure { Figure, edge_x, in_room, middle_x, room_height }
 import ./grounds { horizon }
 
 // `outdoors` and `indoors` are translucent colors to lay over what has been drawn there.
@@ -13,8 +13,8 @@ pub data Lighting { sky: Literal, outdoors: Literal, indoors: Literal }
 
 pub table lighting_at(hour: Hour) -> Lighting {
   :afternoon => Lighting { sky: "#c5e2e6", outdoors: "none", indoors: "none" }
-  :dinner    => Lighting { sky: "#ffc08f", outdoors: "#6a2a5538", indoors: "#ffb03014" }
-  :midnight  => Lighting { sky: "#27376e", outdoors: "#0e163c85", indoors: "#16205a52" }
+  :dinner    => Lighting { sky: "#ffd09a", outdoors: "#6a2a5538", indoors: "#ffb03014" }
+  :midnight  => Lighting { sky: "#27376e", outdoors: "#0e163c85", indoors: "#101c7838" }
 }
 
 pub fn shade_outdoors(lighting: Lighting) -> Figure {
@@ -24,10 +24,14 @@ pub fn shade_outdoors(lighting: Lighting) -> Figure {
   }
 }
 
+// A fire shines through the shade.
 pub fn shade_room(room: Room, lighting: Lighting) -> Figure {
-  in_room(room, [box(:main, 0, 0, edge_x(room.width), room_height).flat()], Palette {
-    main: lighting.indoors,
-  })
+  var marks: List<Mark> = [box(:main, 0, 0, edge_x(room.width), room_height).flat()]
+  if room.fireplace is some(column) {
+    marks.push(disc(:glow, middle_x(column - room.left), 16, 34).flat())
+  }
+
+  in_room(room, marks, Palette { main: lighting.indoors })
 }
 
 pub fn stars(frame: Bounds) -> Figure {

@@ -44,7 +44,7 @@ fn outdoors(rooms: [Room], dials: Dials, hour: Hour) -> List<Figure> {
 fn structure(house: House, dials: Dials) -> List<Figure> {
   var figures = house.rooms.map(far_wall)
   figures.append(walls(house.rooms))
-  figures.append(house.flues.map(flue => chimney(flue, dials.eccentricity)))
+  figures.append(house.flues.map(flue => chimney(flue, house.rooms, dials.eccentricity)))
   figures.append(house.rooms.filter_map(fireplace))
   figures.extend([dumbwaiter(house.shaft), front_door()])
   figures.append(house.stairs.map(stair => stair_figure(stair, dials.grandeur)))

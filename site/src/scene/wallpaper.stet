@@ -77,9 +77,10 @@ fn papered_wall(room: Room) -> List<Mark> {
   wealth = room.decor.wealth
   var marks: List<Mark> = [coat(:main, width)]
   if wealth == 0 {
-    bare_patch = "M{width - 62} 46h22v5h12v10h-8v10h-18v-5h-14v-10h6z"
+    x = 12 + Int(room.decor.seed) % (width - 49)
+    bare_patch = "M{x} {30 + x % 11 * 5}h22v5h12v10h-8v10h-18v-5h-14v-10h6z"
     marks.extend([shape(:copper, bare_patch).flat(), shape(:bricks, bare_patch).flat()])
-    marks.push(line(:oak, 0.8, "M28 118l6-14l-5-8l9-13m-4 21l9-4"))
+    marks.push(line(:oak, 0.8, "M{width - x} 118l6-14l-5-8l9-13m-4 21l9-4"))
   } else {
     patterns: [Paint; 3] = [:stripes, :sprigs, :trellis]
     marks.push(coat(patterns[Int(room.decor.seed) / 7 % min(wealth, 3)], width))

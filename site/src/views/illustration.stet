@@ -5,6 +5,7 @@ import ../art/patterns { Patterns }
 import ../rules/plan { Room }
 import ../scene/figure { Figure, edge_x, floor_y }
 import ../scene/scene { compose }
+import ../scene/stairs { climbs_leftward }
 import ../tale { Tale }
 import ../whereabouts { Hour }
 
@@ -36,11 +37,17 @@ pub view Illustration(tale: Tale, hour: Hour) {
     paint-order="stroke"
   >
     for i, room in tale.house.rooms key i {
-      <text x={edge_x(room.left + room.right()) / 2} y={12 - floor_y(room.floor)}>
+      <text x={label_x(room)} y={12 - floor_y(room.floor)}>
         {shortened(tale.room_name(room), room)}
       </text>
     }
   </g>
+}
+
+// A name keeps clear of the place where the main stairs come up through its floor.
+fn label_x(room: Room) -> Int {
+  is_crossed = room.kind.use == :stairwell and climbs_leftward(room.floor - 1)
+  edge_x(room.left + room.right()) / 2 + if is_crossed { 52 } else { 0 }
 }
 
 // A room's name is written on the edge of its floor, where about seven letters fit in a cell.

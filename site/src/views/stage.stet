@@ -10,11 +10,10 @@ import ./illustration { Illustration }
 
 pub view Stage() {
   <div class="stage">
-    <Zoomable label="The house" fills={true} wheel_zooms={true} most={12.0}>
+    <Zoomable label="The house" fills={true} wheel_zooms={true} most={20.0}>
       <svg
         class="picture"
         viewBox={frame_around(state.tale.house.rooms).view_box()}
-        preserveAspectRatio="xMidYMax meet"
         role="group"
         aria-label="{state.tale.house_name()}, cut open"
       >
