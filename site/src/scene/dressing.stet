@@ -4,7 +4,7 @@ import ../art/hangings
 import ../art/trinkets { heaps, litter, ornaments }
 import ../rules/house { House }
 import ../rules/plan { Room }
-import ./figure { edge_x, middle_x }
+import ./figure { cell_width, edge_x, middle_x }
 import ./floor_space { Placed, free_columns }
 import ./recipes { hangings_for }
 
@@ -44,7 +44,7 @@ fn light_in(room: Room, furniture: [Placed], house: House) -> List<Placed> {
 }
 
 // Turning up the clutter only adds things. Those that were there stay where they were.
-pub fn clutter_in(room: Room, furniture: [Placed]) -> List<Placed> {
+pub fn clutter_in(room: Room, furniture: [Placed], house: House) -> List<Placed> {
   var rng = random.stream(room.decor.seed, 2)
   var placed = List<Placed>()
   clutter = room.decor.clutter
@@ -65,7 +65,9 @@ pub fn clutter_in(room: Room, furniture: [Placed]) -> List<Placed> {
   if clutter >= 4 { placed.append(neglected_corner(room, false)) }
   if clutter == 5 { placed.append(neglected_corner(room, true)) }
 
-  placed
+  // Nothing is left in the fire, in the shaft or on the stairs.
+  free = free_columns(room, house)
+  placed.filter(it => free.has(it.x.floor_div(cell_width)))
 }
 
 fn neglected_corner(room: Room, is_flipped: Bool) -> List<Placed> {

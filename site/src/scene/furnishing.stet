@@ -13,7 +13,7 @@ import ../art/piece { Piece }
 // Everything in the room, from the back to the front.
 pub fn furnish(room: Room, house: House) -> List<Placed> {
   furniture = furniture_in(room, house)
-  hangings_in(room, furniture, house) + furniture + clutter_in(room, furniture)
+  hangings_in(room, furniture, house) + furniture + clutter_in(room, furniture, house)
 }
 
 fn furniture_in(room: Room, house: House) -> List<Placed> {

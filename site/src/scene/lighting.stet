@@ -24,14 +24,14 @@ pub fn shade_outdoors(lighting: Lighting) -> Figure {
   }
 }
 
-// A fire shines through the shade.
-pub fn shade_room(room: Room, lighting: Lighting) -> Figure {
+// At night, a fire shines through the shade.
+pub fn shade_room(room: Room, hour: Hour) -> Figure {
   var marks: List<Mark> = [box(:main, 0, 0, edge_x(room.width), room_height).flat()]
-  if room.fireplace is some(column) {
+  if hour == :midnight and room.fireplace is some(column) {
     marks.push(disc(:glow, middle_x(column - room.left), 16, 34).flat())
   }
 
-  in_room(room, marks, Palette { main: lighting.indoors })
+  in_room(room, marks, Palette { main: lighting_at(hour).indoors })
 }
 
 pub fn stars(frame: Bounds) -> Figure {

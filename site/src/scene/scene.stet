@@ -19,7 +19,7 @@ import ./walls { walls }
 
 pub fn compose(house: House, brief: Brief, hour: Hour) -> List<Figure> {
   var figures = outdoors(house.rooms, brief.dials, hour)
-  figures.append(structure(house, brief.dials))
+  figures.append(structure(house, brief.dials, hour))
   everyone = whereabouts(house.rooms, brief, hour)
   for i, room in house.rooms {
     residents = everyone.filter(it => it.room == i).map(it => it.resident)
@@ -41,8 +41,8 @@ fn outdoors(rooms: [Room], dials: Dials, hour: Hour) -> List<Figure> {
   figures
 }
 
-fn structure(house: House, dials: Dials) -> List<Figure> {
-  var figures = house.rooms.map(far_wall)
+fn structure(house: House, dials: Dials, hour: Hour) -> List<Figure> {
+  var figures = house.rooms.map(room => far_wall(room, lighting_at(hour).sky))
   figures.append(walls(house.rooms))
   figures.append(house.flues.map(flue => chimney(flue, house.rooms, dials.eccentricity)))
   figures.append(house.rooms.filter_map(fireplace))
@@ -52,14 +52,11 @@ fn structure(house: House, dials: Dials) -> List<Figure> {
 }
 
 fn interior(room: Room, house: House, residents: [Resident], hour: Hour) -> List<Figure> {
-  lighting = lighting_at(hour)
+  sky = lighting_at(hour).sky
   things = furnish(room, house)
-  var figures =
-    things.filter(it => not it.piece.is_table).map(it => figure_of(it, room, lighting.sky))
+  var figures = things.filter(it => not it.piece.is_table).map(it => figure_of(it, room, sky))
   figures.append(residents_in(room, residents, things, hour))
-  figures.append(
-    things.filter(it => it.piece.is_table).map(it => figure_of(it, room, lighting.sky))
-  )
-  figures.push(shade_room(room, lighting))
+  figures.append(things.filter(it => it.piece.is_table).map(it => figure_of(it, room, sky)))
+  figures.push(shade_room(room, hour))
   figures
 }

@@ -37,7 +37,7 @@ pub fn palette_of(room: Room) -> Palette {
   Palette { main: scheme.cloth, accent: scheme.accent, wood: woods[room.decor.wealth] }
 }
 
-pub fn far_wall(room: Room) -> Figure {
+pub fn far_wall(room: Room, sky: Literal) -> Figure {
   width = edge_x(room.width)
   var marks: List<Mark> = match finish_of(room.kind, room.floor < 0) {
     :papered => papered_wall(room)
@@ -55,7 +55,7 @@ pub fn far_wall(room: Room) -> Figure {
   marks.push(shape(:shadow, "M0 0h11V{room_height - 9}H{width}v9H0z").flat())
   scheme = scheme_of(room)
   paper = if room.decor.wealth >= 2 { scheme.rich } else { scheme.faded }
-  in_room(room, marks, Palette { ..palette_of(room), main: paper })
+  in_room(room, marks, Palette { ..palette_of(room), main: paper, sky })
 }
 
 fn coat(paint: Paint, width: Int) -> Mark { box(paint, 0, 0, width, room_height).flat() }
