@@ -41,7 +41,7 @@ pub fn garden(rooms: [Room], grandeur: Int) -> List<Figure> {
     Figure { marks: tree, x: ground_floor.right + 200, y: lawn, scale: 0.75, is_flipped: true },
     Figure { marks: ornament, x: ground_floor.right + 56, y: lawn },
     Figure { marks: burrow, x: cellar.left - 76, y: -84 },
-    Figure { marks: fossil, x: cellar.right + 84, y: -120 },
+    Figure { marks: fossil, x: cellar.right + 56, y: -120, scale: 0.8 },
   ]
 }
 

@@ -1,20 +1,23 @@
 // Stands the residents in their rooms, or puts them to bed.
 import ../art/people { colors_of, likeness, sleeper }
 import ../household { Resident }
+import ../rules/house { House }
 import ../rules/plan { Room }
 import ../whereabouts { Hour, is_asleep }
-import ./figure { Figure, edge_x, floor_y, middle_x }
-import ./floor_space { Placed }
+import ./figure { Figure, cell_width, edge_x, floor_y }
+import ./floor_space { Placed, free_columns }
 
 // At this distance, a family of ten just fits into the smallest dining room.
 const elbow_room = 18
 
 pub fn residents_in(
   room: Room,
+  house: House,
   residents: [Resident],
   things: [Placed],
   hour: Hour,
 ) -> List<Figure> {
+  free = free_columns(room, house)
   pillows = things.flat_map(pillows_of)
   middle = edge_x(room.left + room.right()) / 2
   var figures = List<Figure>(), standing = List<Int>(), sleepers = 0
@@ -30,7 +33,10 @@ pub fn residents_in(
       figures.push(Figure { ..figure, marks: sleeper, x, y: figure.y + y })
       sleepers += 1
     } else {
-      x = place_to_stand(room, things, standing)
+      x = spots_in(room)
+        .sorted_by(
+          spot => (standing.has(spot), awkwardness(spot, resident, things, standing, free))
+        )[0]
       figures.push(Figure { ..figure, x, is_flipped: x > middle, scale: stature(resident) })
       standing.push(x)
     }
@@ -50,23 +56,22 @@ fn pillows_of(bed: Placed) -> List<(Int, Int)> {
   bed.piece.pillows.map(((x, y)) => (if bed.is_flipped { bed.x - x } else { bed.x + x }, y))
 }
 
-fn place_to_stand(room: Room, things: [Placed], others: [Int]) -> Int {
-  count = edge_x(room.width) / elbow_room - 1
-  spots = List.filled_by(count, i => edge_x(room.left) + elbow_room * (i + 1))
-  spots.sorted_by(x => (others.has(x), awkwardness(x, room, things, others)))[0]
+// Every spot where someone could stand.
+fn spots_in(room: Room) -> List<Int> {
+  List.filled_by(edge_x(room.width) / elbow_room - 1, i => edge_x(room.left) + elbow_room * (i + 1))
 }
 
 // People gather behind a dining table. Elsewhere they try not to hide the furniture or each other.
-fn awkwardness(x: Int, room: Room, things: [Placed], others: [Int]) -> Int {
-  if things.first_where(it => it.piece.is_table) is some(dining_table) {
+fn awkwardness(x: Int, resident: Resident, things: [Placed], others: [Int], free: [Int]) -> Int {
+  if resident.station != :creature
+      and things.first_where(it => it.piece.is_table) is some(dining_table) {
     return (dining_table.x - x).abs()
   }
 
-  fire = if room.fireplace is some(column) { overlap(x, middle_x(column), 36) } else { 0 }
-  walls = overlap(x, edge_x(room.left), 40) + overlap(x, edge_x(room.right()), 40)
+  fixtures = [x - 20, x, x + 20].count(side => not free.has(side.floor_div(cell_width)))
   furniture =
     things.filter(it => it.piece.width > 20).sum(it => overlap(x, it.x, it.piece.width / 2 + 8))
-  fire + walls + furniture + 4 * others.sum(other => overlap(x, other, 44))
+  14 * fixtures + furniture + 4 * others.sum(other => overlap(x, other, 44))
 }
 
 fn overlap(x: Int, center: Int, reach: Int) -> Int { max(0, reach - (x - center).abs()) }

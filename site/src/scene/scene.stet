@@ -55,7 +55,7 @@ fn interior(room: Room, house: House, residents: [Resident], hour: Hour) -> List
   sky = lighting_at(hour).sky
   things = furnish(room, house)
   var figures = things.filter(it => not it.piece.is_table).map(it => figure_of(it, room, sky))
-  figures.append(residents_in(room, residents, things, hour))
+  figures.append(residents_in(room, house, residents, things, hour))
   figures.append(things.filter(it => it.piece.is_table).map(it => figure_of(it, room, sky)))
   figures.push(shade_room(room, hour))
   figures
