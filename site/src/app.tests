@@ -68,3 +68,42 @@ test "the saved picture is the one on the page, with its names escaped" {
   expect svg.contains("Cat &amp; Fiddle") and svg.contains("&lt;Snug&gt;")
   expect svg.split_text("<path").list().size - 1 == tab.count(css(".picture path"))
 }
+
+test "one drag of a dial is one step to undo" {
+  tab = open_tab("/")
+  width = tab.bounding_box("Height").width
+  for drag in [[0.5, 0.75, 0.98], [0.5, 0.25, 0.02]] {
+    tab.point_at("Height", width * drag[0], 40.0)
+    tab.pointer_down()
+    for share in drag { tab.point_at("Height", width * share, 40.0) }
+    tab.pointer_up()
+  }
+
+  expect tab.value("Height") == "0"
+  tab.click("Undo")
+  expect tab.value("Height") == "5"
+  tab.click("Undo")
+  expect tab.value("Height") == "2" and tab.is_disabled("Undo")
+}
+
+test "turning a dial back brings the same house back" {
+  tab = open_tab("/")
+  first = labels(tab)
+  tab.type("Wealth", "5")
+  expect labels(tab) != first
+  tab.type("Wealth", "3")
+  expect labels(tab) == first
+}
+
+test "the page fits a phone" {
+  tab = open_tab("/")
+  tab.resize(360, 740)
+  tab.type("Rename Library", "W".repeat(40))
+  tab.click("Find Library")
+  expect not tab.overflows_horizontally(css("html"))
+}
+
+test "nothing panics when someone clicks at random" {
+  set_time_limit(180s)
+  open_tab("/").run_random_steps(40)
+}

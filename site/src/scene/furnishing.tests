@@ -1,5 +1,5 @@
 import ../brief { Brief, Dials }
-import ../builder/builder { build }
+import ../builder/builder { build, rebuild }
 import ../rules/kinds { Kind }
 
 test "each room that was asked for has the piece that shows its purpose" (
@@ -35,5 +35,15 @@ test "furniture stays between its room's walls" (seed: u32, dials: Dials, kinds:
       half = placed.piece.width / 2
       expect edge_x(room.left) <= placed.x - half and placed.x + half <= edge_x(room.right())
     }
+  }
+}
+
+test "a locked room keeps its furniture" (seed: u32, dials: Dials, new_dials: Dials) {
+  var before = build(Brief(seed, dials, [:parlor, :study, :studio]))
+  for position in 0..before.rooms.size by 3 { before.toggle_lock(position) }
+
+  after = rebuild(before, Brief(seed +% 1, new_dials, [:parlor, :study, :studio]))
+  for room in before.rooms.filter(it => it.is_locked) {
+    expect furniture_in(room, after) == furniture_in(room, before)
   }
 }

@@ -3,7 +3,7 @@ import extra/zoomable { Zoomable }
 import ../scene/bounds { frame_around }
 import ../describe { floor_name }
 import ../rules/plan { Room }
-import ../scene/figure { edge_x, floor_y, room_height }
+import ../scene/figure { edge_x, floor_y, room_height, storey_height }
 import ../scene/trail { trail_to }
 import ../state
 import ./illustration { Illustration }
@@ -27,6 +27,7 @@ pub view Stage() {
   </div>
 }
 
+// It covers the room's floor too, where its name is written.
 view RoomButton(room: Room, position: Size) {
   live is_chosen = state.chosen == position
   live lock_note = if room.is_locked { ", locked" } else { "" }
@@ -36,7 +37,7 @@ view RoomButton(room: Room, position: Size) {
       class="room"
       class.locked={room.is_locked}
       width={edge_x(room.width)}
-      height={room_height}
+      height={storey_height}
       role="button"
       tabindex="0"
       aria-label="{state.tale.room_name(room)}, {floor_name(room.floor)}{@lock_note}"
