@@ -50,7 +50,12 @@ pub fn Room.is_for_show(self) -> Bool {
 
 pub fn Room.spans(self, column: Int) -> Bool { @left <= column < @right() }
 
-pub fn Room.has_cell(self, floor: Int, column: Int) -> Bool { @floor == floor and @spans(column) }
+pub fn Room.has_cell(self, floor: Int, column: Int) -> Bool {
+  // The rules are all stated in cells, so this says just which ones a room has.
+  claim result == (floor == @floor and 0 <= column - @left < @width)
+
+  @floor == floor and @spans(column)
+}
 
 pub fn Room.overlaps(self, other: Room) -> Bool {
   @floor == other.floor and @left < other.right() and other.left < @right()

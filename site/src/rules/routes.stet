@@ -5,6 +5,20 @@ import ./plan { Room, Stair, door_column, room_at }
 pub type Route = List<Size>
 
 pub fn are_joined(a: Room, b: Room, stairs: [Stair]) -> Bool {
+  // Nobody jumps a gap or skips a floor. Two rooms that are joined share a wall, or else a ceiling
+  // with a stair through it.
+  claim if result and a.floor == b.floor {
+    a.left + a.width == b.left or b.left + b.width == a.left
+  }
+
+  claim if result and a.floor != b.floor {
+    (a.floor - b.floor).abs() == 1
+      and (any stair in stairs {
+        stair.floor == min(a.floor, b.floor)
+          and max(a.left, b.left) <= stair.column < min(a.left + a.width, b.left + b.width)
+      })
+  }
+
   a.is_beside(b) or stairs.any(stair => stair.climbs(a, b) or stair.climbs(b, a))
 }
 
