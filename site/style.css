@@ -25,16 +25,39 @@
 .masthead h1 { margin: 0; font-size: 1.65rem; line-height: 1.15; color: var(--walnut); }
 .masthead p { margin: 0; font-size: 0.8rem; color: var(--muted-foreground); }
 
-.controls { grid-area: controls; display: grid; gap: 0.6rem; align-content: start; padding: 0.5rem 1.1rem 1rem; overflow-y: auto; }
+.controls {
+  grid-area: controls;
+  display: grid;
+  gap: 0.6rem;
+  align-content: start;
+  padding: 0.5rem 1.1rem 1rem;
+  overflow-y: auto;
+}
 
-.toolbar { grid-area: toolbar; display: flex; flex-wrap: wrap; align-items: center; gap: 0.5rem 0.75rem; padding: 0.5rem 0.9rem 0.5rem 0; }
+.toolbar {
+  grid-area: toolbar;
+  display: flex;
+  flex-wrap: wrap;
+  align-items: center;
+  gap: 0.5rem 0.75rem;
+  padding: 0.5rem 0.9rem 0.5rem 0;
+}
+
 .toolbar .title { flex: 1 1 11rem; width: 0; font: italic 1.45rem var(--font-heading); }
 .toolbar .actions { display: flex; }
 
 /* A quiet field reads as plain text until it's pointed at. */
 input.quiet:not(:hover, :focus) { border-color: transparent; background: none; box-shadow: none; }
 
-.stage { grid-area: stage; min-height: 0; margin: 0 0.9rem 0.9rem 0; overflow: hidden; border: 2px solid var(--walnut); border-radius: 0.6rem; }
+.stage {
+  grid-area: stage;
+  min-height: 0;
+  margin: 0 0.9rem 0.9rem 0;
+  overflow: hidden;
+  border: 2px solid var(--walnut);
+  border-radius: 0.6rem;
+}
+
 .stage .picture { display: block; width: 100%; height: 100%; overflow: visible; }
 
 .notebook [role="tabpanel"] { padding-top: 0.6rem; }
@@ -42,21 +65,64 @@ input.quiet:not(:hover, :focus) { border-color: transparent; background: none; b
 .aside { margin: 0.5rem 0 0; font-size: 0.8rem; color: var(--muted-foreground); }
 
 .entries { margin: 0.3rem 0 0; padding: 0; list-style: none; outline: none; }
-.entries li { display: flex; align-items: center; gap: 0.2rem; border-bottom: 1px solid var(--rule); }
+
+.entries li {
+  display: flex;
+  align-items: center;
+  gap: 0.2rem;
+  border-bottom: 1px solid var(--rule);
+}
+
 .entries label { flex: 1; gap: 0; min-width: 0; padding-bottom: 0.25rem; }
-.entries input { flex: 1; min-width: 0; min-height: 0; height: 2rem; padding: 0 0.4rem; font: 1.05rem var(--font-heading); }
+
+.entries input {
+  flex: 1;
+  min-width: 0;
+  min-height: 0;
+  height: 2rem;
+  padding: 0 0.4rem;
+  font: 1.05rem var(--font-heading);
+}
+
 .entries input:not(:focus)::placeholder { color: var(--foreground); opacity: 1; }
 .entries small { padding-inline: 0.45rem; font-size: 0.75rem; color: var(--muted-foreground); }
 .residents input { height: 1.6rem; }
-.residents .place { max-width: 50%; font-size: 0.85rem; text-align: end; white-space: normal; overflow-wrap: anywhere; }
-.examples button { display: grid; flex: 1; justify-content: start; padding-block: 0.5rem; text-align: start; }
+
+.residents .place {
+  max-width: 50%;
+  font-size: 0.85rem;
+  text-align: end;
+  white-space: normal;
+  overflow-wrap: anywhere;
+}
+
+.examples button {
+  display: grid;
+  flex: 1;
+  justify-content: start;
+  padding-block: 0.5rem;
+  text-align: start;
+}
+
 .examples button:hover { background: #fffaf0; }
 .examples strong { padding-inline: 0.45rem; font: italic 1.1rem var(--font-heading); }
 
 .entries li.chosen { background: #ffd94a38; }
 button.locked, button.locked:hover { background: #ffd94a; color: var(--walnut); }
 
-.room-card { grid-area: card; max-height: 38dvh; margin: 0.4rem 0.9rem 0.9rem; padding: 0.65rem 0.8rem; overflow-y: auto; overflow-wrap: anywhere; border: 1px solid var(--brass); border-radius: 0.6rem; background: #fffdf6; outline: none; }
+.room-card {
+  grid-area: card;
+  max-height: 38dvh;
+  margin: 0.4rem 0.9rem 0.9rem;
+  padding: 0.65rem 0.8rem;
+  overflow-y: auto;
+  overflow-wrap: anywhere;
+  border: 1px solid var(--brass);
+  border-radius: 0.6rem;
+  background: #fffdf6;
+  outline: none;
+}
+
 .room-card header { display: flex; align-items: center; gap: 0.3rem; }
 .room-card header > :first-child { flex: 1; margin: 0; }
 .room-card h2 { margin: 0; font: bold 1.35rem/1.1 var(--font-heading); }
@@ -65,7 +131,11 @@ button.locked, button.locked:hover { background: #ffd94a; color: var(--walnut); 
 .room-card .inventory, .room-card small { color: var(--muted-foreground); }
 
 @media (max-width: 56rem) {
-  .workshop { grid-template: "masthead" "toolbar" "stage" min(92vw, 50dvh) "card" "controls" / minmax(0, 1fr); height: auto; }
+  .workshop {
+    grid-template: "masthead" "toolbar" "stage" min(92vw, 50dvh) "card" "controls" / minmax(0, 1fr);
+    height: auto;
+  }
+
   .toolbar { padding: 0.2rem 0.6rem 0.6rem; justify-content: space-between; }
   .toolbar .title { flex-basis: 55%; }
   .toolbar .segmented, .toolbar .rebuild { order: 1; }

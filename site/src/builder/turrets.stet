@@ -1,6 +1,6 @@
 // Turrets stand on the top floor, away from the main stairs, so they have spiral stairs of their
 // own.
-import ../rules/plan { Plan, Room, Shaft, Stair, is_indoors, room_at, top_floor }
+import ../rules/plan { Column, Plan, Room, Shaft, Stair, is_indoors, room_at, top_floor }
 import ./clearance { is_taken, leaves_space }
 import ./orders { Order }
 import ./plot { Plot }
@@ -106,7 +106,7 @@ fn add_stair(edit plan: Plan, stair: Stair) {
 }
 
 // How much a stair in this column would be in the room's way.
-fn nuisance(column: Int, room: Room, plan: Plan) -> Int {
+fn nuisance(column: Column, room: Room, plan: Plan) -> Int {
   if room.aisles.has(column) { return 0 }
   if plan.stairs.any(stair => stair.column == column and stair.touches(room)) { return 1 }
   if is_taken(column, room, plan) { return 100 }

@@ -2,7 +2,7 @@
 import random { Rng }
 import ../art/piece { Piece }
 import ../rules/house { House }
-import ../rules/plan { Room, Stair, door_column }
+import ../rules/plan { Column, Room, Stair, door_column }
 import ./figure { edge_x }
 import ./stairs { climbs_leftward }
 
@@ -15,7 +15,7 @@ pub fn free_columns(room: Room, house: House) -> List<Int> {
   List.filled_by(room.width, i => room.left + i).filter(column => not is_taken(column, room, house))
 }
 
-fn is_taken(column: Int, room: Room, house: House) -> Bool {
+fn is_taken(column: Column, room: Room, house: House) -> Bool {
   room.fireplace == column
     or room.aisles.has(column)
     or (house.shaft.crosses(room) and house.shaft.column == column)

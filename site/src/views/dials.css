@@ -1,8 +1,26 @@
 .dials { display: grid; grid-template-columns: repeat(3, 1fr); gap: 0.4rem 0.5rem; }
-.dial { position: relative; display: grid; justify-items: center; padding: 0.2rem 0; border-radius: var(--radius); }
+
+.dial {
+  position: relative;
+  display: grid;
+  justify-items: center;
+  padding: 0.2rem 0;
+  border-radius: var(--radius);
+}
+
 .dial:has(:focus-visible) { outline: 2px solid var(--primary); }
 svg { width: 5.2rem; }
-input { position: absolute; inset: 0; width: 100%; height: 100%; margin: 0; opacity: 0; cursor: ew-resize; touch-action: pan-y; }
+
+input {
+  position: absolute;
+  inset: 0;
+  width: 100%;
+  height: 100%;
+  margin: 0;
+  opacity: 0;
+  cursor: ew-resize;
+  touch-action: pan-y;
+}
 
 .face { fill: #fffdf6; stroke: var(--brass); stroke-width: 3; stroke-linejoin: round; }
 .dial:hover .face { fill: #fff3cf; }
@@ -11,5 +29,11 @@ input { position: absolute; inset: 0; width: 100%; height: 100%; margin: 0; opac
 .needle { fill: var(--walnut); transition: rotate 0.18s ease-out; }
 .hub { fill: var(--brass); stroke: var(--walnut); }
 
-.name { font-size: 0.68rem; letter-spacing: 0.08em; text-transform: uppercase; color: var(--muted-foreground); }
+.name {
+  font-size: 0.68rem;
+  letter-spacing: 0.08em;
+  text-transform: uppercase;
+  color: var(--muted-foreground);
+}
+
 .reading { font: italic 1.02rem/1.15 var(--font-heading); }

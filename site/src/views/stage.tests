@@ -5,7 +5,7 @@ import ../helpers { drawn, room }
 with test_tabs
 
 fn boxes(tab: BrowserTab, name: Str) -> List<BoundingBox> {
-  tab.bounding_boxes(css("[data-name='{name}']"))
+  if drawn(tab, name) == 0 { [] } else { tab.bounding_boxes(css("[data-name='{name}']")) }
 }
 
 fn middle(box: BoundingBox) -> F64 { box.x + box.width / 2.0 }
@@ -24,7 +24,9 @@ fn expect_sound_picture(tab: BrowserTab) {
     above = rooms.filter(it => spans(it, middle(fire)))
     expect rooms.count(it => stands_in(fire, it)) == 1
     expect flues.any(
-      flue => flue.overlaps(fire) and spans(flue, middle(fire)) and above.all(it => flue.y < it.y)
+      flue => flue.overlaps(fire)
+        and spans(flue, middle(fire))
+        and above.all(it => flue.y < it.y - it.height / 2.0)
     )
   }
 
@@ -33,6 +35,13 @@ fn expect_sound_picture(tab: BrowserTab) {
     served = tab.bounding_box(room(title))
     expect spans(served, middle(shaft))
       and shaft.y < served.y + served.height / 2.0 < shaft.y + shaft.height
+  }
+
+  // A stair has its foot in one room, and the top of its rail in another.
+  for stair in boxes(tab, "a spiral stair") + boxes(tab, "a flight of stairs") {
+    foot = BoundingBox { ..stair, y: stair.y + stair.height * 0.8, height: 0.0 }
+    head = BoundingBox { ..stair, height: 0.0 }
+    expect rooms.count(it => stands_in(foot, it) or stands_in(head, it)) == 2
   }
 
   // There's one way into each room but the hall.
