@@ -2,10 +2,10 @@ import site
 import widgets/toasts
 import widgets/tooltips
 import ./views/dials { DialBoard }
-import ./views/notebook { Notebook }
-import ./views/room_card { RoomCard }
 import ./views/keys
+import ./views/notebook { Notebook }
 import ./views/poster { PosterPress }
+import ./views/room_card { RoomCard }
 import ./views/stage { Stage }
 import ./views/toolbar { Toolbar }
 

@@ -2,14 +2,14 @@
 import storage
 import extra/undo
 import widgets/toasts
-import ./saved { Saved }
 import ./brief { Dial }
 import ./examples { Example }
-import ./rules/plan { Level, Room }
-import ./tale { Tale }
-import ./whereabouts { Hour, whereabouts }
 import ./household { Resident }
 import ./rules/kinds { Kind }
+import ./rules/plan { Level, Room }
+import ./saved { Saved }
+import ./tale { Tale }
+import ./whereabouts { Hour, whereabouts }
 
 // The changes of one drag, or of one burst of typing, are undone together.
 type Gesture = turning(Dial) | naming_house | naming_room(id: Int) | naming_resident(Resident)

@@ -2,8 +2,8 @@
 import ./brief { Brief, Dial }
 import ./builder/builder { build, rebuild }
 import ./household { Resident }
-import ./rules/kinds { Kind }
 import ./rules/house { House }
+import ./rules/kinds { Kind }
 import ./rules/plan { Level, Room }
 
 pub data Tale { title: Text, brief: Brief, house: House, names: Map<Resident, Text> = Map() }

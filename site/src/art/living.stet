@@ -1,5 +1,5 @@
 // Furniture for sitting, eating and reading.
-import ./marks { Mark, box, disc, line, oval, row, shape, slab }
+import ./marks { Mark, box, disc, line, row, shape, slab }
 import ./paint { Paint }
 import ./piece { Piece }
 

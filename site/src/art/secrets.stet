@@ -1,5 +1,5 @@
 // Armor, treasure, tombs, and the things that turn up in an eccentric house.
-import ./marks { box, disc, line, oval, row, shape, slab }
+import ./marks { disc, line, oval, row, shape, slab }
 import ./piece { Piece }
 
 pub const armor = Piece {

@@ -1,5 +1,5 @@
 // Furniture for the kitchen, the cellars and the store rooms.
-import ./marks { box, disc, line, oval, row, shape, slab }
+import ./marks { box, disc, line, row, shape, slab }
 import ./piece { Piece }
 
 pub const kitchen_table = Piece {

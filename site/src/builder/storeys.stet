@@ -1,9 +1,9 @@
 // Shares the rooms out among the cellar and the main floors, and gives each floor its outline.
+import ../rules/plan { Shaft }
 import ./floors { fill_floor }
 import ./orders { Order }
 import ./plot { Plot }
 import ./stairwell
-import ../rules/plan { Shaft }
 
 // The columns from `left` up to `right`.
 data Reach { left: Int, right: Int }

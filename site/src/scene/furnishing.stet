@@ -1,5 +1,7 @@
 // Furnishes a room according to its purpose.
 import random
+import ../art/paint { Palette }
+import ../art/piece { Piece }
 import ../rules/house { House }
 import ../rules/plan { Room }
 import ./dressing { clutter_in, hangings_in }
@@ -7,8 +9,6 @@ import ./figure { Figure, edge_x, floor_y }
 import ./floor_space { Placed, arrange, free_columns }
 import ./recipes { furniture_for, luxuries, oddities }
 import ./wallpaper { palette_of }
-import ../art/paint { Palette }
-import ../art/piece { Piece }
 
 // Everything in the room, from the back to the front.
 pub fn furnish(room: Room, house: House) -> List<Placed> {

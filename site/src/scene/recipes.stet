@@ -2,8 +2,8 @@
 import ../art/hangings
 import ../art/living
 import ../art/pastimes
-import ../art/secrets
 import ../art/piece { Piece }
+import ../art/secrets
 import ../art/service
 import ../art/sleeping
 import ../rules/plan { Room }

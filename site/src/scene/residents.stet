@@ -33,10 +33,9 @@ pub fn residents_in(
       figures.push(Figure { ..figure, marks: sleeper, x, y: figure.y + y })
       sleepers += 1
     } else {
-      x = spots_in(room)
-        .sorted_by(
-          spot => (standing.has(spot), awkwardness(spot, resident, things, standing, free))
-        )[0]
+      var spots = spots_in(room)
+      spots.sort_by(it => (standing.has(it), awkwardness(it, resident, things, standing, free)))
+      x = spots[0]
       figures.push(Figure { ..figure, x, is_flipped: x > middle, scale: stature(resident) })
       standing.push(x)
     }

@@ -1,8 +1,8 @@
 // The picture of the house, in which to zoom and to choose a room.
 import extra/zoomable { Zoomable }
-import ../scene/bounds { frame_around }
 import ../describe { floor_name }
 import ../rules/plan { Room }
+import ../scene/bounds { frame_around }
 import ../scene/figure { edge_x, floor_y, room_height, storey_height }
 import ../scene/trail { trail_to }
 import ../state
