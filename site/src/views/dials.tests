@@ -1,0 +1,50 @@
+// The dials share a column with the notebook. These tests measure that column in the browser.
+import test_tabs { BrowserTab, css, open_tab, role }
+import ../helpers { add_room, fits_across }
+
+with test_tabs
+
+fn expect_whole_controls(tab: BrowserTab) {
+  column = tab.bounding_box(css(".controls"))
+  for control in tab.bounding_boxes(css(".controls :is(.dial, button, input, small)")) {
+    expect fits_across(control, column)
+  }
+
+  expect not tab.overflows_horizontally(css("html, .controls, .dial, .entries li, .room-card"))
+}
+
+fn type_and_expect_steady_controls(tab: BrowserTab, field: Str, text: Str) {
+  tab.focus(field)  // This may scroll to the field.
+  dials = tab.bounding_boxes(css(".dial"))
+  tab.type(field, text)
+  expect_whole_controls(tab)
+  expect tab.bounding_boxes(css(".dial")) == dials
+}
+
+test "naming a room leaves the controls whole, and its row still gives its kind" {
+  tab = open_tab("/")
+  tab.resize(each(1280, 390, 320), 800)
+  expect_whole_controls(tab)
+  type_and_expect_steady_controls(tab, "Rename Conservatory", "Orangery")
+  expect tab.texts(css(".entries small")) == ["Conservatory"]
+  expect tab.count(css(".dial")) == 6 and tab.count(css(".entries button")) == 7 * 3
+}
+
+test "the longest name leaves the controls whole, on the Residents tab too" {
+  set_time_limit(120s)
+  tab = open_tab("/")
+  tab.resize(each(1280, 390, 320), 800)
+  add_room(tab, "Servants’ room")
+  type_and_expect_steady_controls(tab, "Rename Servants’ room", "W".repeat(40))
+  tab.click(role(:tab, "Residents"))
+  tab.click("Midnight")
+  expect tab.texts(css(".place")).has("W".repeat(40))
+  expect_whole_controls(tab)
+}
+
+test "naming the chosen room doesn't move the dials, though its card has more to say" {
+  tab = open_tab("/")
+  tab.resize(390, 1200)
+  tab.click("Find Library")
+  type_and_expect_steady_controls(tab, "Rename Library", "Madame Wormwood’s morning room")
+}
