@@ -1,6 +1,6 @@
 // The dials share a column with the notebook. These tests measure that column in the browser.
-import test_tabs { BrowserTab, css, open_tab, role }
-import ../helpers { add_room, fits_across }
+import test_tabs { BrowserTab, css, open_blank_tab, open_tab, role }
+import ../helpers { AnyName, add_room, fits_across }
 
 with test_tabs
 
@@ -47,4 +47,32 @@ test "naming the chosen room doesn't move the dials, though its card has more to
   tab.resize(390, 1200)
   tab.click("Find Library")
   type_and_expect_steady_controls(tab, "Rename Library", "Madame Wormwood’s morning room")
+}
+
+type WindowWidth = Int where 320 <= it <= 2000
+
+test "no typing moves a dial or hides a control, in any window" (
+  width: WindowWidth,
+  has_touch_screen: Bool,
+  has_chosen_room: Bool,
+  name: AnyName,
+) {
+  set_time_limit(300s)
+  tab = open_blank_tab()
+  if has_touch_screen { tab.add_touch_screen() }
+  tab.resize(width, 800)
+  tab.visit("/")
+  if has_chosen_room { tab.press_in("Find Library", "enter") }
+
+  // The library's card names the library, the conservatory and Cordelia.
+  for (section, fields) in [
+    ("Rooms", ["Rename Library", "Rename Conservatory"]),
+    ("Residents", ["Rename Cordelia", "Name of the house"]),
+  ] {
+    tab.press_in(role(:tab, section), "enter")
+    height = tab.bounding_box(css(".controls")).height
+    for field in fields { type_and_expect_steady_controls(tab, field, name.text()) }
+
+    expect tab.bounding_box(css(".controls")).height >= height
+  }
 }
