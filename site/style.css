@@ -28,6 +28,7 @@
 .controls {
   grid-area: controls;
   display: grid;
+  grid-template-columns: minmax(0, 1fr);
   gap: 0.6rem;
   align-content: start;
   padding: 0.5rem 1.1rem 1rem;
@@ -123,7 +124,11 @@ button.locked, button.locked:hover { background: #ffd94a; color: var(--walnut); 
   outline: none;
 }
 
+/* It quotes names as they're typed, and would push the controls about if it grew with them. */
+.room-card:has(h2) { height: 15.5rem; }
+
 .room-card header { display: flex; align-items: center; gap: 0.3rem; }
+.room-card header:has(h2) { align-items: start; }
 .room-card header > :first-child { flex: 1; margin: 0; }
 .room-card h2 { margin: 0; font: bold 1.35rem/1.1 var(--font-heading); }
 .room-card p { margin: 0.35rem 0 0; font: 0.97rem/1.3 var(--font-heading); }

@@ -1,4 +1,5 @@
 // Steps and questions that the page tests share.
+import random { Rng }
 import test_tabs { BoundingBox, BrowserTab, css, role }
 import unicode
 
@@ -23,12 +24,7 @@ const syllables: [Str; 10] = [
   "il", "a  ", "Den ", "THE DOWAGER’S ", "m", "W", "Щи", "غرفة ", "👻", "‱",
 ]
 
-type SyllableNumber = Int where 0 <= it < syllables.size
-type NameLength = Int where 1 <= it <= 40
-
-pub data AnyName { first: SyllableNumber, second: SyllableNumber, length: NameLength }
-
-pub fn AnyName.text(self) -> Text {
-  repeated = "{syllables[@first]}{syllables[@second]}".repeat(@length)
-  unicode.first_graphemes(repeated, @length)
+pub fn any_name(edit rng: Rng) -> Text {
+  word = "{syllables[rng.below(syllables.size)]}{syllables[rng.below(syllables.size)]}"
+  unicode.first_graphemes(word.repeat(40), rng.between(1, 40))
 }

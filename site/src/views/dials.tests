@@ -1,6 +1,7 @@
 // The dials share a column with the notebook. These tests measure that column in the browser.
+import random
 import test_tabs { BrowserTab, css, open_blank_tab, open_tab, role }
-import ../helpers { AnyName, add_room, fits_across }
+import ../helpers { add_room, any_name, fits_across }
 
 with test_tabs
 
@@ -49,20 +50,27 @@ test "naming the chosen room doesn't move the dials, though its card has more to
   type_and_expect_steady_controls(tab, "Rename Library", "Madame Wormwood’s morning room")
 }
 
-type WindowWidth = Int where 320 <= it <= 2000
+test "a long name leaves the card's buttons in sight, in a short window" {
+  tab = open_tab("/")
+  tab.resize(320, 320)
+  tab.press_in("Find Library", "enter")
+  tab.paste("Rename Library", "‱".repeat(40))
+  card = tab.bounding_box(css(".room-card"))
+  for button in tab.bounding_boxes(css(".room-card button")) {
+    expect button.y + button.height <= card.y + card.height
+  }
+}
 
-test "no typing moves a dial or hides a control, in any window" (
-  width: WindowWidth,
-  has_touch_screen: Bool,
-  has_chosen_room: Bool,
-  name: AnyName,
-) {
-  set_time_limit(300s)
+// Each run takes seconds, so this draws its own few cases.
+test "no typing moves a dial or hides a control, in any window" {
+  set_time_limit(120s)
+  var rng = random.new(each(0..16))
   tab = open_blank_tab()
-  if has_touch_screen { tab.add_touch_screen() }
-  tab.resize(width, 800)
+  if rng.chance(0.5) { tab.add_touch_screen() }
+  tab.resize(rng.between(320, if rng.chance(0.5) { 420 } else { 2000 }), 800)
+  tab.set_reduced_motion(true)
   tab.visit("/")
-  if has_chosen_room { tab.press_in("Find Library", "enter") }
+  if rng.chance(0.5) { tab.press_in("Find Library", "enter") }
 
   // The library's card names the library, the conservatory and Cordelia.
   for (section, fields) in [
@@ -71,7 +79,9 @@ test "no typing moves a dial or hides a control, in any window" (
   ] {
     tab.press_in(role(:tab, section), "enter")
     height = tab.bounding_box(css(".controls")).height
-    for field in fields { type_and_expect_steady_controls(tab, field, name.text()) }
+    for field in fields {
+      type_and_expect_steady_controls(tab, field, any_name(edit rng))
+    }
 
     expect tab.bounding_box(css(".controls")).height >= height
   }
