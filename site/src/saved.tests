@@ -1,4 +1,4 @@
-import test_tabs { open_tab, role, wait }
+import test_tabs { BrowserTab, open_blank_tab, open_tab, role, wait }
 import ./helpers { labels }
 
 with test_tabs
@@ -48,4 +48,34 @@ test "the page goes on working when the storage is full" {
   tab.set_storage_full(true)
   tab.type("Height", "5")
   expect labels(tab).count(name => name == "Landing") == 5
+}
+
+// Widow’s End with a crypt locked on its second floor, as an earlier version of the page saved it.
+const crypt_upstairs: Str = embed "old_saves/crypt_upstairs.json"
+
+fn open_saved(save: Str) -> BrowserTab {
+  tab = open_blank_tab()
+  tab.store(:local, "tale", save)
+  tab.visit("/")
+  tab
+}
+
+test "a crypt that was saved upstairs stays there for as long as it's locked" {
+  tab = open_saved(crypt_upstairs)
+  expect labels(tab).join(", ")
+    == "Bedroom, Landing, Parlor, Landing, Crypt, Landing, Workshop, Dining room, Front hall, Box room, Kitchen, Cellar stairs"
+  tab.click("Rebuild")
+  expect tab.is_visible("Crypt, Second floor, locked") and not tab.is_disabled("Undo")
+  tab.click("Lock Crypt")
+  expect tab.is_visible("Crypt, Second floor")
+  tab.click("Rebuild")
+  expect tab.is_visible("Crypt, Cellar")
+}
+
+test "a crypt that was saved upstairs with no lock goes down when the house next regrows" {
+  tab = open_saved(crypt_upstairs.replace(`"is_locked":true`, `"is_locked":false`))
+  tab.type("Clutter", "5")
+  expect tab.is_visible("Crypt, Second floor")
+  tab.type("Grandeur", "1")
+  expect tab.is_visible("Crypt, Cellar")
 }

@@ -91,3 +91,11 @@ test "a small house keeps its kitchen and dining room beside the stairs" (seed: 
     expect room.left == 2 or room.right() == -2
   }
 }
+
+test "a whole list of crypts and wine cellars fits in the cellar" {
+  level = each(0, 3, 5)
+  dials = Dials { wealth: level, eccentricity: level, grandeur: level, height: each(0, 5) }
+  kinds = List.filled(11, Kind.crypt) + List.filled(11, Kind.wine_cellar)
+  cellar = build(Brief(2, dials, kinds)).rooms.filter(room => room.floor == -1)
+  expect cellar.count(room => room.kind is :crypt | :wine_cellar) == 22
+}

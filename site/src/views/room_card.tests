@@ -7,7 +7,8 @@
 //   Library | Conservatory | Front hall    | Museum  | Nook
 //             Kitchen      | Cellar stairs | Laundry | Pantry
 import test_tabs { css, open_tab, role }
-import ../helpers { labels, room }
+import ../brief { Dial }
+import ../helpers { add_room, labels, room }
 
 with test_tabs
 
@@ -87,4 +88,30 @@ test "a locked room can still be removed from the list" {
   expect not labels(tab).has("Library") and tab.count(css(".room-card h2")) == 0
   tab.click("Undo")
   expect tab.is_visible("Library, Ground floor, locked")
+}
+
+test "a listed crypt is in the cellar, even under a tall, thin house" {
+  tab = open_tab("/")
+  tab.click(role(:tab, "Other houses"))
+  tab.click("Open Widow’s End")
+  tab.click(role(:tab, "Rooms"))
+  add_room(tab, "Crypt")
+  tab.type("Height", "3")
+  tab.click("Find Crypt")
+  expect tab.texts(css(".room-card small")) == ["Cellar"]
+}
+
+test "the wine cellar that wealth brings is in the cellar" {
+  tab = open_tab("/")
+  tab.click(role(:tab, "Other houses"))
+  tab.click("Open Nine, Pepper Street")
+  tab.type("Wealth", "4")
+  expect tab.is_visible("Wine cellar, Cellar")
+}
+
+test "the crypt and the wine cellar are in the cellar with every dial at the top" {
+  tab = open_tab("/")
+  for dial in Dial.all { tab.type(dial.title, "5") }
+
+  expect tab.is_visible("Crypt, Cellar") and tab.is_visible("Wine cellar, Cellar")
 }
