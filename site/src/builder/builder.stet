@@ -13,10 +13,22 @@ import ./turrets { add_spiral_stairs, add_turrets, prop_up }
 
 pub data LostRoom {}
 
-pub fn build(brief: Brief) -> House fails Fault { inspect(propose(brief, [], none)) }
+// This isn't a rule of every House, since one that was saved with a crypt upstairs has to open.
+spec fn has_cellars_below_ground(house: House) -> Bool {
+  every room in house.rooms {
+    if room.kind is :crypt | :wine_cellar { room.floor == -1 or room.is_locked }
+  }
+}
+
+pub fn build(brief: Brief) -> House fails Fault {
+  claim if succeeds { has_cellars_below_ground(result) }
+
+  inspect(propose(brief, [], none))
+}
 
 // Builds a new house around the locked rooms of this one.
 pub fn rebuild(before: House, brief: Brief) -> House fails Fault | LostRoom {
+  claim if succeeds { has_cellars_below_ground(result) }
   claim if succeeds {
     every room in before.rooms {
       if room.is_locked { result.rooms.has(room) }

@@ -11,6 +11,9 @@ fn expect_well_built(house: House, brief: Brief) {
 
   expect rooms.count(room => room.kind == :landing) == brief.dials.height
   expect rooms.all(room => room.kind != :kitchen or room.fireplace is not none)
+  for room in rooms.filter(it => it.kind is :crypt | :wine_cellar) {
+    expect room.floor == -1 or room.is_locked
+  }
 
   // No room juts out by more than a column.
   for room in rooms.filter(it => it.floor > 0) {
@@ -56,6 +59,11 @@ fn lock_and_rebuild_at_random(seed: u32, kinds: [Kind]) {
 
 test "a house can be rebuilt around any locks" (seed: u32, kinds: List<Kind>) {
   lock_and_rebuild_at_random(seed, kinds)
+}
+
+test "a list may have any share of crypts and wine cellars" (seed: u32, picks: List<u8>) {
+  kinds = [Kind.crypt, :wine_cellar, :pantry, :study]
+  lock_and_rebuild_at_random(seed, picks.map(pick => kinds[pick % 4]))
 }
 
 test "a dining room in a turret keeps clear of the stairwell, which may grow" {
