@@ -12,6 +12,7 @@ import ./storeys { add_storeys }
 import ./turrets { add_spiral_stairs, add_turrets, prop_up }
 
 pub data LostRoom {}
+pub data CellarUpstairs {}
 
 // This isn't a rule of every House, since one that was saved with a crypt upstairs has to open.
 spec fn has_cellars_below_ground(house: House) -> Bool {
@@ -20,14 +21,14 @@ spec fn has_cellars_below_ground(house: House) -> Bool {
   }
 }
 
-pub fn build(brief: Brief) -> House fails Fault {
+pub fn build(brief: Brief) -> House fails Fault | CellarUpstairs {
   claim if succeeds { has_cellars_below_ground(result) }
 
-  inspect(propose(brief, [], none))
+  approve(propose(brief, [], none))
 }
 
 // Builds a new house around the locked rooms of this one.
-pub fn rebuild(before: House, brief: Brief) -> House fails Fault | LostRoom {
+pub fn rebuild(before: House, brief: Brief) -> House fails Fault | CellarUpstairs | LostRoom {
   claim if succeeds { has_cellars_below_ground(result) }
   claim if succeeds {
     every room in before.rooms {
@@ -38,9 +39,17 @@ pub fn rebuild(before: House, brief: Brief) -> House fails Fault | LostRoom {
   locked = before.rooms.filter(room => room.is_locked)
   if locked.is_empty() { return build(brief) }
 
-  after = inspect(propose(brief, locked, before.shaft))
+  after = approve(propose(brief, locked, before.shaft))
   if not locked.all(room => after.rooms.has(room)) { fail LostRoom {} }
   after
+}
+
+fn approve(take plan: Plan) -> House {
+  if plan.rooms.any(room => room.kind.is_underground() and room.floor >= 0 and not room.is_locked) {
+    fail CellarUpstairs {}
+  }
+
+  inspect(plan)
 }
 
 fn propose(brief: Brief, locked: [Room], previous_shaft: Shaft?) -> Plan {

@@ -35,8 +35,10 @@ fn built_width(plot: Plot, floor: Int) -> Int {
 fn take_cellar(plot: Plot, edit waiting: List<Order>) -> List<Order> {
   share = (total_width(waiting) + 10) / (plot.storeys() + 1) - built_width(plot, -1)
   var cellar = List<Order>()
-  while total_width(cellar) < share {
-    next = waiting.find_where(order => order.kind.loft == 0) else break
+  loop {
+    has_space = total_width(cellar) < share
+    next = waiting.find_where(it => it.kind.is_underground() or (has_space and it.kind.loft == 0))
+      else break
     cellar.push(waiting.remove(next))
   }
 

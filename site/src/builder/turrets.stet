@@ -1,5 +1,6 @@
 // Turrets stand on the top floor, away from the main stairs, so they have spiral stairs of their
 // own.
+import ../rules/kinds { Kind }
 import ../rules/plan { Column, Plan, Room, Shaft, Stair, is_indoors, room_at, top_floor }
 import ./clearance { is_taken, leaves_space }
 import ./orders { Order }
@@ -16,7 +17,7 @@ pub fn add_turrets(edit plot: Plot, edit orders: List<Order>, wing: Int) {
   wanted = min(plot.brief.dials.eccentricity - standing, (orders.size + 1) / 3)
   var chosen = List<Order>()
   while chosen.size < wanted {
-    next = orders.find_last_where(order => order.kind.width <= widest_turret) else break
+    next = find_loftiest(orders, kind => kind.width <= widest_turret) else break
     chosen.insert(0, orders.remove(next))
   }
 
@@ -24,6 +25,11 @@ pub fn add_turrets(edit plot: Plot, edit orders: List<Order>, wing: Int) {
   split = if chosen.size > most_rooms_in_one { chosen.size / 2 } else { 0 }
   add_turret(edit plot, chosen[split..], is_on_left, wing)
   add_turret(edit plot, chosen[..split], not is_on_left, wing)
+}
+
+// The position of the loftiest order that fits, of those that may go in a turret.
+fn find_loftiest(orders: [Order], fits: fn(Kind) -> Bool) -> Size? {
+  orders.find_last_where(order => not order.kind.is_underground() and fits(order.kind))
 }
 
 // A turret that leans needs its full width, since its stairs can't keep to one wall.
@@ -61,8 +67,7 @@ pub fn prop_up(edit plot: Plot, edit orders: List<Order>, shaft: Shaft) {
           and (left == above.left or left == above.right() - 1)
         if may_jut { continue }
 
-        suitable =
-          orders.find_last_where(order => width >= 3 and (order.kind.width - width).abs() <= 1)
+        suitable = find_loftiest(orders, kind => width >= 3 and (kind.width - width).abs() <= 1)
         prop = if suitable is some(i) { orders.remove(i) } else { plot.filler(floor, width) }
         plot.rooms.push(Order { ..prop, width }.built_at(floor, left))
       }

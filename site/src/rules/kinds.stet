@@ -44,3 +44,6 @@ pub table Kind  | title: Str       | use: Use   | width: Int | loft: Int | fire_
   coal_hole     | "Coal hole"      | :filler    | 3          | 0         | none
   nook          | "Nook"           | :filler    | 1          | 5         | none
 }
+
+// These have to be built in the cellar. The others with no loft go there only if it has space.
+pub fn Kind.is_underground(self) -> Bool { self is :crypt | :wine_cellar }
