@@ -1,0 +1,59 @@
+import test_tabs { BrowserTab, css, open_tab }
+import ../examples { Example }
+import ../helpers { add_room, fits_across }
+import ../scene/bounds { frame_around }
+
+with test_tabs
+
+fn expect_names_between_walls(tab: BrowserTab) {
+  (names, rooms) = (tab.bounding_boxes(css(".picture text")), tab.bounding_boxes(css(".room")))
+  expect names.size == rooms.size
+  for i, name in names { expect fits_across(name, rooms[i]) }
+}
+
+// The length that the saved picture gives to the line with these words, in whatever font it's
+// shown.
+fn saved_length(tab: BrowserTab, words: Str) -> F64? {
+  tab.click("Save the picture")
+  file = tab.downloads().last() else panic("nothing was saved")
+  svg = file.text()
+  [line] =
+    svg.split_text("<text").list().filter(it => it.contains(words)) else panic("expected one line")
+  value = try line.cut_text(`textLength="`).1
+  value.cut('"').0.to_float()
+}
+
+test "names in capitals stay in their own rooms, and are whole on their cards" {
+  set_time_limit(120s)
+  names = [
+    ("Library", "MADAME WORMWOOD’S MORNING ROOM"),
+    ("Conservatory", "THE DOWAGER’S WINTER GARDEN"),
+  ]
+  tab = open_tab("/")
+  for (kind, name) in names { tab.paste("Rename {kind}", name) }
+
+  expect_names_between_walls(tab)
+  for (kind, name) in names {
+    // Both rooms are 200 wide, less 4 for each wall.
+    expect saved_length(tab, name.first_bytes(10)) is some(length) and length <= 192.0
+    tab.click("Find {kind}")
+    expect tab.texts(css(".room-card h2")) == [name]
+  }
+}
+
+test "the longest name stays in its own room" {
+  tab = open_tab("/")
+  add_room(tab, "Servants’ room")
+  tab.paste("Rename Servants’ room", "W".repeat(40))
+  for width in [1280, 390, 320] {
+    tab.resize(width, 800)
+    expect_names_between_walls(tab)
+  }
+}
+
+test "the house's name stays on the saved picture" {
+  tab = open_tab("/")
+  tab.type("Name of the house", "W".repeat(40))
+  sheet = frame_around(Example.manor.tale().house.rooms)
+  expect saved_length(tab, "WWW") is some(length) and length <= F64(sheet.width())
+}
