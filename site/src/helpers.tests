@@ -1,6 +1,6 @@
 // Steps and questions that the page tests share.
 import random { Rng }
-import test_tabs { BoundingBox, BrowserTab, css, role }
+import test_tabs { BoundingBox, BrowserTab, css, open_blank_tab, role }
 import unicode
 
 // The names of the rooms in the picture, from the top left.
@@ -13,6 +13,13 @@ pub fn room(title: Str) -> Text { css(".room[aria-label^='{title},']") }
 pub fn add_room(tab: BrowserTab, title: Str) {
   tab.type("Add a room", title)
   tab.click(role(:option, title))
+}
+
+pub fn open_saved(save: Str) -> BrowserTab {
+  tab = open_blank_tab()
+  tab.store(:local, "tale", save)
+  tab.visit("/")
+  tab
 }
 
 pub fn fits_across(thing: BoundingBox, place: BoundingBox) -> Bool {

@@ -1,5 +1,5 @@
-import test_tabs { BrowserTab, open_blank_tab, open_tab, role, wait }
-import ./helpers { labels }
+import test_tabs { open_tab, role, wait }
+import ./helpers { labels, open_saved }
 
 with test_tabs
 
@@ -52,13 +52,6 @@ test "the page goes on working when the storage is full" {
 
 // Widow’s End with a crypt locked on its second floor, as an earlier version of the page saved it.
 const crypt_upstairs: Str = embed "old_saves/crypt_upstairs.json"
-
-fn open_saved(save: Str) -> BrowserTab {
-  tab = open_blank_tab()
-  tab.store(:local, "tale", save)
-  tab.visit("/")
-  tab
-}
 
 test "a crypt that was saved upstairs stays there for as long as it's locked" {
   tab = open_saved(crypt_upstairs)

@@ -1,6 +1,11 @@
+import json
+import random
 import test_tabs { BrowserTab, css, open_tab }
+import ../brief { Brief, Dials }
 import ../examples { Example }
-import ../helpers { add_room, fits_across }
+import ../helpers { add_room, any_name, fits_across, labels, open_saved }
+import ../rules/kinds { Kind }
+import ../saved { Saved }
 import ../scene/bounds { frame_around }
 
 with test_tabs
@@ -56,4 +61,19 @@ test "the house's name stays on the saved picture" {
   tab.type("Name of the house", "W".repeat(40))
   sheet = frame_around(Example.manor.tale().house.rooms)
   expect saved_length(tab, "WWW") is some(length) and length <= F64(sheet.width())
+}
+
+// Each run takes seconds, so this draws its own few cases.
+test "any name stays in its own room, in any house" {
+  set_time_limit(120s)
+  var rng = random.new(each(0..10))
+  dials = Dials { height: rng.below(6), grandeur: rng.below(6), eccentricity: rng.below(6) }
+  var brief = Brief(u32.wrap(rng.next()), dials, Kind.all.filter(_ => rng.chance(0.6)))
+  for edit wish in brief.wishes { wish.name = any_name(edit rng) }
+
+  tab = open_saved(json.encode(Saved.of(Tale("", brief))))
+  expect labels(tab).any(label => label.ends_with("…"))
+  expect_names_between_walls(tab)
+  tab.click("Rebuild")
+  expect_names_between_walls(tab)
 }
