@@ -8,8 +8,10 @@ import ../scene/scene { compose }
 import ../scene/stairs { climbs_leftward }
 import ../tale { Tale }
 import ../whereabouts { Hour }
+import ./lettering { Lettering }
 
-pub const lettering = "Georgia, 'Liberation Serif', serif"
+// A name keeps this far from the middle of each wall, so that its outline clears the wall too.
+const label_margin = 8
 
 pub view Illustration(tale: Tale, hour: Hour) {
   <Patterns/>
@@ -27,9 +29,6 @@ pub view Illustration(tale: Tale, hour: Hour) {
     }
   </g>
   <g
-    font-family={lettering}
-    font-size="13.5"
-    text-anchor="middle"
     fill={Paint.cream.color}
     stroke={Paint.walnut.color}
     stroke-width="4.5"
@@ -37,9 +36,14 @@ pub view Illustration(tale: Tale, hour: Hour) {
     paint-order="stroke"
   >
     for i, room in tale.house.rooms key i {
-      <text x={label_x(room)} y={12 - floor_y(room.floor)}>
-        {shortened(tale.room_name(room), room)}
-      </text>
+      name = tale.room_name(room)
+      <Lettering
+        text={shortened(name, room)}
+        x={label_x(room)}
+        y={12 - floor_y(room.floor)}
+        space={if name == room.kind.title { none } else { edge_x(room.width) - 2 * label_margin }}
+        size={13.5}
+      />
     }
   </g>
 }

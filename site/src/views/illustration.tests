@@ -10,6 +10,8 @@ import ../scene/bounds { frame_around }
 
 with test_tabs
 
+const wall = 8.0
+
 fn expect_names_between_walls(tab: BrowserTab) {
   (names, rooms) = (tab.bounding_boxes(css(".picture text")), tab.bounding_boxes(css(".room")))
   expect names.size == rooms.size
@@ -31,16 +33,15 @@ fn saved_length(tab: BrowserTab, words: Str) -> F64? {
 test "names in capitals stay in their own rooms, and are whole on their cards" {
   set_time_limit(120s)
   names = [
-    ("Library", "MADAME WORMWOOD’S MORNING ROOM"),
-    ("Conservatory", "THE DOWAGER’S WINTER GARDEN"),
+    ("Library", "MADAME WORMWOOD’S MORNING ROOM", 250.0),
+    ("Conservatory", "THE DOWAGER’S WINTER GARDEN", 200.0),
   ]
   tab = open_tab("/")
-  for (kind, name) in names { tab.paste("Rename {kind}", name) }
+  for (kind, name, _) in names { tab.paste("Rename {kind}", name) }
 
   expect_names_between_walls(tab)
-  for (kind, name) in names {
-    // Both rooms are 200 wide, less 4 for each wall.
-    expect saved_length(tab, name.first_bytes(10)) is some(length) and length <= 192.0
+  for (kind, name, room_width) in names {
+    expect saved_length(tab, name.first_bytes(10)) is some(length) and length <= room_width - wall
     tab.click("Find {kind}")
     expect tab.texts(css(".room-card h2")) == [name]
   }
@@ -54,6 +55,19 @@ test "the longest name stays in its own room" {
     tab.resize(width, 800)
     expect_names_between_walls(tab)
   }
+}
+
+test "a name that fits is neither squeezed nor stretched" {
+  tab = open_tab("/")
+  tab.type("Rename Library", "W".repeat(20))
+  tab.type("Rename Library", "Den")
+  expect saved_length(tab, ">Den<") is none
+
+  // These rooms have different widths, and neither is filled.
+  tab.paste("Rename Parlor", "Dowager Maud’s warm snug, 1")
+  tab.type("Rename Library", "Dowager Maud’s warm    snug, 2")
+  length = saved_length(tab, "snug, 1") else panic("a wider font would overflow")
+  expect length < 180.0 and saved_length(tab, "snug, 2") == length
 }
 
 test "the house's name stays on the saved picture" {

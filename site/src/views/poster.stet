@@ -3,9 +3,11 @@ import browser
 import ../art/paint { Paint }
 import ../scene/bounds { Bounds, frame_around }
 import ../state
-import ./illustration { Illustration, lettering }
+import ./illustration { Illustration }
+import ./lettering { Lettering }
 
 const caption_height = 50
+const caption_margin = 20
 
 pub action save() {
   skip if running
@@ -29,16 +31,15 @@ view Poster() {
 
   <svg id="poster" viewBox={sheet.view_box()} width={sheet.width()} height={sheet.height()}>
     <Illustration tale={state.tale} hour={state.hour}/>
-    <text
-      x={(frame.left + frame.right) / 2}
-      y={18 - frame.bottom}
-      text-anchor="middle"
-      font-family={lettering}
-      font-style="italic"
-      font-size={min(40, sheet.width() * 3 / 2 / name.char_count())}
-      fill={Paint.cream.color}
-    >
-      {name}
-    </text>
+    <g fill={Paint.cream.color}>
+      <Lettering
+        text={name}
+        x={(frame.left + frame.right) / 2}
+        y={18 - frame.bottom}
+        space={sheet.width() - 2 * caption_margin}
+        size={F64(min(40, sheet.width() * 3 / 2 / name.char_count()))}
+        slant="italic"
+      />
+    </g>
   </svg>
 }
