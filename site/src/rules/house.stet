@@ -4,7 +4,13 @@ import ./flues { Flue, run_flues, vents }
 import ./plan { Plan, Room, Shaft, Stair, is_indoors }
 import ./routes { Route, find_routes, leads_to }
 
-pub type Fault = shared_cell | unreachable_room | stray_fireplace | bad_flue | bad_shaft
+pub type Fault =
+  | shared_cell
+  | unreachable_room
+  | stray_stair
+  | stray_fireplace
+  | bad_flue
+  | bad_shaft
 
 pub type House {
   pub readonly rooms: List<Room>,
@@ -18,6 +24,11 @@ pub type House {
   // Every room can be reached from the front door.
   claim @routes.size == @rooms.size
   claim every i in 0..@rooms.size { leads_to(@routes[i], i, @rooms, @stairs) }
+  // Every stair has its foot in one room, and its head in the room above.
+  claim every stair in @stairs {
+    (any lower in @rooms { lower.has_cell(stair.floor, stair.column) })
+      and (any upper in @rooms { upper.has_cell(stair.floor + 1, stair.column) })
+  }
   // Every fireplace has a flue to the roof.
   claim every room in @rooms {
     if room.fireplace is some(column) {
@@ -73,6 +84,10 @@ fn serves_dinner(shaft: Shaft, rooms: [Room]) -> Bool {
     and rooms.all(room => is_on_shaft(room, shaft))
 }
 
+fn leads_somewhere(stair: Stair, rooms: [Room]) -> Bool {
+  is_indoors(rooms, stair.floor, stair.column) and is_indoors(rooms, stair.floor + 1, stair.column)
+}
+
 pub fn inspect(take proposal: Plan) -> House fails Fault {
   claim if succeeds { result.plan() == proposal }
 
@@ -88,6 +103,7 @@ pub fn inspect(take proposal: Plan) -> House fails Fault {
 
   routes = find_routes(rooms, stairs)
   if routes.any(route => route.is_empty()) { fail Fault.unreachable_room }
+  if not stairs.all(stair => leads_somewhere(stair, rooms)) { fail Fault.stray_stair }
 
   House { rooms, stairs, shaft, flues, routes }
 }

@@ -58,3 +58,18 @@ test "the shaft has to end in a kitchen and a dining room" {
   expect fault_after(it => it.rooms[1].kind = :parlor) == :bad_shaft
   expect fault_after(it => it.rooms[5].kind = :kitchen) == :bad_shaft
 }
+
+test "a stair may not hang in the sky, or go through the roof or the lawn" {
+  (floor, column) = each((3, 40), (1, 0), (0, 5), (-1, 7))
+  stair = Stair { floor, column, is_spiral: each(false, true) }
+  expect fault_after(it => it.stairs.push(stair)) == :stray_stair
+}
+
+test "a room that juts out can have a stair only where there's a room under it" {
+  study = Room { kind: :study, floor: 1, left: 5, width: 3 }
+  (column, fault) = each((4, none), (7, some(Fault.stray_stair)))
+  expect fault_after(it => {
+    it.rooms.push(study)
+    it.stairs.push(Stair { floor: 0, column, is_spiral: true })
+  }) == fault
+}

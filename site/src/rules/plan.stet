@@ -80,9 +80,19 @@ pub fn Stair.touches(self, room: Room) -> Bool {
 // The dumbwaiter's shaft has just one column, so it can only be straight.
 pub data Shaft { column: Column, kitchen_floor: Floor, dining_floor: Floor }
 
-pub fn Shaft.bottom(self) -> Floor { min(@kitchen_floor, @dining_floor) }
+pub fn Shaft.bottom(self) -> Floor {
+  claim result <= @kitchen_floor and result <= @dining_floor
+  claim result == @kitchen_floor or result == @dining_floor
 
-pub fn Shaft.top(self) -> Floor { max(@kitchen_floor, @dining_floor) }
+  min(@kitchen_floor, @dining_floor)
+}
+
+pub fn Shaft.top(self) -> Floor {
+  claim result >= @kitchen_floor and result >= @dining_floor
+  claim result == @kitchen_floor or result == @dining_floor
+
+  max(@kitchen_floor, @dining_floor)
+}
 
 pub fn Shaft.crosses(self, room: Room) -> Bool {
   room.spans(@column) and @bottom() <= room.floor <= @top()
@@ -96,5 +106,7 @@ pub fn room_at(rooms: [Room], floor: Int, column: Int) -> Size? {
 }
 
 pub fn is_indoors(rooms: [Room], floor: Int, column: Int) -> Bool {
+  claim result == (any room in rooms { room.has_cell(floor, column) })
+
   rooms.any(room => room.has_cell(floor, column))
 }
