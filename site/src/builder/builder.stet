@@ -9,7 +9,7 @@ import ./orders { Order, orders_for }
 import ./plot { Plot }
 import ./stairwell { add_stairwell, main_stairs }
 import ./storeys { add_storeys }
-import ./turrets { add_spiral_stairs, add_turrets, prop_up }
+import ./turrets { add_spiral_stairs, add_turrets, beside_stranded_row, prop_up }
 
 pub data LostRoom {}
 pub data CellarUpstairs {}
@@ -65,6 +65,19 @@ fn propose(brief: Brief, locked: [Room], previous_shaft: Shaft?) -> Plan {
     add_dumbwaiter(edit plot, kitchen, dining_room, wing, previous_shaft) else fail Fault.bad_shaft
   prop_up(edit plot, edit orders, shaft)
   add_turrets(edit plot, edit orders, wing * 3 / 4)
+  loop {
+    plan = finish(plot, orders, shaft)
+
+    // A turret that stands on nothing but a fireplace or the shaft is widened, to hold a stair.
+    cell = beside_stranded_row(plan, plot.storeys()) else return plan
+    nook = plot.filler(cell.floor, 1)
+    plot.rooms.push(nook.built_at(cell.floor, cell.column))
+    prop_up(edit plot, edit orders, shaft)
+  }
+}
+
+// Builds the main floors under the turrets, and then puts in the stairs and the fireplaces.
+fn finish(take plot: Plot, orders: [Order], shaft: Shaft) -> Plan {
   add_storeys(edit plot, orders, shaft)
 
   var plan = Plan { rooms: plot.rooms, stairs: main_stairs(plot), shaft }

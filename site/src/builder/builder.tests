@@ -1,6 +1,6 @@
 import random
 import ../brief { Dials }
-import ../rules/plan { is_indoors, room_at }
+import ../rules/plan { Stair, is_indoors, room_at }
 
 // What a house owes its brief, beyond the rules that every House keeps.
 fn expect_well_built(house: House, brief: Brief) {
@@ -13,6 +13,13 @@ fn expect_well_built(house: House, brief: Brief) {
   expect rooms.all(room => room.kind != :kitchen or room.fireplace is not none)
   for room in rooms.filter(it => it.kind is :crypt | :wine_cellar) {
     expect room.floor == -1 or room.is_locked
+  }
+
+  for stair in house.stairs {
+    for room in rooms.filter(it => stair.touches(it)) {
+      expect room.fireplace != stair.column
+      expect house.shaft.column != stair.column or not house.shaft.crosses(room)
+    }
   }
 
   // No room juts out by more than a column.
@@ -106,4 +113,50 @@ test "a whole list of crypts and wine cellars fits in the cellar" {
   kinds = List.filled(11, Kind.crypt) + List.filled(11, Kind.wine_cellar)
   cellar = build(Brief(2, dials, kinds)).rooms.filter(room => room.floor == -1)
   expect cellar.count(room => room.kind is :crypt | :wine_cellar) == 22
+}
+
+// A house of one floor, whose shaft is in column 2 and whose locked rooms are the only ones above.
+fn built_around(turret: [Room]) -> House {
+  brief = Brief(1, Dials {}, [])
+  shaft = Shaft { column: 2, kitchen_floor: -1, dining_floor: 0 }
+  dining_room = Room { kind: :dining_room, floor: 0, left: 2, width: 5, fireplace: 5, wish: 1 }
+  locked = ([dining_room] + turret).map(room => Room { ..room, is_locked: true })
+  house = approve(propose(brief, locked, shaft))
+  expect_well_built(house, brief)
+  house
+}
+
+fn spirals(house: House) -> List<(Int, Int)> {
+  house.stairs.filter(it => it.is_spiral).map(it => (Int(it.floor), Int(it.column))).sorted()
+}
+
+test "a stair between two locked rooms keeps out of the fire, even if one has an aisle there" {
+  house = built_around([Room { kind: :study, floor: 1, left: 4, width: 3, aisles: [5] }])
+  expect spirals(house) == [(0, 4)]
+}
+
+test "a nook over a fireplace is reached through the room beside it" {
+  house = built_around([
+    Room { kind: :study, floor: 1, left: 2, width: 3 },
+    Room { kind: :nook, floor: 1, left: 5, width: 1 },
+  ])
+  expect spirals(house) == [(0, 3)] and house.rooms.count(room => room.floor == 1) == 2
+}
+
+test "a lone nook over a fireplace or the shaft gets another beside it, to hold the stair" {
+  column = each(2, 5)
+  house = built_around([Room { kind: :nook, floor: 1, left: column, width: 1 }])
+  expect spirals(house) == [(0, column + 1)]
+}
+
+test "the stairs leave a kitchen a place for its range" {
+  brief = Brief(1, Dials {}, [])
+  nooks = List.filled_by(8, i => Room { kind: :nook, floor: 2, left: 2 + i, width: 1 })
+  dining_room = Room { kind: :dining_room, floor: 0, left: 2, width: 5, wish: 1 }
+  locked = (nooks + [dining_room]).map(room => Room { ..room, is_locked: true })
+  shaft = Shaft { column: 2, kitchen_floor: 1, dining_floor: 0 }
+  cellar = Room { kind: :crypt, floor: -1, left: 2, width: 4, is_locked: true }
+  house = approve(propose(brief, locked + [cellar], shaft))
+  expect house.shaft.kitchen_floor == 1
+  expect_well_built(house, brief)
 }

@@ -3,9 +3,24 @@ import ../rules/plan { Plan, Room }
 
 // Whether a fireplace, the shaft or a stair stands in this column of the room.
 pub fn is_taken(column: Int, room: Room, plan: Plan) -> Bool {
-  room.fireplace == column
-    or (plan.shaft.crosses(room) and plan.shaft.column == column)
+  has_fire_or_shaft(column, room, plan)
     or plan.stairs.any(stair => stair.column == column and stair.touches(room))
+}
+
+fn has_fire_or_shaft(column: Int, room: Room, plan: Plan) -> Bool {
+  room.fireplace == column or (plan.shaft.crosses(room) and plan.shaft.column == column)
+}
+
+// A stair can't stand in a fire or in the shaft, or take the last place for a kitchen's range.
+pub fn admits_stair(column: Int, room: Room, plan: Plan) -> Bool {
+  if has_fire_or_shaft(column, room, plan) { return false }
+  if room.kind != :kitchen or room.fireplace is not none { return true }
+
+  for other in room.left..room.right() {
+    if other != column and not is_taken(other, room, plan) { return true }
+  }
+
+  false
 }
 
 // Whether something in this column would leave two side by side, as a bed or a table needs.

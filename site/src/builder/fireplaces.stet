@@ -18,8 +18,8 @@ fn wants_fire(room: Room) -> Bool {
 fn best_column(room: Room, plan: Plan) -> Int? {
   var columns = List<Int>()
   for column in room.left..room.right() {
-    if column == plan.shaft.column { continue }
-    if room.kind == :kitchen or suits(column, room, plan) { columns.push(column) }
+    if column == plan.shaft.column or is_taken(column, room, plan) { continue }
+    if room.kind == :kitchen or leaves_space(column, room, plan) { columns.push(column) }
   }
 
   columns.max_by(column => merit(column, room, plan))

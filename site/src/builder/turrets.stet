@@ -2,7 +2,7 @@
 // own.
 import ../rules/kinds { Kind }
 import ../rules/plan { Column, Plan, Room, Shaft, Stair, is_indoors, room_at, top_floor }
-import ./clearance { is_taken, leaves_space }
+import ./clearance { admits_stair, leaves_space }
 import ./orders { Order }
 import ./plot { Plot }
 import ./stairwell
@@ -88,12 +88,14 @@ fn gaps_under(room: Room, rooms: [Room]) -> List<(Int, Int)> {
   gaps
 }
 
-// Joins each room above the main floors to the one below it.
+// Joins each room above the main floors to the one below it, if they have a place for a stair.
 pub fn add_spiral_stairs(edit plan: Plan, storeys: Int) {
   for room in plan.rooms.filter(it => it.floor >= storeys) {
     var options = List<(Int, Stair)>()
     for column in room.left..room.right() {
       below = plan.rooms[room_at(plan.rooms, room.floor - 1, column) else continue]
+      if not admits_stair(column, room, plan) or not admits_stair(column, below, plan) { continue }
+
       cost = nuisance(column, room, plan) + nuisance(column, below, plan)
       options.push((cost, Stair { floor: below.floor, column, is_spiral: true }))
     }
@@ -114,9 +116,25 @@ fn add_stair(edit plan: Plan, stair: Stair) {
 fn nuisance(column: Column, room: Room, plan: Plan) -> Int {
   if room.aisles.has(column) { return 0 }
   if plan.stairs.any(stair => stair.column == column and stair.touches(room)) { return 1 }
-  if is_taken(column, room, plan) { return 100 }
   if room.is_locked { return 60 }
   if not leaves_space(column, room, plan) { return 30 }
 
   if column == room.left or column == room.right() - 1 { 2 } else { 4 }
+}
+
+// A cell of the grid.
+pub data Cell { floor: Int, column: Int }
+
+// Finds a row of turret rooms that has no stair down, and gives the cell past its outer end.
+pub fn beside_stranded_row(plan: Plan, storeys: Int) -> Cell? {
+  for room in plan.rooms.filter(it => it.floor >= storeys) {
+    var left: Int = room.left, right = room.right()
+    while is_indoors(plan.rooms, room.floor, left - 1) { left -= 1 }
+    while is_indoors(plan.rooms, room.floor, right) { right += 1 }
+    if not plan.stairs.any(it => it.floor == room.floor - 1 and left <= it.column < right) {
+      return Cell { floor: room.floor, column: if left < 0 { left - 1 } else { right } }
+    }
+  }
+
+  none
 }
