@@ -1,7 +1,9 @@
 // Steps and questions that the page tests share.
+import json
 import random { Rng }
 import test_tabs { BoundingBox, BrowserTab, css, open_blank_tab, role }
 import unicode
+import ./saved { Saved }
 
 // The names of the rooms in the picture, from the top left.
 pub fn labels(tab: BrowserTab) -> List<Text> { tab.texts(css(".picture text")) }
@@ -20,6 +22,10 @@ pub fn open_saved(save: Str) -> BrowserTab {
   tab.store(:local, "tale", save)
   tab.visit("/")
   tab
+}
+
+pub fn saved_by(tab: BrowserTab) -> Saved {
+  json.decode<Saved>(tab.stored(:local, "tale") else panic("nothing was saved"))
 }
 
 pub fn fits_across(thing: BoundingBox, place: BoundingBox) -> Bool {

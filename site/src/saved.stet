@@ -3,7 +3,7 @@
 import json { Json }
 import ./brief { Brief }
 import ./household { Resident }
-import ./rules/house { inspect }
+import ./rules/house { reopen }
 import ./rules/plan { Plan }
 import ./tale { Tale }
 
@@ -14,9 +14,9 @@ pub fn Saved.of(tale: Tale) -> Saved {
   Saved { title: tale.title, brief: tale.brief, plan: tale.house.plan(), names: tale.names }
 }
 
-// What was saved may have been damaged since, so it's inspected like any other plan.
+// What was saved may have been damaged since, so its plan is checked again.
 pub fn Saved.restore(self) -> Tale? {
-  house = inspect(@plan) catch _ { return none }
+  house = reopen(@plan) catch _ { return none }
   if not @matches_brief() { return none }
 
   Tale { title: @title, brief: @brief, house, names: @names }

@@ -1,5 +1,6 @@
 import test_tabs { open_tab, role, wait }
-import ./helpers { labels, open_saved }
+import ./rules/house { inspect }
+import ./helpers { labels, open_saved, room, saved_by }
 
 with test_tabs
 
@@ -71,4 +72,32 @@ test "a crypt that was saved upstairs with no lock goes down when the house next
   expect tab.is_visible("Crypt, Second floor")
   tab.type("Grandeur", "1")
   expect tab.is_visible("Crypt, Cellar")
+}
+
+// Nine, Pepper Street, lowered around locked rooms, as an earlier version of the page saved it.
+const stair_in_fireplace: Str = embed "old_saves/stair_in_fireplace.json"
+const stair_in_shaft: Str = embed "old_saves/stair_in_shaft.json"
+
+test "a stair that was saved in a fireplace or the shaft stays until the house next regrows" {
+  save = each(stair_in_fireplace, stair_in_shaft)
+  tab = open_saved(save)
+  first = saved_by(tab).plan
+  expect inspect(first) fails :blocked_stair
+  expect tab.value("Name of the house") == "Nine, Pepper Street"
+
+  // Neither a lock nor the clutter moves a stair.
+  tab.press_in(room("Kitchen"), "enter")
+  tab.click("Lock")
+  tab.type("Clutter", "5")
+  tab.reload()
+  expect tab.is_visible("Kitchen, Cellar, locked") and tab.value("Clutter") == "5"
+  expect saved_by(tab).plan.stairs == first.stairs
+
+  tab.click("Rebuild")
+  expect inspect(saved_by(tab).plan) succeeds
+}
+
+test "a save whose stair leads nowhere is damaged" {
+  tab = open_saved(stair_in_fireplace.replace(`"stairs":[`, `"stairs":[{"floor":3,"column":40},`))
+  expect tab.value("Name of the house") == "Thistledown Manor"
 }

@@ -3,17 +3,13 @@ import ../rules/plan { Plan, Room }
 
 // Whether a fireplace, the shaft or a stair stands in this column of the room.
 pub fn is_taken(column: Int, room: Room, plan: Plan) -> Bool {
-  has_fire_or_shaft(column, room, plan)
+  room.has_fire_or_shaft(column, plan.shaft)
     or plan.stairs.any(stair => stair.column == column and stair.touches(room))
-}
-
-fn has_fire_or_shaft(column: Int, room: Room, plan: Plan) -> Bool {
-  room.fireplace == column or (plan.shaft.crosses(room) and plan.shaft.column == column)
 }
 
 // A stair can't stand in a fire or in the shaft, or take the last place for a kitchen's range.
 pub fn admits_stair(column: Int, room: Room, plan: Plan) -> Bool {
-  if has_fire_or_shaft(column, room, plan) { return false }
+  if room.has_fire_or_shaft(column, plan.shaft) { return false }
   if room.kind != :kitchen or room.fireplace is not none { return true }
 
   for other in room.left..room.right() {

@@ -1,5 +1,5 @@
-// A House is a plan that keeps the rules. The page draws nothing else, and `inspect` is the only
-// way to get one.
+// A House is a plan that keeps the rules. The page draws nothing else, and the only ways to get one
+// are `inspect`, for a new plan, and `reopen`, for one that was a House before.
 import ./flues { Flue, run_flues, vents }
 import ./plan { Plan, Room, Shaft, Stair, is_indoors }
 import ./routes { Route, find_routes, leads_to }
@@ -8,6 +8,7 @@ pub type Fault =
   | shared_cell
   | unreachable_room
   | stray_stair
+  | blocked_stair
   | stray_fireplace
   | bad_flue
   | bad_shaft
@@ -29,6 +30,9 @@ pub type House {
     (any lower in @rooms { lower.has_cell(stair.floor, stair.column) })
       and (any upper in @rooms { upper.has_cell(stair.floor + 1, stair.column) })
   }
+  // The page used to build spiral stairs in fireplaces and in the shaft, and its saves have to
+  // open.
+  claim every stair in @stairs { stair.is_spiral or has_clear_ends(stair, @rooms, @shaft) }
   // Every fireplace has a flue to the roof.
   claim every room in @rooms {
     if room.fireplace is some(column) {
@@ -54,6 +58,18 @@ spec fn has_no_shared_cell(rooms: [Room]) -> Bool {
       }
     }
   }
+}
+
+// Nobody steps on or off the stair in a fireplace, or in the dumbwaiter's shaft.
+pub spec fn has_clear_ends(stair: Stair, rooms: [Room], shaft: Shaft) -> Bool {
+  (every room in rooms {
+    if room.fireplace == stair.column {
+      room.floor != stair.floor and room.floor != stair.floor + 1
+    }
+  })
+    and (if shaft.column == stair.column {
+      stair.floor + 1 < shaft.bottom() or stair.floor > shaft.top()
+    })
 }
 
 fn are_apart(rooms: [Room]) -> Bool {
@@ -88,7 +104,26 @@ fn leads_somewhere(stair: Stair, rooms: [Room]) -> Bool {
   is_indoors(rooms, stair.floor, stair.column) and is_indoors(rooms, stair.floor + 1, stair.column)
 }
 
+fn is_blocked(stair: Stair, rooms: [Room], shaft: Shaft) -> Bool {
+  rooms.any(room => stair.touches(room) and room.has_fire_or_shaft(stair.column, shaft))
+}
+
 pub fn inspect(take proposal: Plan) -> House fails Fault {
+  claim if succeeds { result.plan() == proposal }
+  claim if succeeds {
+    every stair in result.stairs { has_clear_ends(stair, result.rooms, result.shaft) }
+  }
+
+  house = reopen(proposal)
+  if house.stairs.any(stair => is_blocked(stair, house.rooms, house.shaft)) {
+    fail Fault.blocked_stair
+  }
+
+  house
+}
+
+// Like `inspect`, except that it lets a spiral stair stand in a fireplace or in the shaft.
+pub fn reopen(take proposal: Plan) -> House fails Fault {
   claim if succeeds { result.plan() == proposal }
 
   Plan { rooms, stairs, shaft } = take proposal
@@ -104,6 +139,9 @@ pub fn inspect(take proposal: Plan) -> House fails Fault {
   routes = find_routes(rooms, stairs)
   if routes.any(route => route.is_empty()) { fail Fault.unreachable_room }
   if not stairs.all(stair => leads_somewhere(stair, rooms)) { fail Fault.stray_stair }
+  if stairs.any(stair => not stair.is_spiral and is_blocked(stair, rooms, shaft)) {
+    fail Fault.blocked_stair
+  }
 
   House { rooms, stairs, shaft, flues, routes }
 }
@@ -114,7 +152,7 @@ pub fn House.plan(self) -> Plan { Plan { rooms: @rooms, stairs: @stairs, shaft: 
 pub fn House.retouch(edit self, change: fn(edit List<Room>)) {
   var proposal = @plan()
   change(edit proposal.rooms)
-  self = inspect(proposal) catch _ { panic("a retouch broke a rule") }
+  self = reopen(proposal) catch _ { panic("a retouch broke a rule") }
 }
 
 pub fn House.toggle_lock(edit self, position: Size) {

@@ -73,3 +73,31 @@ test "a room that juts out can have a stair only where there's a room under it" 
     it.stairs.push(Stair { floor: 0, column, is_spiral: true })
   }) == fault
 }
+
+test "a stair may not start or end in a fireplace, or in the shaft" {
+  study = Room { kind: :study, floor: 1, left: 5, width: 3 }
+  (floor, column) = each((0, 3), (-1, 3), (0, 5), (-1, 5), (0, 6), (-1, 6))
+  stair = Stair { floor, column, is_spiral: each(false, true) }
+  var proposal = cottage()
+  proposal.rooms.push(study)
+  proposal.stairs.push(stair)
+  expect inspect(proposal) fails :blocked_stair
+
+  // The page has saved spiral stairs like these, but never a flight.
+  if stair.is_spiral {
+    expect reopen(proposal).plan() == proposal
+  } else {
+    expect reopen(proposal) fails :blocked_stair
+  }
+}
+
+test "a stair may pass a flue, or stand a floor above the shaft" {
+  column = each(5, 6)
+  expect fault_after(it => {
+    for floor in 1..=2 {
+      it.rooms.push(Room { kind: :study, floor, left: 5, width: 3 })
+    }
+
+    it.stairs.push(Stair { floor: 1, column, is_spiral: true })
+  }) is none
+}

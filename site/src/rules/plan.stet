@@ -98,6 +98,10 @@ pub fn Shaft.crosses(self, room: Room) -> Bool {
   room.spans(@column) and @bottom() <= room.floor <= @top()
 }
 
+pub fn Room.has_fire_or_shaft(self, column: Int, shaft: Shaft) -> Bool {
+  @fireplace == column or (shaft.crosses(self) and shaft.column == column)
+}
+
 pub data Plan { rooms: List<Room>, stairs: List<Stair>, shaft: Shaft }
 
 // The position of the room that has this cell.
