@@ -1,6 +1,6 @@
 // Grows a house from a brief. The same brief always gives the same house.
 import ../brief { Brief }
-import ../rules/house { Fault, House, inspect }
+import ../rules/house { Fault, House, has_clear_ends, inspect }
 import ../rules/kinds { Kind }
 import ../rules/plan { Plan, Room, Shaft }
 import ./dumbwaiter { End, add_dumbwaiter }
@@ -11,42 +11,63 @@ import ./stairwell { add_stairwell, main_stairs }
 import ./storeys { add_storeys }
 import ./turrets { add_spiral_stairs, add_turrets, beside_stranded_row, prop_up }
 
-pub data LostRoom {}
+pub data BrokenLock {}
 pub data CellarUpstairs {}
 
-// This isn't a rule of every House, since one that was saved with a crypt upstairs has to open.
-spec fn has_cellars_below_ground(house: House) -> Bool {
-  every room in house.rooms {
+// These aren't rules of every House, since one that was saved before they were made has to open.
+pub spec fn is_up_to_date(house: House) -> Bool {
+  (every room in house.rooms {
     if room.kind is :crypt | :wine_cellar { room.floor == -1 or room.is_locked }
-  }
+  }) and (every stair in house.stairs { has_clear_ends(stair, house.rooms, house.shaft) })
 }
 
-pub fn build(brief: Brief) -> House fails Fault | CellarUpstairs {
-  claim if succeeds { has_cellars_below_ground(result) }
+// The room is just as it was, and the dumbwaiter has neither come into it, left it nor moved in it.
+pub spec fn is_kept(room: Room, before: House, after: House) -> Bool {
+  after.rooms.has(room)
+    and after.shaft.crosses(room) == before.shaft.crosses(room)
+    and (if before.shaft.crosses(room) { after.shaft.column == before.shaft.column })
+}
 
-  approve(propose(brief, [], none))
+// Every locked room is kept, and no other has become locked.
+pub spec fn keeps_locks(before: House, after: House) -> Bool {
+  (every room in before.rooms {
+    if room.is_locked { is_kept(room, before, after) }
+  })
+    and (every room in after.rooms {
+      if room.is_locked { before.rooms.has(room) }
+    })
+}
+
+pub fn build(brief: Brief) -> House fails Fault | CellarUpstairs | BrokenLock {
+  claim if succeeds { is_up_to_date(result) }
+  claim if succeeds {
+    every room in result.rooms { not room.is_locked }
+  }
+
+  approve(propose(brief, [], none), [], none)
 }
 
 // Builds a new house around the locked rooms of this one.
-pub fn rebuild(before: House, brief: Brief) -> House fails Fault | CellarUpstairs | LostRoom {
-  claim if succeeds { has_cellars_below_ground(result) }
-  claim if succeeds {
-    every room in before.rooms {
-      if room.is_locked { result.rooms.has(room) }
-    }
-  }
+pub fn rebuild(before: House, brief: Brief) -> House fails Fault | CellarUpstairs | BrokenLock {
+  claim if succeeds { is_up_to_date(result) and keeps_locks(before, result) }
 
   locked = before.rooms.filter(room => room.is_locked)
   if locked.is_empty() { return build(brief) }
 
-  after = approve(propose(brief, locked, before.shaft))
-  if not locked.all(room => after.rooms.has(room)) { fail LostRoom {} }
-  after
+  approve(propose(brief, locked, before.shaft), locked, before.shaft)
 }
 
-fn approve(take plan: Plan) -> House {
+fn approve(take plan: Plan, locked: [Room], previous_shaft: Shaft?) -> House {
   if plan.rooms.any(room => room.kind.is_underground() and room.floor >= 0 and not room.is_locked) {
     fail CellarUpstairs {}
+  }
+
+  if plan.rooms.any(room => room.is_locked and not locked.has(room)) { fail BrokenLock {} }
+  for room in locked {
+    if not plan.rooms.has(room) { fail BrokenLock {} }
+    if previous_shaft is some(shaft) and shaft.column_in(room) != plan.shaft.column_in(room) {
+      fail BrokenLock {}
+    }
   }
 
   inspect(plan)

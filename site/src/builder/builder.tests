@@ -121,7 +121,7 @@ fn built_around(turret: [Room]) -> House {
   shaft = Shaft { column: 2, kitchen_floor: -1, dining_floor: 0 }
   dining_room = Room { kind: :dining_room, floor: 0, left: 2, width: 5, fireplace: 5, wish: 1 }
   locked = ([dining_room] + turret).map(room => Room { ..room, is_locked: true })
-  house = approve(propose(brief, locked, shaft))
+  house = approve(propose(brief, locked, shaft), locked, shaft)
   expect_well_built(house, brief)
   house
 }
@@ -153,10 +153,28 @@ test "the stairs leave a kitchen a place for its range" {
   brief = Brief(1, Dials {}, [])
   nooks = List.filled_by(8, i => Room { kind: :nook, floor: 2, left: 2 + i, width: 1 })
   dining_room = Room { kind: :dining_room, floor: 0, left: 2, width: 5, wish: 1 }
-  locked = (nooks + [dining_room]).map(room => Room { ..room, is_locked: true })
+  crypt = Room { kind: :crypt, floor: -1, left: 2, width: 4 }
+  locked = (nooks + [dining_room, crypt]).map(room => Room { ..room, is_locked: true })
   shaft = Shaft { column: 2, kitchen_floor: 1, dining_floor: 0 }
-  cellar = Room { kind: :crypt, floor: -1, left: 2, width: 4, is_locked: true }
-  house = approve(propose(brief, locked + [cellar], shaft))
+  house = approve(propose(brief, locked, shaft), locked, shaft)
   expect house.shaft.kitchen_floor == 1
   expect_well_built(house, brief)
+}
+
+test "a plan is refused if it loses, changes or adds a locked room, or moves the shaft in one" {
+  var house = build(Brief(1, Dials {}, []))
+  house.toggle_lock(house.rooms.find_where(it => it.kind == :kitchen) else panic("no kitchen"))
+  (plan, shaft) = (house.plan(), house.shaft)
+  [kitchen] = plan.rooms.filter(it => it.is_locked) else panic("expected one lock")
+  expect approve(plan, [kitchen], shaft) succeeds
+
+  moved = Shaft {
+    ..shaft,
+    column: if kitchen.left == shaft.column { shaft.column + 1 } else { shaft.column - 1 },
+  }
+
+  expect approve(plan, [kitchen, Room { ..kitchen, floor: 5 }], shaft) fails BrokenLock {}
+  expect approve(plan, [Room { ..kitchen, fireplace: none }], shaft) fails BrokenLock {}
+  expect approve(plan, [], shaft) fails BrokenLock {}
+  expect approve(plan, [kitchen], moved) fails BrokenLock {}
 }

@@ -95,7 +95,13 @@ pub fn Shaft.top(self) -> Floor {
 }
 
 pub fn Shaft.crosses(self, room: Room) -> Bool {
+  claim result == (room.has_cell(room.floor, @column) and @bottom() <= room.floor <= @top())
+
   room.spans(@column) and @bottom() <= room.floor <= @top()
+}
+
+pub fn Shaft.column_in(self, room: Room) -> Column? {
+  if @crosses(room) { @column } else { none }
 }
 
 pub fn Room.has_fire_or_shaft(self, column: Int, shaft: Shaft) -> Bool {
