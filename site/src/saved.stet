@@ -16,10 +16,12 @@ pub fn Saved.of(tale: Tale) -> Saved {
 
 // What was saved may have been damaged since, so its plan is checked again.
 pub fn Saved.restore(self) -> Tale? {
+  claim if result is some(tale) { Saved.of(tale) == self }
+
   house = reopen(@plan) catch _ { return none }
   if not @matches_brief() { return none }
 
-  Tale { title: @title, brief: @brief, house, names: @names }
+  Tale.of(@title, @brief, house, @names)
 }
 
 fn Saved.matches_brief(self) -> Bool {

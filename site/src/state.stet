@@ -100,7 +100,7 @@ pub fn open_example(example: Example) {
 
 pub fn choose(position: Size?) { @chosen_room = position.map(it => @tale.house.rooms[it]) }
 
-pub fn toggle_lock(position: Size) { change(it => it.house.toggle_lock(position)) }
+pub fn toggle_lock(position: Size) { change(it => it.toggle_lock(position)) }
 
 pub fn toggle_chosen_lock() { toggle_lock(@chosen else return) }
 

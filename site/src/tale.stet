@@ -1,48 +1,127 @@
 // All of the storyteller's work, and the changes that she can make to it.
 import ./brief { Brief, Dial }
-import ./builder/builder { build, rebuild }
+import ./builder/builder { build, is_kept, is_up_to_date, keeps_locks, rebuild }
 import ./household { Resident }
 import ./rules/house { House }
 import ./rules/kinds { Kind }
 import ./rules/plan { Level, Room }
 
-pub data Tale { title: Text, brief: Brief, house: House, names: Map<Resident, Text> = Map() }
+// Other files can change the list, the dials and the house only through the methods here.
+pub type Tale {
+  pub title: Text,
+  pub readonly brief: Brief,
+  pub readonly house: House,
+  pub names: Map<Resident, Text>,
+}
+  // A change that's refused changes nothing.
+  claim every method {
+    if fails {
+      identical(@brief, old @brief) and identical(@house, old @house)
+    }
+  }
+  // No change touches a locked room, apart from these three, which each say what they do.
+  claim every method except [toggle_lock, unlock_all, remove_room] {
+    keeps_locks(old @house, @house)
+  }
+  // A change either leaves every room and stair where it was, or builds a house that has no
+  // unlocked crypt or wine cellar upstairs, and no stair in a fireplace or in the shaft.
+  claim every method {
+    is_laid_out_alike(old @house, @house) or is_up_to_date(@house)
+  }
 
-pub fn Tale.new(title: Str, brief: Brief) -> Tale { Tale { title, brief, house: build(brief) } }
+// The houses differ in nothing but their rooms' locks and decor.
+spec fn is_laid_out_alike(before: House, after: House) -> Bool {
+  after.stairs == before.stairs
+    and after.shaft == before.shaft
+    and after.rooms.size == before.rooms.size
+    and (every i, room in after.rooms {
+      room == Room { ..before.rooms[i], is_locked: room.is_locked, decor: room.decor }
+    })
+}
 
-fn Tale.regrow(edit self) { @house = rebuild(@house, @brief) }
+pub fn Tale.new(title: Str, brief: Brief) -> Tale {
+  claim if succeeds { is_up_to_date(result.house) }
+
+  Tale.of(title, brief, build(brief), Map())
+}
+
+// For a house that has already been built.
+pub fn Tale.of(title: Str, brief: Brief, house: House, names: Map<Resident, Text>) -> Tale {
+  Tale { title, brief, house, names }
+}
+
+fn Tale.regrow(edit self, take brief: Brief) {
+  claim if succeeds { is_up_to_date(@house) and @brief == brief }
+
+  @house = rebuild(@house, brief)
+  @brief = brief
+}
 
 pub fn Tale.reshuffle(edit self, seed: u32) {
-  @brief.seed = seed
-  @regrow()
+  claim if succeeds { is_up_to_date(@house) }
+
+  @regrow(Brief { ..@brief, seed })
 }
 
 pub fn Tale.turn(edit self, dial: Dial, level: Level) {
+  claim if succeeds { @brief.dials.level(dial) == level }
+  claim if succeeds and dial != :clutter and old @brief.dials.level(dial) != level {
+    is_up_to_date(@house)
+  }
+
+  claim if dial == :clutter { succeeds and is_laid_out_alike(old @house, @house) }
+
   if @brief.dials.level(dial) == level { return }
-  @brief.dials.turn(dial, level)
-  if dial != :clutter { return @regrow() }
+  var brief = @brief
+  brief.dials.turn(dial, level)
+  if dial != :clutter { return @regrow(brief) }
 
   // Clutter is no reason to move a wall.
-  @house.retouch(rooms => {
-    for edit room in rooms {
-      if not room.is_locked { room.decor.clutter = level }
-    }
-  })
+  @house.set_clutter(level)
+  @brief = brief
 }
 
 pub fn Tale.add_room(edit self, kind: Kind) {
-  @brief.add(kind)
-  @regrow()
+  claim if succeeds { is_up_to_date(@house) }
+
+  var brief = @brief
+  brief.add(kind)
+  @regrow(brief)
 }
 
 // A room that's struck from the list goes, even if it was locked.
 pub fn Tale.remove_room(edit self, id: Int) {
-  @brief.remove(id)
-  if @house.rooms.find_where(room => room.wish == id and room.is_locked) is some(position) {
-    @house.toggle_lock(position)
+  claim if succeeds { is_up_to_date(@house) }
+  claim every room in old @house.rooms {
+    if room.is_locked and (room.wish != id or @brief.wish(id) is not none) {
+      is_kept(room, old @house, @house)
+    }
   }
 
-  @regrow()
+  claim every room in @house.rooms {
+    if room.is_locked { old @house.rooms.has(room) }
+  }
+
+  var brief = @brief, house = copy @house
+  brief.remove(id)
+  if brief.wish(id) is none
+      and house.rooms.find_where(room => room.wish == id and room.is_locked) is some(position) {
+    house.toggle_lock(position)
+  }
+
+  @house = rebuild(house, brief)
+  @brief = brief
+}
+
+pub fn Tale.toggle_lock(edit self, position: Size) {
+  require position < @house.rooms.size
+  spec room = old @house.rooms[position]
+  claim is_laid_out_alike(old @house, @house)
+  claim @house.rooms[position]
+    == Room { ..room, is_locked: room.kind.use != :stairwell and not room.is_locked }
+  claim every i, other in old @house.rooms { i == position or @house.rooms[i] == other }
+
+  @house.toggle_lock(position)
 }
 
 pub fn Tale.rename_room(edit self, id: Int, name: Str) {
@@ -52,9 +131,10 @@ pub fn Tale.rename_room(edit self, id: Int, name: Str) {
 }
 
 pub fn Tale.unlock_all(edit self) {
-  @house.retouch(rooms => {
-    for edit room in rooms { room.is_locked = false }
-  })
+  claim is_laid_out_alike(old @house, @house)
+  claim every i, room in old @house.rooms { @house.rooms[i] == Room { ..room, is_locked: false } }
+
+  @house.unlock_all()
 }
 
 // Finds a room of an earlier house. A listed room is found wherever it has gone, and any other only

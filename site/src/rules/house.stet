@@ -1,7 +1,7 @@
 // A House is a plan that keeps the rules. The page draws nothing else, and the only ways to get one
 // are `inspect`, for a new plan, and `reopen`, for one that was a House before.
 import ./flues { Flue, run_flues, vents }
-import ./plan { Plan, Room, Shaft, Stair, is_indoors }
+import ./plan { Decor, Level, Plan, Room, Shaft, Stair, is_indoors }
 import ./routes { Route, find_routes, leads_to }
 
 pub type Fault =
@@ -149,15 +149,28 @@ pub fn reopen(take proposal: Plan) -> House fails Fault {
 pub fn House.plan(self) -> Plan { Plan { rooms: @rooms, stairs: @stairs, shaft: @shaft } }
 
 // For a change that no rule looks at, such as to a room's lock or its decor.
-pub fn House.retouch(edit self, change: fn(edit List<Room>)) {
-  var proposal = @plan()
-  change(edit proposal.rooms)
-  self = reopen(proposal) catch _ { panic("a retouch broke a rule") }
+fn House.retouch(edit self, take rooms: List<Room>) {
+  claim @rooms == rooms and @stairs == old @stairs and @shaft == old @shaft
+
+  self = reopen(Plan { rooms, stairs: copy @stairs, shaft: @shaft }) catch _ {
+    panic("a retouch broke a rule")
+  }
 }
 
 pub fn House.toggle_lock(edit self, position: Size) {
-  @retouch(
-    rooms => rooms[position].is_locked =
-      rooms[position].can_lock() and not rooms[position].is_locked
-  )
+  var rooms = @rooms
+  rooms[position].is_locked = rooms[position].can_lock() and not rooms[position].is_locked
+  @retouch(rooms)
+}
+
+pub fn House.unlock_all(edit self) {
+  @retouch(@rooms.map(room => Room { ..room, is_locked: false }))
+}
+
+pub fn House.set_clutter(edit self, clutter: Level) {
+  @retouch(@rooms.map(room => if room.is_locked {
+    room
+  } else {
+    Room { ..room, decor: Decor { ..room.decor, clutter } }
+  }))
 }
