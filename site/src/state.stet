@@ -41,15 +41,27 @@ fn follow_other_tab() {
 
 fn save() { @store.set(Saved.of(@tale)) }
 
-fn change<E>(make_change: fn(edit Tale) fails E, part_of: Gesture? = none) {
-  var changed = @tale
-  make_change(edit changed) catch _ {
+// A claim can't name a callback's call, so `change` makes it through this.
+fn attempt<E: Copy>(make_change: fn(edit Tale) fails E, edit draft: Tale) {
+  make_change(edit draft)
+}
+
+fn change<E: Copy>(make_change: fn(edit Tale) fails E, part_of: Gesture? = none) {
+  // If the change is refused, the page says so, and nothing is kept or saved.
+  claim after attempt(_, _) failed _ { toasts.show called }
+  claim before keep(_, _) { attempt returned _ }
+  claim before save() { attempt returned _ }
+
+  var draft = @tale
+  attempt(make_change, edit draft) catch _ {
     toasts.show("That won’t fit around the locked rooms. Try unlocking one.", kind: :warning)
     return
   }
 
-  if changed == @tale { return }
+  if draft != @tale { keep(draft, part_of) }
+}
 
+fn keep(take changed: Tale, part_of: Gesture?) {
   if part_of is none or part_of != @gesture { @history.record(@tale) }
   @gesture = part_of
   @tale = changed

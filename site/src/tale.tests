@@ -1,6 +1,7 @@
 import json
 import ./brief { Dials }
 import ./examples { Example }
+import ./rules/plan { Floor, Plan, Stair, Width }
 import ./saved { Saved }
 
 // What the storyteller can do. A number picks one of the rooms or of the list's entries.
@@ -59,4 +60,54 @@ test "the kitchen can't be struck from the list, and so keeps its lock" {
   tale.toggle_lock(tale.house.rooms.find_where(it => it.kind == :kitchen) else panic("no kitchen"))
   tale.remove_room(0)
   expect tale.house.rooms.filter(it => it.is_locked).map(it => it.kind) == [:kitchen]
+}
+
+// Damage that may leave a save sound enough to open, though the builder would never have made it.
+type Damage =
+  | lock(u8)
+  | repurpose(u8, Kind)
+  | light_fire(u8, u8)
+  | widen(u8, Width)
+  | build_over(u8)
+
+fn damage(edit plan: Plan, harm: Damage) {
+  size = plan.rooms.size
+  match harm {
+    :lock(pick) => plan.rooms[pick % size].is_locked = true
+    :repurpose(pick, kind) => plan.rooms[pick % size].kind = kind
+    :light_fire(pick, at) => {
+      edit room = plan.rooms[pick % size]
+      room.fireplace = room.left + Int(at) % room.width
+    }
+    :widen(pick, width) => plan.rooms[pick % size].width = width
+    :build_over(pick) => {
+      Room { floor, left, width, .. } = copy plan.rooms[pick % size]
+      above = Floor.of(floor + 1) else return
+      plan.rooms.push(Room { kind: :study, floor: above, left, width, is_locked: true })
+      plan.stairs.push(Stair { floor, column: left, is_spiral: true })
+    }
+  }
+}
+
+test "a change to a house that was altered by hand is made or refused, and never panics" (
+  example: Example,
+  harms: List<Damage>,
+  steps: Steps,
+) {
+  var tale = example.tale()
+  for harm in harms {
+    var save = Saved.of(tale)
+    damage(edit save.plan, harm)
+    tale = save.restore() else continue
+  }
+
+  for step in steps {
+    before = copy tale
+    perform(edit tale, step) catch _ {
+      expect tale == before
+      continue
+    }
+
+    expect Saved.of(tale).restore() == tale
+  }
 }

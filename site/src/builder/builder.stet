@@ -7,7 +7,7 @@ import ./dumbwaiter { End, add_dumbwaiter }
 import ./fireplaces { add_fireplaces }
 import ./orders { Order, orders_for }
 import ./plot { Plot }
-import ./stairwell { add_stairwell, main_stairs }
+import ./stairwell { add_stairwell, is_in_the_way, main_stairs }
 import ./storeys { add_storeys }
 import ./turrets { add_spiral_stairs, add_turrets, beside_stranded_row, prop_up }
 
@@ -76,6 +76,10 @@ fn approve(take plan: Plan, locked: [Room], previous_shaft: Shaft?) -> House {
 fn propose(brief: Brief, locked: [Room], previous_shaft: Shaft?) -> Plan {
   var plot = Plot(brief, locked)
   var orders = orders_for(brief, locked)
+  if locked.any(room => room.floor < plot.storeys() and is_in_the_way(room)) {
+    fail Fault.shared_cell
+  }
+
   add_stairwell(edit plot)
 
   total_width = orders.sum(order => order.width) + locked.sum(room => room.width)
