@@ -3,7 +3,7 @@
 import json { Json }
 import ./brief { Brief }
 import ./household { Resident }
-import ./rules/house { reopen }
+import ./rules/house { is_relocked, reopen }
 import ./rules/plan { Plan }
 import ./tale { Tale }
 
@@ -16,11 +16,18 @@ pub fn Saved.of(tale: Tale) -> Saved {
 
 // What was saved may have been damaged since, so its plan is checked again.
 pub fn Saved.restore(self) -> Tale? {
-  claim if result is some(tale) { Saved.of(tale) == self }
+  claim if result is some(tale) {
+    tale.brief == @brief
+      and tale.house.stairs == @plan.stairs
+      and tale.house.shaft == @plan.shaft
+      and tale.house.rooms.size == @plan.rooms.size
+      and (every i, room in @plan.rooms { is_relocked(room, tale.house.rooms[i], room.is_locked) })
+  }
 
-  house = reopen(@plan) catch _ { return none }
+  var house = reopen(@plan) catch _ { return none }
   if not @matches_brief() { return none }
 
+  house.renew_locks()
   Tale.of(@title, @brief, house, @names)
 }
 

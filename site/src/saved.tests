@@ -1,5 +1,6 @@
 import test_tabs { open_tab, role, wait }
 import ./rules/house { inspect }
+import ./scene/furnishing { furnish }
 import ./helpers { labels, open_saved, room, saved_by }
 
 with test_tabs
@@ -100,4 +101,18 @@ test "a stair that was saved in a fireplace or the shaft stays until the house n
 test "a save whose stair leads nowhere is damaged" {
   tab = open_saved(stair_in_fireplace.replace(`"stairs":[`, `"stairs":[{"floor":3,"column":40},`))
   expect tab.value("Name of the house") == "Thistledown Manor"
+}
+
+test "a room that an earlier version of the page locked keeps all that it had" {
+  save = json.decode<Saved>(each(crypt_upstairs, stair_in_fireplace, stair_in_shaft))
+  as_saved = reopen(save.plan)
+  var tale = save.restore() else panic("an old save has to open")
+  for seed in 0..20 {
+    tale.turn(:wealth, seed % 6)
+    tale.reshuffle(u32(seed))
+    for before in as_saved.rooms.filter(it => it.is_locked) {
+      now = tale.house.rooms[tale.find_again(before) else panic("a locked room has gone")]
+      expect furnish(now, tale.house) == furnish(before, as_saved)
+    }
+  }
 }

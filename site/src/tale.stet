@@ -2,7 +2,7 @@
 import ./brief { Brief, Dial }
 import ./builder/builder { build, is_kept, is_up_to_date, keeps_locks, rebuild }
 import ./household { Resident }
-import ./rules/house { House }
+import ./rules/house { House, is_relocked }
 import ./rules/kinds { Kind }
 import ./rules/plan { Level, Room }
 
@@ -117,8 +117,11 @@ pub fn Tale.toggle_lock(edit self, position: Size) {
   require position < @house.rooms.size
   spec room = old @house.rooms[position]
   claim is_laid_out_alike(old @house, @house)
-  claim @house.rooms[position]
-    == Room { ..room, is_locked: room.kind.use != :stairwell and not room.is_locked }
+  claim is_relocked(
+    room,
+    @house.rooms[position],
+    room.kind.use != :stairwell and not room.is_locked,
+  )
   claim every i, other in old @house.rooms { i == position or @house.rooms[i] == other }
 
   @house.toggle_lock(position)
@@ -132,7 +135,7 @@ pub fn Tale.rename_room(edit self, id: Int, name: Str) {
 
 pub fn Tale.unlock_all(edit self) {
   claim is_laid_out_alike(old @house, @house)
-  claim every i, room in old @house.rooms { @house.rooms[i] == Room { ..room, is_locked: false } }
+  claim every i, room in old @house.rooms { is_relocked(room, @house.rooms[i], false) }
 
   @house.unlock_all()
 }

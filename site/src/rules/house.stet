@@ -1,7 +1,7 @@
 // A House is a plan that keeps the rules. The page draws nothing else, and the only ways to get one
 // are `inspect`, for a new plan, and `reopen`, for one that was a House before.
 import ./flues { Flue, run_flues, vents }
-import ./plan { Decor, Level, Plan, Room, Shaft, Stair, is_indoors }
+import ./plan { Column, Decor, Level, Plan, Room, Shaft, Stair, is_indoors }
 import ./routes { Route, find_routes, leads_to }
 
 pub type Fault =
@@ -157,14 +157,35 @@ fn House.retouch(edit self, take rooms: List<Room>) {
   }
 }
 
+// The columns in which a flue starts in the room, or passes through it.
+pub fn House.flues_in(self, room: Room) -> List<Column> {
+  @flues
+    .filter(flue => room.spans(flue.column) and flue.bottom <= room.floor)
+    .map(flue => flue.column)
+}
+
+// The room has this lock, and is otherwise as it was, apart from its note of its flues.
+pub spec fn is_relocked(before: Room, after: Room, is_locked: Bool) -> Bool {
+  after == Room { ..before, is_locked, decor: Decor { ..before.decor, flues: after.decor.flues } }
+}
+
+fn House.with_lock(self, room: Room, is_locked: Bool) -> Room {
+  flues = if is_locked { some(room.decor.flues else @flues_in(room)) } else { none }
+  Room { ..room, is_locked, decor: Decor { ..room.decor, flues } }
+}
+
 pub fn House.toggle_lock(edit self, position: Size) {
   var rooms = @rooms
-  rooms[position].is_locked = rooms[position].can_lock() and not rooms[position].is_locked
+  rooms[position] =
+    @with_lock(rooms[position], rooms[position].can_lock() and not rooms[position].is_locked)
   @retouch(rooms)
 }
 
-pub fn House.unlock_all(edit self) {
-  @retouch(@rooms.map(room => Room { ..room, is_locked: false }))
+pub fn House.unlock_all(edit self) { @retouch(@rooms.map(room => @with_lock(room, false))) }
+
+// An earlier version of the page locked rooms without noting their flues.
+pub fn House.renew_locks(edit self) {
+  @retouch(@rooms.map(room => @with_lock(room, room.is_locked)))
 }
 
 pub fn House.set_clutter(edit self, clutter: Level) {

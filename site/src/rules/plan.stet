@@ -23,6 +23,9 @@ pub data Decor {
   grandeur: Level = 0,
   eccentricity: Level = 0,
   clutter: Level = 0,
+  // Nothing is hung over a flue. A locked room goes by the flues that it had when it was locked, so
+  // this has their columns.
+  flues: List<Column>? = none,
 }
 
 pub data Room {

@@ -16,12 +16,12 @@ pub fn hangings_in(room: Room, furniture: [Placed], house: House) -> List<Placed
   rng.shuffle(edit bare)
   window = if room.decor.wealth >= 2 { hangings.curtained_window } else { hangings.bare_window }
   choices = rng.sample(hangings_for(room), 9)
+  flues = room.decor.flues else house.flues_in(room)
   var placed = List<Placed>()
   for i, column in bare {
     is_window = room.floor >= 0 and room.kind != :gallery and i % 3 == 0
     is_wanted = is_window or room.kind == :gallery or i <= min(room.decor.clutter, choices.size)
-    has_flue = house.flues.any(flue => flue.column == column and flue.bottom <= room.floor)
-    if is_wanted and not has_flue {
+    if is_wanted and not flues.any(flue => flue == column) {
       piece = if is_window { window } else { choices[i % choices.size] }
       placed.push(Placed { piece, x: middle_x(column) })
     }

@@ -38,12 +38,23 @@ test "furniture stays between its room's walls" (seed: u32, dials: Dials, kinds:
   }
 }
 
-test "a locked room keeps its furniture" (seed: u32, dials: Dials, new_dials: Dials) {
-  var before = build(Brief(seed, dials, [:parlor, :study, :studio]))
-  for position in 0..before.rooms.size by 3 { before.toggle_lock(position) }
+test "a locked room keeps its furniture, its hangings and its clutter" (
+  seed: u32,
+  dials: Dials,
+  later: [Dials; 3],
+) {
+  kinds = [Kind.parlor, :study, :studio]
+  unlocked = build(Brief(seed, dials, kinds))
+  var house = copy unlocked
+  for position in 0..house.rooms.size by 3 { house.toggle_lock(position) }
 
-  after = rebuild(before, Brief(seed +% 1, new_dials, [:parlor, :study, :studio]))
-  for room in before.rooms.filter(it => it.is_locked) {
-    expect furniture_in(room, after) == furniture_in(room, before)
+  locked = copy house
+  for new_dials in later {
+    house = rebuild(house, Brief(seed +% 1, new_dials, kinds))
+    for i, room in locked.rooms {
+      if room.is_locked {
+        expect furnish(room, house) == furnish(unlocked.rooms[i], unlocked)
+      }
+    }
   }
 }

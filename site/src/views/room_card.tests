@@ -69,6 +69,19 @@ test "a locked room keeps its place and its furniture while all else changes" {
   expect tab.attribute(piano, "transform") != place and tab.has_text(css(".inventory"), "cobwebs")
 }
 
+test "a locked room keeps its window when a flue comes through it" {
+  tab = open_tab("/")
+  tab.click(room("Observatory"))
+  things = tab.texts(css(".inventory"))
+  expect things[0].contains("window")
+  tab.click("Lock")
+  tab.type("Wealth", "4")
+  expect tab.texts(css(".inventory")) == things
+  tab.reload()
+  tab.click(room("Observatory"))
+  expect tab.texts(css(".inventory")) == things
+}
+
 test "locks are counted and can all be undone, and the stairs have none" {
   tab = open_tab("/")
   tab.click("Lock Kitchen")
