@@ -17,6 +17,10 @@ pub fn add_room(tab: BrowserTab, title: Str) {
   tab.click(role(:option, title))
 }
 
+// Nine, Pepper Street, lowered around locked rooms, as an earlier version of the page saved it.
+pub const stair_in_fireplace: Str = embed "old_saves/stair_in_fireplace.json"
+pub const stair_in_shaft: Str = embed "old_saves/stair_in_shaft.json"
+
 pub fn open_saved(save: Str) -> BrowserTab {
   tab = open_blank_tab()
   tab.store(:local, "tale", save)

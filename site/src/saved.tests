@@ -1,7 +1,7 @@
 import test_tabs { open_tab, role, wait }
 import ./rules/house { inspect }
 import ./scene/furnishing { furnish }
-import ./helpers { labels, open_saved, room, saved_by }
+import ./helpers { labels, open_saved, room, saved_by, stair_in_fireplace, stair_in_shaft }
 
 with test_tabs
 
@@ -74,10 +74,6 @@ test "a crypt that was saved upstairs with no lock goes down when the house next
   tab.type("Grandeur", "1")
   expect tab.is_visible("Crypt, Cellar")
 }
-
-// Nine, Pepper Street, lowered around locked rooms, as an earlier version of the page saved it.
-const stair_in_fireplace: Str = embed "old_saves/stair_in_fireplace.json"
-const stair_in_shaft: Str = embed "old_saves/stair_in_shaft.json"
 
 test "a stair that was saved in a fireplace or the shaft stays until the house next regrows" {
   save = each(stair_in_fireplace, stair_in_shaft)
