@@ -1,5 +1,5 @@
 import json
-import test_tabs { BrowserTab, css, wait }
+import test_tabs { BrowserTab, css, open_tab, role, wait }
 import ./helpers { labels, open_saved }
 import ./rules/plan { Stair }
 
@@ -57,4 +57,17 @@ test "dragging a dial through a refusal leaves it at the last level that fitted"
   tab.pointer_up()
   expect tab.value("Height") == "0" and tab.texts(css(".reading"))[3] == "1 floor"
   expect tab.count(css("[data-kind='warning']")) >= 1
+}
+
+test "Undo brings back a house that an example replaced, two hundred changes later" {
+  set_time_limit(120s)
+  tab = open_tab("/")
+  tab.type("Name of the house", "Gormley")
+  tab.click(role(:tab, "Other houses"))
+  tab.click("Open Widow’s End")
+  tab.press_in(helpers.room("Kitchen"), "enter")
+  for _ in 0..200 { tab.press("l") }
+  for _ in 0..201 { tab.press("ctrl+z") }
+
+  expect tab.value("Name of the house") == "Gormley"
 }
