@@ -1,6 +1,7 @@
 import json
+import random
 import test_tabs { BrowserTab, css, open_tab, role, wait }
-import ./helpers { labels, open_saved }
+import ./helpers { labels, open_saved, room, saved_by }
 import ./rules/plan { Stair }
 
 with test_tabs
@@ -65,9 +66,48 @@ test "Undo brings back a house that an example replaced, two hundred changes lat
   tab.type("Name of the house", "Gormley")
   tab.click(role(:tab, "Other houses"))
   tab.click("Open Widow’s End")
-  tab.press_in(helpers.room("Kitchen"), "enter")
+  tab.press_in(room("Kitchen"), "enter")
   for _ in 0..200 { tab.press("l") }
   for _ in 0..201 { tab.press("ctrl+z") }
 
   expect tab.value("Name of the house") == "Gormley"
+}
+
+fn make_any_change(tab: BrowserTab, edit rng: random.Rng) {
+  match rng.below(12) {
+    0 => tab.click("Rebuild")
+    1 => tab.type("Clutter", "{rng.below(3)}")
+    2 => {
+      tab.click(role(:tab, "Other houses"))
+      tab.click("Open Widow’s End")
+      tab.click(role(:tab, "Rooms"))
+    }
+    3..=5 => tab.click("Lock Kitchen")
+    else => {
+      tab.paste("Name of the house", "No. {rng.below(1000)}")
+      tab.press("enter")
+    }
+  }
+}
+
+// A run takes seconds, so this draws just one visit.
+test "Undo goes back through every change of a long visit, and Redo forward again" {
+  set_time_limit(180s)
+  var rng = random.new(0)
+  tab = open_saved(json.encode(Saved.of(Example.cottage.tale())))
+  var saves: List<Saved> = [saved_by(tab)]
+  while saves.size <= 300 {
+    make_any_change(tab, edit rng)
+    if saves.last() != saved_by(tab) { saves.push(saved_by(tab)) }
+  }
+
+  for save in reverse saves[..saves.size - 1] {
+    tab.click("Undo")
+    expect saved_by(tab) == save
+  }
+
+  for save in saves[1..] {
+    tab.click("Redo")
+    expect saved_by(tab) == save
+  }
 }
