@@ -19,8 +19,10 @@ live store =
 
 pub var tale = stored_tale()
 pub var hour = Hour.afternoon
-var history = undo.History<Tale>.new(max_steps: 200)
 var gesture: Gesture? = none
+
+// It forgets nothing, since it may have the only copy of a house that an example replaced.
+var history = undo.History<Tale>.new(max_steps: Size.largest())
 
 // The room as it was when it was chosen. It stays chosen for as long as it can be found again.
 var chosen_room: Room? = none

@@ -74,6 +74,6 @@ view ExampleList() {
     }
   </ul>
   <p class="aside">
-    "Opening one replaces your house. Undo brings yours back, until you leave the page."
+    "Opening one replaces your house. Undo brings yours back, until you leave the page or make a change in another tab."
   </p>
 }
