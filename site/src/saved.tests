@@ -1,4 +1,5 @@
-import test_tabs { open_tab, role, wait }
+import test_tabs { css, open_tab, role, wait }
+import ./examples { Example }
 import ./rules/house { inspect }
 import ./scene/furnishing { furnish }
 import ./helpers { labels, open_saved, room, saved_by, stair_in_fireplace, stair_in_shaft }
@@ -33,6 +34,24 @@ test "a damaged save is never drawn" {
   tab.store(:local, "tale", text.replace(sound, damaged), is_heard: false)
   tab.reload()
   expect labels(tab) == first
+}
+
+const warning = css("[data-kind='warning']")
+
+test "a save whose plan is damaged is set aside, and the page says so" {
+  damaged = json.encode(Saved.of(Example.palace.tale())).replace(`"width":4`, `"width":9`)
+  tab = open_saved(damaged)
+  tab.click("Lock Kitchen")
+  expect tab.stored(:local, "tale.unread") == damaged
+  expect tab.has_text(warning, "Your saved house couldn’t be opened")
+}
+
+test "an open house stays when its save is removed from outside" {
+  tab = open_tab("/")
+  tab.type("Name of the house", "Gormley")
+  tab.store(:local, "tale", none)
+  wait(100ms)
+  expect tab.value("Name of the house") == "Gormley" and not tab.is_disabled("Undo")
 }
 
 test "two tabs show one house, and neither can undo the other's work" {
