@@ -1,3 +1,4 @@
+import random
 import test_tabs { css, open_tab, role, wait }
 import ./examples { Example }
 import ./rules/house { inspect }
@@ -52,6 +53,43 @@ test "an open house stays when its save is removed from outside" {
   tab.store(:local, "tale", none)
   wait(100ms)
   expect tab.value("Name of the house") == "Gormley" and not tab.is_disabled("Undo")
+}
+
+// Cuts the text short, or changes one of its digits, until it won't open.
+fn spoiled(save: Str, edit rng: random.Rng) -> Text {
+  loop {
+    var bytes: List<u8> = save.bytes
+    at = rng.between(1, bytes.size - 1)
+    if bytes[at].is_digit() {
+      bytes[at] = '0' + u8(rng.below(10))
+    } else if rng.chance(0.001) {
+      bytes.truncate(at)
+    }
+
+    text = bytes.utf8_lossy()
+    if json.try_decode<Saved>(text)?.restore() is none { return text }
+  }
+}
+
+// Each run takes a second, so this draws its own few cases.
+test "no damage to a save takes an open house away, goes unsaid, or is written over" {
+  var rng = random.new(each(0..12))
+  save = json.encode(Saved.of(Example.cottage.tale()))
+  damaged = spoiled(save, edit rng)
+  tab = open_saved(save)
+  tab.click("Lock Kitchen")
+  tab.store(:local, "tale", damaged)
+  wait(100ms)
+  expect tab.is_visible("Kitchen, Cellar, locked") and not tab.is_disabled("Undo")
+  expect tab.count(warning) == 0
+
+  tab.reload()
+  expect tab.count(warning) == 1
+  tab.click("Lock Kitchen")
+  expect tab.stored(:local, "tale.unread") == damaged
+
+  tab.reload()
+  expect tab.count(warning) == 0
 }
 
 test "two tabs show one house, and neither can undo the other's work" {
