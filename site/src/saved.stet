@@ -14,6 +14,12 @@ pub fn Saved.of(tale: Tale) -> Saved {
   Saved { title: tale.title, brief: tale.brief, plan: tale.house.plan(), names: tale.names }
 }
 
+// Gives none unless the text is a save that opens.
+pub fn Saved.read(text: Str) -> Saved? {
+  save = try json.try_decode<Saved>(text)
+  if save.restore() is none { none } else { save }
+}
+
 // What was saved may have been damaged since, so its plan is checked again.
 pub fn Saved.restore(self) -> Tale? {
   claim if result is some(tale) {

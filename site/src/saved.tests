@@ -71,7 +71,7 @@ fn spoiled(save: Str, edit rng: random.Rng) -> Text {
   }
 }
 
-// Each run takes a second, so this draws its own few cases.
+// Each run takes seconds, so this draws its own few cases.
 test "no damage to a save takes an open house away, goes unsaid, or is written over" {
   var rng = random.new(each(0..12))
   save = json.encode(Saved.of(Example.cottage.tale()))

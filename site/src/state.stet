@@ -14,10 +14,15 @@ import ./whereabouts { Hour, whereabouts }
 // The changes of one drag, or of one burst of typing, are undone together.
 type Gesture = turning(Dial) | naming_house | naming_room(id: Int) | naming_resident(Resident)
 
-live store =
-  storage.slot("tale", Saved.of(Example.manor.tale()), on.outside_change: follow_other_tab())
+// Before it writes over a save that `Saved.read` refuses, the slot copies that to "tale.unread".
+live store = storage.slot(
+  "tale",
+  Saved.of(Example.manor.tale()),
+  from_text: Saved.read,
+  on.outside_change: follow_other_tab(),
+)
 
-pub var tale = stored_tale()
+pub var tale = stored_tale() else Example.manor.tale()
 pub var hour = Hour.afternoon
 var gesture: Gesture? = none
 
@@ -32,11 +37,21 @@ pub live everyone = whereabouts(@tale.house.rooms, @tale.brief, @hour)
 pub live can_undo = @history.can_undo()
 pub live can_redo = @history.can_redo()
 
-fn stored_tale() -> Tale { @store.value.restore() else Example.manor.tale() }
+fn stored_tale() -> Tale? { @store.found?.restore() }
+
+task report_damaged_save {
+  if @store.is_unreadable {
+    toasts.show(
+      "Your saved house couldn’t be opened, so here’s an example.",
+      kind: :warning,
+      duration: 0s,
+    )
+  }
+}
 
 // The history has to go, or Undo would erase the other tab's work.
 fn follow_other_tab() {
-  @tale = stored_tale()
+  @tale = stored_tale() else return
   @history.clear()
   end_gesture()
 }
