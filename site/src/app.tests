@@ -69,6 +69,14 @@ test "the saved picture is the one on the page, with its names escaped" {
   expect svg.split_text("<path").list().size - 1 == tab.count(css(".picture path"))
 }
 
+// A word processor copies a line break as U+000B, which a text field lets through.
+test "a name that was pasted with a line break in it is saved with a space" {
+  tab = open_tab("/")
+  tab.paste("Rename Library", "Red\u{b}Room")
+  tab.click("Save the picture")
+  expect tab.downloads()[0].text().contains(">Red Room<")
+}
+
 test "one drag of a dial is one step to undo" {
   tab = open_tab("/")
   width = tab.bounding_box("Height").width
