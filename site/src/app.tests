@@ -77,6 +77,28 @@ test "a name that was pasted with a line break in it is saved with a space" {
   expect tab.downloads()[0].text().contains(">Red Room<")
 }
 
+// This is the rule for Char in the XML standard.
+fn is_allowed_in_xml(c: Char) -> Bool {
+  c is '\t' | '\n' | '\r' | ' '..='\u{d7ff}' | '\u{e000}'..='\u{fffd}' | '\u{10000}'..='\u{10ffff}'
+}
+
+test "whatever is pasted into the names, the saved picture is still XML" {
+  var forbidden = ""
+  for code in 0..=0x10ffff {
+    if Char.of(u32(code)) is some(c) and not is_allowed_in_xml(c) { forbidden.push_char(c) }
+  }
+
+  // A room's name is shortened, so each character has to come near the start of one.
+  tab = open_tab("/")
+  for i, title in ["Library", "Parlor", "Kitchen", "Dining room"] {
+    tab.paste("Rename {title}", "a{forbidden[i * 7..]}z")
+  }
+
+  tab.paste("Name of the house", "a{forbidden}z")
+  tab.click("Save the picture")
+  for c in tab.downloads()[0].text().chars { expect is_allowed_in_xml(c) }
+}
+
 test "one drag of a dial is one step to undo" {
   tab = open_tab("/")
   width = tab.bounding_box("Height").width
