@@ -162,6 +162,14 @@ pub fn Tale.room_name(self, room: Room) -> Text {
 
 pub fn Tale.house_name(self) -> Text { or_default(@title, "A house with no name") }
 
-fn or_default(name: Str, default: Str) -> Text {
+fn or_default(typed: Str, default: Str) -> Text {
+  var name = ""
+  for c in typed.chars {
+    name.push_char(if is_unwritable(c) { ' ' } else { c })
+  }
+
   if name.is_blank() { default } else { name.trim() }
 }
+
+// These can be pasted into a field, but an SVG file that has one may not open.
+fn is_unwritable(c: Char) -> Bool { c < ' ' or c is '\u{fffe}' | '\u{ffff}' }
