@@ -47,6 +47,25 @@ test "a room's name is written on it, and shortened to fit" {
   expect labels(tab).has("Library")
 }
 
+test "a name is shortened by whole letters, however they're spelled" {
+  letter = each("e\u{301}", "🇬🇧", "कि")
+  tab = open_tab("/")
+
+  // The conservatory has space for 28.
+  tab.paste("Rename Conservatory", "{"i".repeat(26)}{letter.repeat(3)}")
+  expect labels(tab).has("{"i".repeat(26)}{letter}…")
+}
+
+// A Japanese keyboard's space bar types U+3000.
+test "a name that's only a space, of any kind, leaves a room its title" {
+  tab = open_tab("/")
+  tab.paste("Rename Library", each(" ", "\u{3000}", "\u{a0}"))
+  expect labels(tab).has("Library")
+
+  // The field isn't empty, so its placeholder has gone.
+  expect tab.texts(css(".entries small")) == ["Library"]
+}
+
 test "a burst of typing is undone at once" {
   tab = open_tab("/")
   tab.type("Rename Library", "D")
