@@ -1,4 +1,5 @@
 // All of the storyteller's work, and the changes that she can make to it.
+import unicode
 import ./brief { Brief, Dial }
 import ./builder/builder { build, is_kept, is_up_to_date, keeps_locks, rebuild }
 import ./household { Resident }
@@ -168,7 +169,8 @@ fn or_default(typed: Str, default: Str) -> Text {
     name.push_char(if is_unwritable(c) { ' ' } else { c })
   }
 
-  if name.is_blank() { default } else { name.trim() }
+  trimmed = unicode.trim(name)
+  if trimmed.is_empty() { default } else { trimmed }
 }
 
 // These can be pasted into a field, but an SVG file that has one may not open.

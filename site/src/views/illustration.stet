@@ -1,4 +1,5 @@
 // Draws the house in SVG.
+import unicode
 import ../art/marks { Mark }
 import ../art/paint { Paint }
 import ../art/patterns { Patterns }
@@ -57,14 +58,9 @@ fn label_x(room: Room) -> Int {
 // A room's name is written on the edge of its floor, where about seven letters fit in a cell.
 fn shortened(name: Str, room: Room) -> Text {
   limit = room.width * 7
-  if name.char_count() <= limit { return name }
+  if unicode.grapheme_count(name) <= limit { return name }
 
-  var kept = ""
-  for letter in name.chars {
-    if kept.char_count() < limit - 1 { kept.push_char(letter) }
-  }
-
-  "{kept.trim()}…"
+  "{unicode.trim(unicode.first_graphemes(name, limit - 1))}…"
 }
 
 view Drawing(figure: Figure) {

@@ -62,7 +62,7 @@ view Entry(wish: Wish) {
       on.input={state.rename_room(wish.id, value)}
       on.change={state.end_gesture()}
     />
-    if not wish.name.is_blank() { <small>{wish.kind.title}</small> }
+    if not wish.name.is_empty() { <small>{wish.kind.title}</small> }
     <button
       class="ghost icon small"
       aria-label="Find {wish.kind.title}"
