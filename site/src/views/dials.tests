@@ -1,6 +1,7 @@
 // The dials share a column with the notebook. These tests measure that column in the browser.
 import random
 import test_tabs { BrowserTab, css, open_blank_tab, open_tab, role }
+import ../brief { Dial }
 import ../helpers { add_room, any_name, fits_across }
 
 with test_tabs
@@ -85,4 +86,23 @@ test "no typing moves a dial or hides a control, in any window" {
 
     expect tab.bounding_box(css(".controls")).height >= height
   }
+}
+
+fn click_notch(tab: BrowserTab, dial: Dial, level: Int) {
+  tab.hover(dial.title)  // This may scroll to the dial.
+  slider = tab.bounding_box(dial.title)
+  notch = tab.bounding_boxes(css(".dial:nth-child({Int(dial) + 1}) .notch"))[level]
+  tab.point_at(
+    dial.title,
+    notch.x + notch.width / 2.0 - slider.x,
+    notch.y + notch.height / 2.0 - slider.y,
+  )
+  tab.pointer_down()
+  tab.pointer_up()
+}
+
+test "a click on a dial's last notch turns it all the way up" {
+  tab = open_tab("/")
+  click_notch(tab, :wealth, 5)
+  expect tab.texts(css(".reading"))[0] == "Fabulous"
 }
