@@ -1,8 +1,11 @@
 // The dials share a column with the notebook. These tests measure that column in the browser.
+import json
 import random
 import test_tabs { BrowserTab, css, open_blank_tab, open_tab, role }
 import ../brief { Dial }
-import ../helpers { add_room, any_name, fits_across }
+import ../examples { Example }
+import ../helpers { add_room, any_name, fits_across, open_saved }
+import ../saved { Saved }
 
 with test_tabs
 
@@ -105,4 +108,17 @@ test "a click on a dial's last notch turns it all the way up" {
   tab = open_tab("/")
   click_notch(tab, :wealth, 5)
   expect tab.texts(css(".reading"))[0] == "Fabulous"
+}
+
+// A press on the slider's thumb doesn't move it, so this goes to each notch from both neighbors.
+test "each notch of a dial gives its own level, in any window" {
+  set_time_limit(120s)
+  (width, dial) = each((320, Dial.clutter), (600, :family), (890, :wealth), (1280, :grandeur))
+  tab = open_saved(json.encode(Saved.of(Example.cottage.tale())))
+  tab.set_reduced_motion(true)
+  tab.resize(width, 1000)
+  for level in [0, 1, 2, 3, 4, 5, 4, 3, 2, 1, 0] {
+    click_notch(tab, dial, level)
+    expect tab.value(dial.title) == "{level}"
+  }
 }
