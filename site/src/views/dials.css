@@ -1,6 +1,7 @@
 .dials { display: grid; grid-template-columns: repeat(3, 1fr); gap: 0.4rem 0.5rem; }
 
 .dial {
+  --face-width: 5.2rem;
   position: relative;
   display: grid;
   justify-items: center;
@@ -9,14 +10,16 @@
 }
 
 .dial:has(:focus-visible) { outline: 2px solid var(--primary); }
-svg { width: 5.2rem; }
+svg { width: var(--face-width); }
 
+/* Its track is as wide as the face, which puts each level under its notch. */
 input {
   position: absolute;
   inset: 0;
   width: 100%;
   height: 100%;
   margin: 0;
+  padding-inline: calc((100% - var(--face-width)) / 2);
   opacity: 0;
   cursor: ew-resize;
   touch-action: pan-y;
