@@ -122,3 +122,22 @@ test "each notch of a dial gives its own level, in any window" {
     expect tab.value(dial.title) == "{level}"
   }
 }
+
+fn open_on_phone() -> BrowserTab {
+  tab = open_blank_tab()
+  tab.add_touch_screen()
+  tab.set_reduced_motion(true)
+  tab.resize(390, 800)
+  tab.visit("/")
+  tab
+}
+
+test "a finger that scrolls the page from a dial doesn't turn it" {
+  tab = open_on_phone()
+  top = tab.bounding_box("Wealth").y
+  tab.finger_down("Wealth", 20.0, 60.0)
+  tab.finger_move("Wealth", 20.0, -60.0)
+  tab.finger_up()
+  expect tab.bounding_box("Wealth").y < top
+  expect tab.value("Wealth") == "3" and tab.is_disabled("Undo")
+}
