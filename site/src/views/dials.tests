@@ -1,7 +1,7 @@
 // The dials share a column with the notebook. These tests measure that column in the browser.
 import json
 import random
-import test_tabs { BrowserTab, css, open_blank_tab, open_tab, role }
+import test_tabs { BrowserTab, css, open_blank_tab, open_tab, role, wait }
 import ../brief { Dial }
 import ../examples { Example }
 import ../helpers { add_room, any_name, fits_across, open_saved }
@@ -140,4 +140,40 @@ test "a finger that scrolls the page from a dial doesn't turn it" {
   tab.finger_up()
   expect tab.bounding_box("Wealth").y < top
   expect tab.value("Wealth") == "3" and tab.is_disabled("Undo")
+}
+
+// Each run takes seconds, so this draws its own few cases.
+test "a finger turns a dial by a tap or a sideways drag, and never by scrolling" {
+  set_time_limit(120s)
+  dial = each(Dial.wealth, :family, :eccentricity)
+  var rng = random.new(Int(dial))
+  tab = open_on_phone()
+  width = tab.bounding_box(dial.title).width
+
+  // Up and then down again, from anywhere, and not quite straight.
+  for rise in [70.0, -70.0, 70.0, -70.0] {
+    (top, x) = (tab.bounding_box(dial.title).y, 2.0 + rng.float() * (width - 4.0))
+    tab.finger_down(dial.title, x, 40.0)
+    tab.finger_move(dial.title, x + F64(rng.between(-40, 40)), 40.0 - rise)
+    tab.finger_up()
+    expect tab.bounding_box(dial.title).y != top
+    expect tab.value(dial.title) == "3" and tab.is_disabled("Undo")
+  }
+
+  tab.finger_down(dial.title, width - 4.0, 40.0)
+  tab.finger_up()
+  wait(1s)
+  expect tab.value(dial.title) == "5"
+
+  tab.finger_down(dial.title, width / 2.0, 40.0)
+  tab.finger_move(dial.title, 4.0, 45.0)
+  expect tab.value(dial.title) == "0"
+  tab.finger_up()
+  tab.press_in(dial.title, "right")
+  expect tab.value(dial.title) == "1"
+
+  for level in ["0", "5", "3"] {
+    tab.press("ctrl+z")
+    expect tab.value(dial.title) == level
+  }
 }
