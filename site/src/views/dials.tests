@@ -160,19 +160,22 @@ test "a finger turns a dial by a tap or a sideways drag, and never by scrolling"
     expect tab.value(dial.title) == "3" and tab.is_disabled("Undo")
   }
 
-  tab.finger_down(dial.title, width - 4.0, 40.0)
-  tab.finger_up()
-  wait(1s)
-  expect tab.value(dial.title) == "5"
+  // On a notch, and then beside the face.
+  for (x, level) in [(width / 2.0 - 23.0, 1), (width - 4.0, 5)] {
+    tab.finger_down(dial.title, x, 40.0)
+    tab.finger_up()
+    wait(1s)
+    expect tab.texts(css(".reading"))[Int(dial)] == dial.words[level]
+  }
 
   tab.finger_down(dial.title, width / 2.0, 40.0)
   tab.finger_move(dial.title, 4.0, 45.0)
-  expect tab.value(dial.title) == "0"
+  expect tab.texts(css(".reading"))[Int(dial)] == dial.words[0]
   tab.finger_up()
   tab.press_in(dial.title, "right")
   expect tab.value(dial.title) == "1"
 
-  for level in ["0", "5", "3"] {
+  for level in ["0", "5", "1", "3"] {
     tab.press("ctrl+z")
     expect tab.value(dial.title) == level
   }
