@@ -1,4 +1,4 @@
-import test_tabs { css, open_tab }
+import test_tabs { css, open_tab, role, wait }
 import ./helpers { drawn, labels, room }
 
 with test_tabs
@@ -131,6 +131,24 @@ test "the page fits a phone" {
   tab.type("Rename Library", "W".repeat(40))
   tab.click("Find Library")
   expect not tab.overflows_horizontally(css("html"))
+}
+
+test "going back by keyboard in a narrow window brings a dial out from under the picture" {
+  tab = open_tab("/")
+  tab.resize(390, 700)
+  tab.focus("Find Kitchen")
+  while not tab.is_focused("Clutter") { tab.press("shift+tab") }
+
+  expect not tab.bounding_box("Clutter").overlaps(tab.bounding_box(css(".stage")))
+}
+
+test "the keyboard can find out why the kitchen can't be removed" {
+  tab = open_tab("/")
+  tab.press_in("Lock Kitchen", "tab")
+  wait(2s)
+  expect tab.texts(role(:tooltip)) == ["The dumbwaiter needs it"]
+  tab.press("enter")
+  expect tab.is_disabled("Undo")
 }
 
 test "nothing panics when someone clicks at random" {
