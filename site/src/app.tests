@@ -151,6 +151,27 @@ test "the keyboard can find out why the kitchen can't be removed" {
   expect tab.is_disabled("Undo")
 }
 
+test "the keyboard reaches each tooltip, and can see where it is among the controls" {
+  set_time_limit(120s)
+  (width, height) = each((320, 568), (850, 480), (1280, 800))
+  tab = open_tab("/")
+  tab.set_reduced_motion(true)
+  tab.resize(width, height)
+  tab.press_in("Find Kitchen", "enter")
+
+  // A tooltip may be out of reach only if it just repeats a label.
+  expect tab.count(css("[data-tip]:disabled:not([aria-label='Undo'], [aria-label='Redo'])")) == 0
+
+  for (key, goal) in [("shift+tab", "Lock"), ("tab", "Lock Kitchen")] {
+    while not tab.is_focused(goal) {
+      tab.press(key)
+      focused = tab.bounding_box(css(":focus"))
+      expect 0.0 <= focused.y + focused.height / 2.0 <= F64(height)
+      expect not focused.overlaps(tab.bounding_box(css(".stage")))
+    }
+  }
+}
+
 test "nothing panics when someone clicks at random" {
   set_time_limit(180s)
   open_tab("/").run_random_steps(40)
