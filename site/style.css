@@ -136,8 +136,10 @@ button.locked, button.locked:hover { background: #ffd94a; color: var(--walnut); 
 .room-card .inventory, .room-card small { color: var(--muted-foreground); }
 
 @media (max-width: 56rem) {
+  :root { --stage-height: min(92vw, 50dvh); }
+
   .workshop {
-    grid-template: "masthead" "toolbar" "stage" min(92vw, 50dvh) "card" "controls" / minmax(0, 1fr);
+    grid-template: "masthead" "toolbar" "stage" var(--stage-height) "card" "controls" / minmax(0, 1fr);
     height: auto;
   }
 
@@ -147,4 +149,7 @@ button.locked, button.locked:hover { background: #ffd94a; color: var(--walnut); 
 
   /* The house stays in sight while the dials and the list scroll under it. */
   .stage { position: sticky; top: 0; z-index: 1; margin: 0 0.6rem; }
+
+  /* So a control that takes the focus has to be scrolled out from under it. */
+  html:has(.controls :focus, .room-card :focus) { scroll-padding-top: calc(var(--stage-height) + 0.5rem); }
 }

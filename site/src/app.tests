@@ -1,4 +1,4 @@
-import test_tabs { css, open_tab, role, wait }
+import test_tabs { BrowserTab, css, open_tab, role, wait }
 import ./helpers { drawn, labels, room }
 
 with test_tabs
@@ -151,6 +151,12 @@ test "the keyboard can find out why the kitchen can't be removed" {
   expect tab.is_disabled("Undo")
 }
 
+fn expect_focus_in_sight(tab: BrowserTab, window_height: Int) {
+  focused = tab.bounding_box(css(":focus"))
+  expect 0.0 <= focused.y + focused.height / 2.0 <= F64(window_height)
+  expect not focused.overlaps(tab.bounding_box(css(".stage")))
+}
+
 test "the keyboard reaches each tooltip, and can see where it is among the controls" {
   set_time_limit(120s)
   (width, height) = each((320, 568), (850, 480), (1280, 800))
@@ -162,14 +168,17 @@ test "the keyboard reaches each tooltip, and can see where it is among the contr
   // A tooltip may be out of reach only if it just repeats a label.
   expect tab.count(css("[data-tip]:disabled:not([aria-label='Undo'], [aria-label='Redo'])")) == 0
 
-  for (key, goal) in [("shift+tab", "Lock"), ("tab", "Lock Kitchen")] {
+  for (key, goal) in [("shift+tab", "Wealth"), ("tab", "Remove Kitchen")] {
     while not tab.is_focused(goal) {
       tab.press(key)
-      focused = tab.bounding_box(css(":focus"))
-      expect 0.0 <= focused.y + focused.height / 2.0 <= F64(height)
-      expect not focused.overlaps(tab.bounding_box(css(".stage")))
+      expect_focus_in_sight(tab, height)
     }
   }
+
+  // The card comes after the picture.
+  tab.press_in("Show all", "tab")
+  expect tab.is_focused("Lock")
+  expect_focus_in_sight(tab, height)
 }
 
 test "nothing panics when someone clicks at random" {

@@ -51,6 +51,7 @@ view RoomPicker() {
 view Entry(wish: Wish) {
   position = state.tale.house.rooms.find_where(it => it.wish == wish.id) else return
   is_locked = state.tale.house.rooms[position].is_locked
+  is_needed = wish.kind.use == :essential
 
   <li class.chosen={state.chosen == position}>
     <input
@@ -84,9 +85,10 @@ view Entry(wish: Wish) {
     <button
       class="ghost icon small"
       aria-label="Remove {wish.kind.title}"
-      data-tip={if wish.kind.use == :essential { "The dumbwaiter needs it" } else { "Remove it" }}
-      disabled={wish.kind.use == :essential}
-      on.click={state.remove_room(wish.id)}
+      data-tip={if is_needed { "The dumbwaiter needs it" } else { "Remove it" }}
+      // Unlike `disabled`, this lets the keyboard reach the tooltip.
+      aria-disabled={is_needed}
+      on.click={if not is_needed { state.remove_room(wish.id) }}
     >
       <Icon name={icons.x}/>
     </button>
