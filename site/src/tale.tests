@@ -1,7 +1,7 @@
 import json
 import ./brief { Dials }
 import ./examples { Example }
-import ./rules/plan { Floor, Plan, Stair, Width }
+import ./rules/plan { Floor, Plan, Stair, Width, plot_reach }
 import ./saved { Saved }
 
 // What the storyteller can do. A number picks one of the rooms or of the list's entries.
@@ -110,4 +110,32 @@ test "a change to a house that was altered by hand is made or refused, and never
 
     expect Saved.of(tale).restore() == tale
   }
+}
+
+// A house of one floor, all locked, whose wings end this many columns from the edges of the plot.
+// Locking each room and then listing more gets there in some five hundred clicks.
+fn sprawling_tale(left_margin: Int, right_margin: Int) -> Tale? {
+  var save = Saved.of(Tale("", Brief(1, Dials { wealth: 5 }, [])) catch _ { panic("no house") })
+  ground_floor = save.plan.rooms.filter(it => it.floor == 0)
+  var left: Int = ground_floor[0].left, right = ground_floor[ground_floor.size - 1].right()
+  while left > left_margin - plot_reach {
+    width = min(12, left - left_margin + plot_reach)
+    left -= width
+    save.plan.rooms.push(Room { kind: :passage, floor: 0, left, width })
+  }
+
+  while right <= plot_reach - right_margin {
+    width = min(12, plot_reach + 1 - right_margin - right)
+    save.plan.rooms.push(Room { kind: :passage, floor: 0, left: right, width })
+    right += width
+  }
+
+  for edit room in save.plan.rooms { room.is_locked = room.can_lock() }
+
+  save.restore()
+}
+
+test "a room that the plot has no space for is refused" {
+  var tale = sprawling_tale(0, 0) else panic("a house may fill the plot")
+  expect tale.add_room(:ballroom) fails _
 }
