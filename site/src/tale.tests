@@ -3,6 +3,7 @@ import ./brief { Dials }
 import ./examples { Example }
 import ./rules/plan { Floor, Plan, Stair, Width, plot_reach }
 import ./saved { Saved }
+import ./scene/scene { compose }
 
 // What the storyteller can do. A number picks one of the rooms or of the list's entries.
 type Step =
@@ -114,8 +115,8 @@ test "a change to a house that was altered by hand is made or refused, and never
 
 // A house of one floor, all locked, whose wings end this many columns from the edges of the plot.
 // Locking each room and then listing more gets there in some five hundred clicks.
-fn sprawling_tale(left_margin: Int, right_margin: Int) -> Tale? {
-  var save = Saved.of(Tale("", Brief(1, Dials { wealth: 5 }, [])) catch _ { panic("no house") })
+fn sprawling_tale(left_margin: Int, right_margin: Int) -> Tale {
+  var save = Saved.of(Tale("", Brief(1, Dials { wealth: 5 }, [])))
   ground_floor = save.plan.rooms.filter(it => it.floor == 0)
   var left: Int = ground_floor[0].left, right = ground_floor[ground_floor.size - 1].right()
   while left > left_margin - plot_reach {
@@ -132,10 +133,27 @@ fn sprawling_tale(left_margin: Int, right_margin: Int) -> Tale? {
 
   for edit room in save.plan.rooms { room.is_locked = room.can_lock() }
 
-  save.restore()
+  save.restore() else panic("a house may fill the plot")
 }
 
 test "a room that the plot has no space for is refused" {
-  var tale = sprawling_tale(0, 0) else panic("a house may fill the plot")
+  var tale = sprawling_tale(0, 0)
   expect tale.add_room(:ballroom) fails _
+}
+
+type Margin = Int where 0 <= it <= 7
+
+test "near the edge of the plot, a change is made or refused, and the house can be drawn" (
+  left: Margin,
+  right: Margin,
+  kind: Kind,
+  step: Step,
+) {
+  var tale = sprawling_tale(left, right)
+
+  for change in [Step.add(kind), step] {
+    perform(edit tale, change) catch _ { continue }
+    expect Saved.of(tale).restore() == tale
+    expect not compose(tale.house, tale.brief, :midnight).is_empty()
+  }
 }

@@ -1,7 +1,7 @@
 // A House is a plan that keeps the rules. The page draws nothing else, and the only ways to get one
 // are `inspect`, for a new plan, and `reopen`, for one that was a House before.
 import ./flues { Flue, run_flues, vents }
-import ./plan { Column, Decor, Level, Plan, Room, Shaft, Stair, is_indoors }
+import ./plan { Column, Decor, Level, Plan, Room, Shaft, Stair, is_indoors, plot_reach }
 import ./routes { Route, find_routes, leads_to }
 
 pub type Fault =
@@ -22,6 +22,8 @@ pub type House {
 }
   // No grid cell belongs to two rooms.
   claim has_no_shared_cell(@rooms)
+  // Every cell has a Column, so a fireplace, a stair or a piece of furniture may go in any of them.
+  claim every room in @rooms { room.left + room.width - 1 <= plot_reach }
   // Every room can be reached from the front door.
   claim @routes.size == @rooms.size
   claim every i in 0..@rooms.size { leads_to(@routes[i], i, @rooms, @stairs) }
