@@ -92,7 +92,7 @@ fn seat_for(end: End, rooms: [Room], floor: Int, column: Int) -> Seat? {
 // in the attic.
 fn ideal_shaft(edit plot: Plot, wing: Int) -> Shaft {
   top = plot.storeys() - 1
-  distance = plot.rng.below(max(wing, 5))
+  distance = plot.rng.below(wing.clamp(5, plot_reach - stairwell.right))
   column = if plot.rng.chance(0.5) {
     stairwell.right + distance
   } else {
@@ -111,7 +111,7 @@ fn best_seat(rooms: [Room], order: Order, floor: Int, column: Int) -> Seat? {
   var seats = List<Seat>()
   for width in least_width..=order.width {
     for left in column - width + 1..=column {
-      room = Order { ..order, width }.built_at(floor, left)
+      room = Order { ..order, width }.built_at(floor, left) catch _ { continue }
       if stairwell.is_in_the_way(room) or rooms.any(other => other.overlaps(room)) { continue }
 
       // A shaft looks best against a side wall, where it leaves the middle of the room free.

@@ -3,8 +3,9 @@
 import random
 import ../brief { Brief, Dial, Dials }
 import ../household { bedroom_for, household }
+import ../rules/house { Fault }
 import ../rules/kinds { Kind }
-import ../rules/plan { Decor, Room, Width }
+import ../rules/plan { Decor, Room, Width, plot_reach }
 
 // A room that hasn't been given a place yet. Those with more `loft` go higher.
 pub data Order { kind: Kind, wish: Int? = none, width: Width, loft: Int, decor: Decor }
@@ -63,5 +64,7 @@ pub fn orders_for(brief: Brief, locked: [Room]) -> List<Order> {
 }
 
 pub fn Order.built_at(self, floor: Int, left: Int) -> Room {
+  if left < -plot_reach or left + @width - 1 > plot_reach { fail Fault.off_the_plot }
+
   Room { kind: @kind, floor, left, width: @width, wish: @wish, decor: @decor }
 }

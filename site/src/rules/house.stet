@@ -6,6 +6,7 @@ import ./routes { Route, find_routes, leads_to }
 
 pub type Fault =
   | shared_cell
+  | off_the_plot
   | unreachable_room
   | stray_stair
   | blocked_stair
@@ -130,6 +131,7 @@ pub fn reopen(take proposal: Plan) -> House fails Fault {
 
   Plan { rooms, stairs, shaft } = take proposal
   if not are_apart(rooms) { fail Fault.shared_cell }
+  if rooms.any(room => room.right() - 1 > plot_reach) { fail Fault.off_the_plot }
   if not serves_dinner(shaft, rooms) { fail Fault.bad_shaft }
   if rooms.any(room => room.fireplace is some(column) and not room.spans(column)) {
     fail Fault.stray_fireplace

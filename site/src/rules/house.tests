@@ -101,3 +101,12 @@ test "a stair may pass a flue, or stand a floor above the shaft" {
     it.stairs.push(Stair { floor: 1, column, is_spiral: true })
   }) is none
 }
+
+test "a room may not run over the edge of the plot" {
+  expect fault_after(it => it.rooms.push(Room {
+    kind: :study,
+    floor: 0,
+    left: plot_reach - 1,
+    width: 3,
+  })) == :off_the_plot
+}

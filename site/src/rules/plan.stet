@@ -3,7 +3,8 @@
 import ./kinds { Kind }
 
 // The plot has room for the longest list of rooms on a single floor, and for turrets on the tallest
-// house. Floor 0 is the ground floor, and floor -1 is the cellar.
+// house. Only a great many locked rooms can fill it. Floor 0 is the ground floor, and floor -1 is
+// the cellar.
 pub const plot_reach = 300
 pub const top_floor = 9
 
