@@ -23,7 +23,9 @@ pub fn Saved.read(text: Str) -> Saved? {
 // What was saved may have been damaged since, so its plan is checked again.
 pub fn Saved.restore(self) -> Tale? {
   claim if result is some(tale) {
-    tale.brief == @brief
+    tale.title == @title
+      and tale.names == @names
+      and tale.brief == @brief
       and tale.house.stairs == @plan.stairs
       and tale.house.shaft == @plan.shaft
       and tale.house.rooms.size == @plan.rooms.size

@@ -108,14 +108,14 @@ pub fn rebuild() {
   change(it => it.reshuffle(seed))
 }
 
-pub fn rename_house(title: Str) { change(it => it.title = title, part_of: :naming_house) }
+pub fn rename_house(title: Str) { change(it => it.rename_house(title), part_of: :naming_house) }
 
 pub fn rename_room(id: Int, name: Str) {
   change(it => it.rename_room(id, name), part_of: :naming_room(id))
 }
 
 pub fn rename_resident(resident: Resident, name: Str) {
-  change(it => it.names[resident] = name, part_of: :naming_resident(resident))
+  change(it => it.rename_resident(resident, name), part_of: :naming_resident(resident))
 }
 
 pub fn add_room(kind: Kind) { change(it => it.add_room(kind)) }

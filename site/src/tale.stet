@@ -1,18 +1,18 @@
 // All of the storyteller's work, and the changes that she can make to it.
 import unicode
-import ./brief { Brief, Dial }
+import ./brief { Brief, Dial, Wish }
 import ./builder/builder { build, is_kept, is_up_to_date, keeps_locks, rebuild }
 import ./household { Resident }
 import ./rules/house { House, is_relocked }
 import ./rules/kinds { Kind }
 import ./rules/plan { Level, Room }
 
-// Other files can change the list, the dials and the house only through the methods here.
+// Other files can change it only through the methods here.
 pub type Tale {
-  pub title: Text,
+  pub readonly title: Text,
   pub readonly brief: Brief,
   pub readonly house: House,
-  pub names: Map<Resident, Text>,
+  pub readonly names: Map<Resident, Text>,
 }
   // A change that's refused changes nothing.
   claim every method {
@@ -20,6 +20,13 @@ pub type Tale {
       identical(@brief, old @brief) and identical(@house, old @house)
     }
   }
+  // No change loses a name, an entry of the list or a dial's setting that it isn't about.
+  claim every method except [rename_house] { @title == old @title }
+  claim every method except [rename_resident] { @names == old @names }
+  claim every method except [add_room, remove_room, rename_room, regrow] {
+    @brief.wishes == old @brief.wishes
+  }
+  claim every method except [turn, regrow] { @brief.dials == old @brief.dials }
   // No change touches a locked room, apart from these three, which each say what they do.
   claim every method except [toggle_lock, unlock_all, remove_room] {
     keeps_locks(old @house, @house)
@@ -66,6 +73,10 @@ pub fn Tale.reshuffle(edit self, seed: u32) {
 
 pub fn Tale.turn(edit self, dial: Dial, level: Level) {
   claim if succeeds { @brief.dials.level(dial) == level }
+  claim every other: Dial {
+    other == dial or @brief.dials.level(other) == old @brief.dials.level(other)
+  }
+
   claim if succeeds and dial != :clutter and old @brief.dials.level(dial) != level {
     is_up_to_date(@house)
   }
@@ -84,6 +95,7 @@ pub fn Tale.turn(edit self, dial: Dial, level: Level) {
 
 pub fn Tale.add_room(edit self, kind: Kind) {
   claim if succeeds { is_up_to_date(@house) }
+  claim every wish in old @brief.wishes { @brief.wishes.has(wish) }
 
   var brief = @brief
   brief.add(kind)
@@ -93,6 +105,7 @@ pub fn Tale.add_room(edit self, kind: Kind) {
 // A room that's struck from the list goes, even if it was locked.
 pub fn Tale.remove_room(edit self, id: Int) {
   claim if succeeds { is_up_to_date(@house) }
+  claim every wish in old @brief.wishes { wish.id == id or @brief.wishes.has(wish) }
   claim every room in old @house.rooms {
     if room.is_locked and (room.wish != id or @brief.wish(id) is not none) {
       is_kept(room, old @house, @house)
@@ -128,7 +141,22 @@ pub fn Tale.toggle_lock(edit self, position: Size) {
   @house.toggle_lock(position)
 }
 
+pub fn Tale.rename_house(edit self, title: Str) { @title = title }
+
+pub fn Tale.rename_resident(edit self, resident: Resident, name: Str) {
+  claim every other: Resident {
+    other == resident or @names.get(other) == (old @names).get(other)
+  }
+
+  @names[resident] = name
+}
+
 pub fn Tale.rename_room(edit self, id: Int, name: Str) {
+  claim @brief.wishes.size == old @brief.wishes.size
+  claim every i, wish in old @brief.wishes {
+    @brief.wishes[i] == if wish.id == id { Wish { ..wish, name } } else { wish }
+  }
+
   for edit wish in @brief.wishes {
     if wish.id == id { wish.name = name }
   }
