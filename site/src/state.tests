@@ -8,8 +8,9 @@ with test_tabs
 
 const refusal = "That won’t fit around the locked rooms. Try unlocking one."
 
-// No house that the builder makes is known to be refused later. So this one was changed by hand: it
-// has a locked box room over the top landing, where the stairs of a taller house would go.
+// A change to one of the builder's own houses is known to be refused only once the plot is full. So
+// this one was changed by hand: it has a locked box room over the top landing, where the stairs of
+// a taller house would go.
 fn open_with_attic(height: Level) -> BrowserTab {
   var save = Saved.of(Example.cottage.tale())
   save.plan.rooms.push(Room { kind: :box_room, floor: 2, left: -2, width: 4, is_locked: true })
