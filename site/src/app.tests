@@ -56,6 +56,28 @@ test "the keys lock, rebuild and undo, but not while a name is being typed" {
   expect labels(tab) == first
 }
 
+fn hold(tab: BrowserTab, key: Str, repeats: Int) {
+  tab.key_down(key)
+  for _ in 0..repeats { tab.key_repeat(key) }
+  tab.key_up(key)
+}
+
+test "holding R rebuilds once" {
+  tab = open_tab("/")
+  first = labels(tab)
+  hold(tab, "r", 2)
+  expect labels(tab) != first
+  tab.click("Undo")
+  expect labels(tab) == first and tab.is_disabled("Undo")
+}
+
+test "holding L locks once" {
+  tab = open_tab("/")
+  tab.press_in(room("Library"), "enter")
+  hold(tab, "l", 1)
+  expect tab.is_visible("Library, Ground floor, locked")
+}
+
 test "the saved picture is the one on the page, with its names escaped" {
   tab = open_tab("/")
   tab.type("Name of the house", "Cat & Fiddle")
