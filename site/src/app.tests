@@ -78,6 +78,36 @@ test "holding L locks once" {
   expect tab.is_visible("Library, Ground floor, locked")
 }
 
+// It tries every letter, and so covers a shortcut that's added later.
+test "a letter that's held makes as many steps to undo as one that's tapped" {
+  tab = open_tab("/")
+  for letter in "abcdefghijklmnopqrstuvwxyz".chars {
+    var steps = [0, 0, 0]
+    for repeats in 0..steps.size {
+      tab.press_in("Find Library", "enter")
+      hold(tab, "{letter}", repeats)
+      while not tab.is_disabled("Undo") {
+        tab.click("Undo")
+        steps[repeats] += 1
+      }
+    }
+
+    expect steps == [steps[0]; 3]
+  }
+}
+
+test "the keys for Undo and Redo repeat" {
+  tab = open_tab("/")
+  for _ in 0..3 { tab.click("Lock Kitchen") }
+
+  tab.key_down("ctrl")
+  hold(tab, "z", 2)
+  expect tab.is_disabled("Undo")
+  tab.key_down("shift")
+  hold(tab, "z", 2)
+  expect tab.is_disabled("Redo")
+}
+
 test "the saved picture is the one on the page, with its names escaped" {
   tab = open_tab("/")
   tab.type("Name of the house", "Cat & Fiddle")
