@@ -16,6 +16,8 @@ var listener = Listener()
 
 pub fn press(key: KeyEvent) {
   shortcut = @listener.press(key, commands) else return
+  if key.repeat and shortcut is not (:undo | :redo) { return }
+
   match shortcut {
     :rebuild => state.rebuild()
     :lock => state.toggle_chosen_lock()
