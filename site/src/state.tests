@@ -112,3 +112,31 @@ test "Undo goes back through every change of a long visit, and Redo forward agai
     expect saved_by(tab) == save
   }
 }
+
+// Presses a dial at the first of these shares of its width, and lets go at the last.
+fn drag(tab: BrowserTab, dial: Str, shares: [F64]) {
+  width = tab.bounding_box(dial).width
+  tab.point_at(dial, width * shares[0], 40.0)
+  tab.pointer_down()
+  for share in shares[1..] { tab.point_at(dial, width * share, 40.0) }
+  tab.pointer_up()
+}
+
+test "dragging a dial away and back leaves Undo and Redo as they were" {
+  tab = open_tab("/")
+  tab.click("Rebuild")
+  rebuilt = labels(tab)
+  tab.click("Undo")
+  drag(tab, "Wealth", [0.56, 0.98, 0.56])
+  expect tab.value("Wealth") == "3" and tab.is_disabled("Undo")
+  tab.click("Redo")
+  expect labels(tab) == rebuilt
+}
+
+test "typing a letter in a name and deleting it leaves nothing to undo" {
+  tab = open_tab("/")
+  tab.click(role(:tab, "Residents"))
+  tab.type("Rename Hester", "J")
+  tab.press("backspace")
+  expect tab.value("Rename Hester") == "" and tab.is_disabled("Undo")
+}
