@@ -140,3 +140,59 @@ test "typing a letter in a name and deleting it leaves nothing to undo" {
   tab.press("backspace")
   expect tab.value("Rename Hester") == "" and tab.is_disabled("Undo")
 }
+
+// The cottage has one step to undo and one to redo. Earlier versions saved a name that had been
+// typed and deleted as an empty one, so the cat has that.
+fn open_midway() -> BrowserTab {
+  var save = Saved.of(Example.cottage.tale())
+  save.names[:cat] = ""
+  tab = open_saved(json.encode(save))
+  for _ in 0..2 { tab.click("Rebuild") }
+  tab.click("Undo")
+  tab
+}
+
+// How many steps there are to undo, and how many to redo.
+fn count_steps(tab: BrowserTab) -> (Int, Int) {
+  var ahead = 0, in_all = 0
+  while not tab.is_disabled("Redo") {
+    tab.click("Redo")
+    ahead += 1
+  }
+
+  while not tab.is_disabled("Undo") {
+    tab.click("Undo")
+    in_all += 1
+  }
+
+  (in_all - ahead, ahead)
+}
+
+test "a drag of any dial is one step if it ends somewhere new, and otherwise none" {
+  set_time_limit(120s)
+  (dial, comes_back) = (each(Dial.all), each(true, false))
+  var rng = random.new(Int(dial))
+  tab = open_midway()
+  start = saved_by(tab).brief.dials.level(dial)
+  end = if comes_back { start } else { (start + rng.between(1, 5)) % 6 }
+  levels = [start, (start + rng.between(1, 5)) % 6, rng.below(6), end]
+  drag(tab, dial.title, levels.map(level => 0.5 + (F64(level) - 2.5) * 0.13))
+  expect tab.value(dial.title) == "{end}"
+  expect count_steps(tab) == if comes_back { (1, 1) } else { (2, 0) }
+}
+
+test "typing in any name is one step if it ends with a new name, and otherwise none" {
+  (section, field) = each(
+    ("Rooms", "Name of the house"),
+    ("Rooms", "Rename Kitchen"),
+    ("Residents", "Rename Cordelia"),
+    ("Residents", "Rename Marmalade"),
+  )
+  added = each("", " ", "x")
+  tab = open_midway()
+  tab.click(role(:tab, section))
+  name = tab.value(field)
+  for typed in ["Jo", "", name + added] { tab.type(field, typed) }
+
+  expect count_steps(tab) == if added.is_empty() { (1, 1) } else { (2, 0) }
+}

@@ -14,6 +14,8 @@ pub type Tale {
   pub readonly house: House,
   pub readonly names: Map<Resident, Text>,
 }
+  // A name that was deleted leaves no trace, so tales that read the same are equal.
+  claim every _, name in @names { not name.is_empty() }
   // A change that's refused changes nothing.
   claim every method {
     if fails {
