@@ -24,7 +24,7 @@ pub fn Saved.read(text: Str) -> Saved? {
 pub fn Saved.restore(self) -> Tale? {
   claim if result is some(tale) {
     tale.title == @title
-      and tale.names == @names
+      and (every it: Resident { (tale.names.get(it) else "") == (@names.get(it) else "") })
       and tale.brief == @brief
       and tale.house.stairs == @plan.stairs
       and tale.house.shaft == @plan.shaft

@@ -13,6 +13,7 @@ import ./whereabouts { Hour, whereabouts }
 
 // The changes of one drag, or of one burst of typing, are undone together.
 type Gesture = turning(Dial) | naming_house | naming_room(id: Int) | naming_resident(Resident)
+data UnderWay { gesture: Gesture, start: Tale }
 
 // Before it writes over a save that `Saved.read` refuses, the slot copies that to "tale.unread".
 live store = storage.slot(
@@ -24,7 +25,10 @@ live store = storage.slot(
 
 pub var tale = stored_tale() else Example.manor.tale()
 pub var hour = Hour.afternoon
-var gesture: Gesture? = none
+
+// A gesture goes into the history only when it ends, since it may end where it began.
+var under_way: UnderWay? = none
+live has_pending_step = @under_way is some(it) and it.start != @tale
 
 // It forgets nothing, since it may have the only copy of a house that an example replaced.
 var history = undo.History<Tale>.new(max_steps: Size.largest())
@@ -34,8 +38,8 @@ var chosen_room: Room? = none
 
 pub live chosen = if @chosen_room is some(room) { @tale.find_again(room) } else { none }
 pub live everyone = whereabouts(@tale.house.rooms, @tale.brief, @hour)
-pub live can_undo = @history.can_undo()
-pub live can_redo = @history.can_redo()
+pub live can_undo = @history.can_undo() or @has_pending_step
+pub live can_redo = @history.can_redo() and not @has_pending_step
 
 fn stored_tale() -> Tale? { @store.found?.restore() }
 
@@ -53,7 +57,7 @@ task report_damaged_save {
 fn follow_other_tab() {
   @tale = stored_tale() else return
   @history.clear()
-  end_gesture()
+  @under_way = none
 }
 
 fn save() { @store.set(Saved.of(@tale)) }
@@ -79,13 +83,20 @@ fn change<E: Copy>(make_change: fn(edit Tale) fails E, part_of: Gesture? = none)
 }
 
 fn keep(take changed: Tale, part_of: Gesture?) {
-  if part_of is none or part_of != @gesture { @history.record(@tale) }
-  @gesture = part_of
+  if part_of != @under_way?.gesture { end_gesture() }
+  match part_of {
+    none => @history.record(@tale)
+    some(gesture) => if @under_way is none { @under_way = UnderWay { gesture, start: @tale } }
+  }
+
   @tale = changed
   save()
 }
 
-pub fn end_gesture() { @gesture = none }
+pub fn end_gesture() {
+  if @under_way is some(it) and it.start != @tale { @history.record(it.start) }
+  @under_way = none
+}
 
 pub fn step_back() {
   end_gesture()

@@ -57,7 +57,9 @@ pub fn Tale.new(title: Str, brief: Brief) -> Tale {
 
 // For a house that has already been built.
 pub fn Tale.of(title: Str, brief: Brief, house: House, names: Map<Resident, Text>) -> Tale {
-  Tale { title, brief, house, names }
+  var typed = names
+  typed.retain((_, name) => not name.is_empty())
+  Tale { title, brief, house, names: typed }
 }
 
 fn Tale.regrow(edit self, take brief: Brief) {
@@ -146,11 +148,12 @@ pub fn Tale.toggle_lock(edit self, position: Size) {
 pub fn Tale.rename_house(edit self, title: Str) { @title = title }
 
 pub fn Tale.rename_resident(edit self, resident: Resident, name: Str) {
+  claim (@names.get(resident) else "") == name
   claim every other: Resident {
     other == resident or @names.get(other) == (old @names).get(other)
   }
 
-  @names[resident] = name
+  if name.is_empty() { _ = @names.swap_remove(resident) } else { @names[resident] = name }
 }
 
 pub fn Tale.rename_room(edit self, id: Int, name: Str) {
