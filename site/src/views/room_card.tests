@@ -28,6 +28,21 @@ test "the card tells the way from the front door" {
   }
 }
 
+test "the card says which of two spiral stairs to climb" {
+  tab = open_tab("/")
+  for title in ["Parlor", "Dining room"] { tab.click("Lock {title}") }
+  tab.type("Height", "0")
+  for (title, way) in [
+    ("Parlor", "into the library, then climb the left-hand spiral stair."),
+    ("Dining room", "into the library, then climb the right-hand spiral stair."),
+    ("Observatory", "and the library into the servants’ room, then climb the spiral stair."),
+  ] {
+    tab.click("Find {title}")
+    expect tab.texts(css(".directions"))
+      == ["From the front door, go left through the bathroom {way}"]
+  }
+}
+
 test "the trail goes up the stairs, and goes when the card is closed" {
   tab = open_tab("/")
   tab.click("Find Parlor")
