@@ -5,12 +5,14 @@ import ./scene/furnishing { furnish }
 import ./tale { Tale }
 import ./whereabouts { Presence }
 
-const ordinals: [Str; 10] = [
-  "Ground", "Second", "Third", "Fourth", "Fifth", "Sixth", "Seventh", "Eighth", "Ninth", "Tenth",
+// There's one for each floor, and for each column of the widest room.
+const ordinals: [Str; 12] = [
+  "First", "Second", "Third", "Fourth", "Fifth", "Sixth", "Seventh", "Eighth", "Ninth", "Tenth",
+  "Eleventh", "Twelfth",
 ]
 
 pub fn floor_name(floor: Floor) -> Text {
-  if floor < 0 { "Cellar" } else { "{ordinals[floor]} floor" }
+  if floor < 0 { "Cellar" } else if floor == 0 { "Ground floor" } else { "{ordinals[floor]} floor" }
 }
 
 fn listed(items: [Text]) -> Text {
@@ -44,32 +46,47 @@ pub fn inventory(house: House, room: Room) -> Text {
 
 type Move = left | right | up | down | up_spiral | down_spiral
 
-fn move_between(from: Room, to: Room) -> Move {
-  if from.floor == to.floor {
-    return if to.left < from.left { :left } else { :right }
-  }
-
-  if from.kind.use == :stairwell {
+fn move_between(house: House, from: Room, to: Room) -> Move {
+  stair = house.stair_between(from, to) else return if to.left < from.left { :left } else { :right }
+  if not stair.is_spiral {
     return if to.floor > from.floor { :up } else { :down }
   }
 
   if to.floor > from.floor { :up_spiral } else { :down_spiral }
 }
 
-// Follows the house's route, and tells each run of like moves as one leg.
+// Names the spiral stair between these rooms, if the first has others that go the same way.
+fn which_spiral(house: House, from: Room, to: Room) -> Text? {
+  taken = try house.stair_between(from, to)
+  spirals = house.stairs.filter(it => it.is_spiral and it.floor == taken.floor and it.touches(from))
+  columns = Set.of(spirals.map(it => it.column))
+  if not taken.is_spiral or columns.size == 1 { return none }
+
+  place = columns.count(column => column < taken.column)
+  if columns.size > 2 {
+    return "the {ordinals[place].lower_ascii()} spiral stair from the left"
+  }
+
+  if place == 0 { "the left-hand spiral stair" } else { "the right-hand spiral stair" }
+}
+
+// Follows the house's route, and tells each run of like moves as one leg. A choice of stairs always
+// begins a leg.
 pub fn directions(tale: Tale, position: Size) -> Text {
-  rooms = tale.house.routes[position].map(step => tale.house.rooms[step])
-  var legs = List<Text>(), passed = List<Text>()
+  house = tale.house
+  rooms = house.routes[position].map(step => house.rooms[step])
+  var legs = List<Text>(), start = 0
   for i in 1..rooms.size {
-    move = move_between(rooms[i - 1], rooms[i])
-    if rooms.get(i + 1) is some(next) and move_between(rooms[i], next) == move {
-      passed.push(in_a_sentence(tale, rooms[i]))
-    } else {
-      is_halfway = move is :left | :right and i + 1 < rooms.size
-      arrival = if is_halfway { " into {in_a_sentence(tale, rooms[i])}" } else { "" }
-      legs.push(leg(move, passed) + arrival)
-      passed.clear()
-    }
+    move = move_between(house, rooms[i - 1], rooms[i])
+    goes_on = rooms.get(i + 1) is some(next) and move_between(house, rooms[i], next) == move
+    if goes_on and which_spiral(house, rooms[i], rooms[i + 1]) is none { continue }
+
+    passed = rooms[start + 1..i].map(room => in_a_sentence(tale, room))
+    spiral = which_spiral(house, rooms[start], rooms[start + 1]) else "the spiral stair"
+    is_halfway = goes_on or (move is :left | :right and i + 1 < rooms.size)
+    arrival = if is_halfway { " into {in_a_sentence(tale, rooms[i])}" } else { "" }
+    legs.push(leg(move, passed, spiral) + arrival)
+    start = i
   }
 
   if legs.is_empty() { return "The front door opens into it." }
@@ -77,14 +94,14 @@ pub fn directions(tale: Tale, position: Size) -> Text {
   "From the front door, {legs.join(", then ")}."
 }
 
-fn leg(move: Move, passed: [Text]) -> Text {
+fn leg(move: Move, passed: [Text], spiral: Str) -> Text {
   flights = (passed.size + 1).with_noun("flight", "flights")
   through = if passed.is_empty() { "" } else { " through {listed(passed)}" }
   match move {
     :left | :right => "go {move.name}{through}"
     :up | :down => "go {move.name} {flights}"
-    :up_spiral => "climb the spiral stair{through}"
-    :down_spiral => "go down the spiral stair{through}"
+    :up_spiral => "climb {spiral}{through}"
+    :down_spiral => "go down {spiral}{through}"
   }
 }
 

@@ -1,8 +1,8 @@
 import random { Rng }
-import ./brief { Dial }
+import ./brief { Brief, Dial, Dials }
 import ./examples { Example }
 import ./rules/house { reopen }
-import ./rules/plan { Stair, door_column, is_indoors, room_at }
+import ./rules/plan { Plan, Shaft, Stair, door_column, is_indoors, room_at }
 
 const places: [Str; 12] = [
   "first", "second", "third", "fourth", "fifth", "sixth", "seventh", "eighth", "ninth", "tenth",
@@ -92,4 +92,37 @@ test "a room's directions lead only to that room, wherever spiral stairs stand" 
   }
 
   expect_sure_directions(Tale.of("", tale.brief, reopen(plan), Map()))
+}
+
+//           [parlor][study][studio]
+//           [nursery              ]
+//   [hall  ][dining room          ]
+//           [kitchen     ][laundry]
+test "a leg ends where there's a choice of stairs, and three or more are counted" {
+  rooms: List<Room> = [
+    Room { kind: :parlor, floor: 2, left: 2, width: 2 },
+    Room { kind: :study, floor: 2, left: 4, width: 2 },
+    Room { kind: :studio, floor: 2, left: 6, width: 2 },
+    Room { kind: :nursery, floor: 1, left: 2, width: 6 },
+    Room { kind: :hall, floor: 0, left: -2, width: 4 },
+    Room { kind: :dining_room, floor: 0, left: 2, width: 6 },
+    Room { kind: :kitchen, floor: -1, left: 2, width: 3 },
+    Room { kind: :laundry, floor: -1, left: 5, width: 3 },
+  ]
+  feet = [(1, 7), (1, 2), (1, 4), (0, 5), (-1, 6), (-1, 4)]
+  stairs = feet.map(((floor, column)) => Stair { floor, column, is_spiral: true })
+  shaft = Shaft { column: 2, kitchen_floor: -1, dining_floor: 0 }
+  tale = Tale.of("", Brief(0, Dials {}, []), reopen(Plan { rooms, stairs, shaft }), Map())
+  up = "climb the spiral stair into the nursery, then climb the"
+  for (position, way) in [
+    (0, "{up} first spiral stair from the left"),
+    (1, "{up} second spiral stair from the left"),
+    (2, "{up} third spiral stair from the left"),
+    (3, "climb the spiral stair"),
+    (6, "go down the left-hand spiral stair"),
+    (7, "go down the right-hand spiral stair"),
+  ] {
+    expect directions(tale, position)
+      == "From the front door, go right into the dining room, then {way}."
+  }
 }

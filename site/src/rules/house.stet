@@ -168,6 +168,11 @@ pub fn House.flues_in(self, room: Room) -> List<Column> {
     .map(flue => flue.column)
 }
 
+// The stair that both the trail and the written directions take from one room to the other.
+pub fn House.stair_between(self, from: Room, to: Room) -> Stair? {
+  @stairs.first_where(stair => stair.climbs(from, to) or stair.climbs(to, from))
+}
+
 // The room has this lock, and is otherwise as it was, apart from its note of its flues.
 pub spec fn is_relocked(before: Room, after: Room, is_locked: Bool) -> Bool {
   after == Room { ..before, is_locked, decor: Decor { ..before.decor, flues: after.decor.flues } }

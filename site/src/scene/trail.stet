@@ -13,7 +13,7 @@ pub fn trail_to(house: House, position: Size) -> Text {
   var corners: List<(Int, Int)> = [(middle_x(door_column), 0)]
   for i in 1..rooms.size {
     (from, to) = (rooms[i - 1], rooms[i])
-    stair = house.stairs.first_where(it => it.climbs(from, to) or it.climbs(to, from)) else continue
+    stair = house.stair_between(from, to) else continue
     for floor in [from.floor, to.floor] { corners.push((end_x(stair, floor), floor)) }
   }
 
