@@ -17,6 +17,27 @@ pub fn add_room(tab: BrowserTab, title: Str) {
   tab.click(role(:option, title))
 }
 
+// Each house on the shelf, from the top, as "A: 20 rooms".
+pub fn shelved(tab: BrowserTab) -> List<Text> {
+  tab.click(role(:tab, "Other houses"))
+  sizes = tab.texts(css(".shelf small"))
+  var rows = List<Text>()
+  for i, name in tab.texts(css(".shelf strong")) { rows.push("{name}: {sizes[i]}") }
+
+  rows
+}
+
+pub fn open_example(tab: BrowserTab, title: Str) {
+  tab.click(role(:tab, "Other houses"))
+  tab.click("Open {title}")
+}
+
+// The top row is row 0.
+pub fn open_shelved(tab: BrowserTab, row: Int) {
+  tab.click(role(:tab, "Other houses"))
+  tab.click(css(".shelf li:nth-child({row + 1}) .plain"))
+}
+
 // Nine, Pepper Street, lowered around locked rooms, as an earlier version of the page saved it.
 pub const stair_in_fireplace: Str = embed "old_saves/stair_in_fireplace.json"
 pub const stair_in_shaft: Str = embed "old_saves/stair_in_shaft.json"

@@ -3,7 +3,10 @@ import test_tabs { css, open_tab, role, wait }
 import ./examples { Example }
 import ./rules/house { inspect }
 import ./scene/furnishing { furnish }
-import ./helpers { labels, open_saved, room, saved_by, stair_in_fireplace, stair_in_shaft }
+import ./helpers {
+  labels, open_example, open_saved, open_shelved, room, saved_by, shelved, stair_in_fireplace,
+  stair_in_shaft,
+}
 
 with test_tabs
 
@@ -24,6 +27,20 @@ test "the house, its names and its locks outlast a reload" {
   expect tab.is_visible("Library, Ground floor, locked")
   tab.click(role(:tab, "Residents"))
   expect tab.value("Rename Hester") == "Jo"
+}
+
+test "a house outlasts a look at an example and a reload" {
+  tab = open_tab("/")
+  tab.type("Rename Library", "Where he died")
+  tab.click("Lock Library")
+  (rooms, save) = (labels(tab), saved_by(tab))
+  open_example(tab, "Highmarch")
+  tab.reload()
+  expect shelved(tab) == ["Thistledown Manor: 20 rooms"]
+
+  open_shelved(tab, 0)
+  expect labels(tab) == rooms and saved_by(tab) == save
+  expect tab.is_visible("Where he died, Ground floor, locked") and shelved(tab) == []
 }
 
 test "a damaged save is never drawn" {
