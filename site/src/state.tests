@@ -1,7 +1,7 @@
 import json
 import random
 import test_tabs { BrowserTab, css, open_tab, role, wait }
-import ./helpers { labels, open_saved, room, saved_by }
+import ./helpers { labels, open_saved, room, saved_by, shelved }
 import ./rules/plan { Stair }
 
 with test_tabs
@@ -195,4 +195,78 @@ test "typing in any name is one step if it ends with a new name, and otherwise n
   for typed in ["Jo", "", name + added] { tab.type(field, typed) }
 
   expect count_steps(tab) == if added.is_empty() { (1, 1) } else { (2, 0) }
+}
+
+// A plain model of the shelf. Each house is a small example, which may have been renamed.
+data Named { example: Example, title: Text }
+data Houses { open: Named, shelf: List<Named> = [] }
+data Model { now: Houses, past: List<Houses> = [], future: List<Houses> = [] }
+
+fn Named.row(self) -> Text { "{@title}: {@example.tale().house.rooms.size} rooms" }
+
+fn Model.step_to(edit self, next: Houses) {
+  @past.push(@now)
+  @future.clear()
+  @now = next
+}
+
+fn Model.open(edit self, house: Named, others: [Named]) {
+  left = @now.open
+  kept: List<Named> = if left.title == left.example.title { [] } else { [left] }
+  @step_to(Houses { open: house, shelf: kept + others })
+}
+
+fn take_any_step(tab: BrowserTab, edit model: Model, edit rng: random.Rng) {
+  Houses { open, shelf } = copy model.now
+  match rng.below(12) {
+    0..=2 => {
+      title = ["A", "A", "B"][rng.below(3)]
+      tab.type("Name of the house", title)
+      if title != open.title {
+        model.step_to(Houses { open: Named { ..open, title }, shelf })
+      }
+    }
+    3..=4 => {
+      example = [Example.cottage, :townhouse][rng.below(2)]
+      helpers.open_example(tab, example.title)
+      fresh = Named { example, title: example.title }
+      if fresh != open { model.open(fresh, shelf) }
+    }
+    5..=6 if not shelf.is_empty() => {
+      row = rng.below(shelf.size)
+      helpers.open_shelved(tab, row)
+      model.open(shelf[row], shelf[..row] + shelf[row + 1..])
+    }
+    7..=8 if not model.past.is_empty() => {
+      tab.click("Undo")
+      model.future.push(replace(edit model.now, model.past.remove(model.past.size - 1)))
+    }
+    9..=11 if not model.future.is_empty() => {
+      tab.click("Redo")
+      model.past.push(replace(edit model.now, model.future.remove(model.future.size - 1)))
+    }
+    else => {}
+  }
+}
+
+// Each run takes seconds, so this draws its own few visits.
+test "no opening, Undo or Redo loses or doubles a house, in either tab or after a reload" {
+  set_time_limit(180s)
+  var rng = random.new(each(0..4))
+  tabs = [open_saved(json.encode(Saved.of(Example.cottage.tale()))), open_tab("/")]
+  var model = Model { now: Houses { open: Named { example: :cottage, title: "Widow’s End" } } }
+  for turn in 0..4 {
+    for _ in 0..15 {
+      take_any_step(tabs[turn % 2], edit model, edit rng)
+      wait(100ms)
+      for tab in tabs {
+        expect shelved(tab) == model.now.shelf.map(it => it.row())
+        expect "{tab.value("Name of the house")}: {labels(tab).size} rooms" == model.now.open.row()
+      }
+    }
+
+    if rng.chance(0.5) { tabs[rng.below(2)].reload() }
+    model = Model { now: model.now }
+    expect tabs[(turn + 1) % 2].is_disabled("Undo")
+  }
 }
