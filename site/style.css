@@ -97,16 +97,27 @@ input.quiet:not(:hover, :focus) { border-color: transparent; background: none; b
   overflow-wrap: anywhere;
 }
 
-.examples button {
+.houses h2 {
+  margin: 0.6rem 0.45rem 0;
+  font: 0.68rem var(--font-sans);
+  letter-spacing: 0.08em;
+  text-transform: uppercase;
+  color: var(--muted-foreground);
+}
+
+.houses .plain {
   display: grid;
   flex: 1;
   justify-content: start;
   padding-block: 0.5rem;
   text-align: start;
+  white-space: normal;
+  overflow-wrap: anywhere;
 }
 
-.examples button:hover { background: #fffaf0; }
-.examples strong { padding-inline: 0.45rem; font: italic 1.1rem var(--font-heading); }
+.houses .plain:hover { background: #fffaf0; }
+.houses .aside { margin-inline: 0.45rem; }
+.houses strong { padding-inline: 0.45rem; font: italic 1.1rem var(--font-heading); }
 
 .entries li.chosen { background: #ffd94a38; }
 button.locked, button.locked:hover { background: #ffd94a; color: var(--walnut); }

@@ -14,6 +14,11 @@ pub fn Example.tale(self) -> Tale {
   Tale(@title, @brief()) catch _ { panic("every example can be built") }
 }
 
+// The titles are compared first, to save building the others.
+pub fn is_example(tale: Tale) -> Bool {
+  Example.all.any(example => example.title == tale.title and example.tale() == tale)
+}
+
 fn Example.brief(self) -> Brief {
   match self {
     :manor => Brief(

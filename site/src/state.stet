@@ -1,19 +1,23 @@
-// What the page knows. Every change to the tale goes through `change`, so that it can be undone.
+// What the page knows. Every change to the tale goes through `change`, and every change to the
+// shelf through `rearrange`, so that they can be undone.
+import page
 import storage
 import extra/undo
 import widgets/toasts
 import ./brief { Dial }
+import ./desk { Desk, Shelved }
 import ./examples { Example }
 import ./household { Resident }
 import ./rules/kinds { Kind }
 import ./rules/plan { Level, Room }
 import ./saved { Saved }
+import ./shelf
 import ./tale { Tale }
 import ./whereabouts { Hour, whereabouts }
 
 // The changes of one drag, or of one burst of typing, are undone together.
 type Gesture = turning(Dial) | naming_house | naming_room(id: Int) | naming_resident(Resident)
-data UnderWay { gesture: Gesture, start: Tale }
+data UnderWay { gesture: Gesture, start: Desk }
 
 // Before it writes over a save that `Saved.read` refuses, the slot copies that to "tale.unread".
 live store = storage.slot(
@@ -23,15 +27,19 @@ live store = storage.slot(
   on.outside_change: follow_other_tab(),
 )
 
-pub var tale = stored_tale() else Example.manor.tale()
+live other_shelves = storage.watch(shelf.prefix, on.outside_change: follow_other_shelf())
+
+var desk = Desk { tale: stored_tale() else Example.manor.tale(), shelf: shelf.read([]) }
+pub live tale = @desk.tale
+pub live shelved = @desk.shelf
 pub var hour = Hour.afternoon
 
 // A gesture goes into the history only when it ends, since it may end where it began.
 var under_way: UnderWay? = none
-live has_pending_step = @under_way is some(it) and it.start != @tale
+live has_pending_step = @under_way is some(it) and it.start.tale != @tale
 
-// It forgets nothing, since it may have the only copy of a house that an example replaced.
-var history = undo.History<Tale>.new(max_steps: Size.largest())
+// It forgets nothing, so any house of this visit can be had back.
+var history = undo.History<Desk>.new(max_steps: Size.largest())
 
 // The room as it was when it was chosen. It stays chosen for as long as it can be found again.
 var chosen_room: Room? = none
@@ -54,13 +62,55 @@ task report_damaged_save {
 }
 
 // The history has to go, or Undo would erase the other tab's work.
-fn follow_other_tab() {
-  @tale = stored_tale() else return
+fn follow(take theirs: Desk) {
+  @desk = theirs
   @history.clear()
   @under_way = none
 }
 
-fn save() { @store.set(Saved.of(@tale)) }
+fn follow_other_tab() { follow(Desk { ..@desk, tale: stored_tale() else return }) }
+
+fn follow_other_shelf() {
+  theirs = shelf.read(@shelved)
+  if theirs != @shelved { follow(Desk { ..@desk, shelf: theirs }) }
+}
+
+// Returns false if the browser won't store it.
+fn save(open: Tale) -> Bool {
+  @store.set(Saved.of(open))
+  not @store.has_failed
+}
+
+// Stores this desk and shows it. A house is stored in its new place before it leaves its old one,
+// and if the browser refuses that, the page says so and this returns false.
+fn move_to(take next: Desk) -> Bool {
+  (arriving, leaving) =
+    (shelf.difference(next.shelf, @shelved), shelf.difference(@shelved, next.shelf))
+  if not arriving.all(house => shelf.put(house)) { return refuse(next, arriving) }
+
+  // If the shelf isn't changing, the page goes on without its save.
+  if next.tale != @tale and not save(next.tale) and next.shelf != @shelved {
+    _ = refuse(next, arriving)
+    _ = save(@tale)
+    return false
+  }
+
+  for house in leaving { shelf.erase(house) }
+  @desk = next
+  true
+}
+
+fn refuse(next: Desk, arriving: [Shelved]) -> Bool {
+  for house in arriving { shelf.erase(house) }
+  deed = if arriving.first() is some(house) {
+    "keep “{house.tale.house_name()}” on the shelf"
+  } else {
+    "open “{next.tale.house_name()}”"
+  }
+
+  toasts.show("The page couldn’t {deed}, since this browser won’t store any more.", kind: :warning)
+  false
+}
 
 // A claim can't name a callback's call, so `change` makes it through this.
 fn attempt<E: Copy>(make_change: fn(edit Tale) fails E, edit draft: Tale) {
@@ -71,7 +121,7 @@ fn change<E: Copy>(make_change: fn(edit Tale) fails E, part_of: Gesture? = none)
   // If the change is refused, the page says so, and nothing is kept or saved.
   claim after attempt(_, _) failed _ { toasts.show called }
   claim before keep(_, _) { attempt returned _ }
-  claim before save() { attempt returned _ }
+  claim before save(_) { attempt returned _ }
 
   var draft = @tale
   attempt(make_change, edit draft) catch _ {
@@ -85,27 +135,42 @@ fn change<E: Copy>(make_change: fn(edit Tale) fails E, part_of: Gesture? = none)
 fn keep(take changed: Tale, part_of: Gesture?) {
   if part_of != @under_way?.gesture { end_gesture() }
   match part_of {
-    none => @history.record(@tale)
-    some(gesture) => if @under_way is none { @under_way = UnderWay { gesture, start: @tale } }
+    none => @history.record(@desk)
+    some(gesture) => if @under_way is none { @under_way = UnderWay { gesture, start: @desk } }
   }
 
-  @tale = changed
-  save()
+  @desk.tale = changed
+  _ = save(@tale)
+}
+
+// Returns false if the browser won't store the change.
+fn rearrange(make_change: fn(edit Desk)) -> Bool {
+  end_gesture()
+  before = copy @desk
+  var next = @desk
+  make_change(edit next)
+  if next == before { return true }
+  if not move_to(next) { return false }
+
+  @history.record(before)
+  true
 }
 
 pub fn end_gesture() {
-  if @under_way is some(it) and it.start != @tale { @history.record(it.start) }
+  if @under_way is some(it) and it.start.tale != @tale { @history.record(it.start) }
   @under_way = none
 }
 
 pub fn step_back() {
   end_gesture()
-  if @history.undo(edit @tale) { save() }
+  var earlier = copy @desk
+  if @history.undo(edit earlier) and not move_to(earlier) { @history.redo(edit earlier) }
 }
 
 pub fn step_forward() {
   end_gesture()
-  if @history.redo(edit @tale) { save() }
+  var later = copy @desk
+  if @history.redo(edit later) and not move_to(later) { @history.undo(edit later) }
 }
 
 pub fn set_hour(chosen: Hour) { @hour = chosen }
@@ -134,8 +199,14 @@ pub fn add_room(kind: Kind) { change(it => it.add_room(kind)) }
 pub fn remove_room(id: Int) { change(it => it.remove_room(id)) }
 
 pub fn open_example(example: Example) {
-  choose(none)
-  change(it => it = example.tale())
+  new_id = page.uuid()
+  if rearrange(it => it.open(example.tale(), new_id)) { choose(none) }
+}
+
+pub fn open_shelved(id: Str) {
+  position = @shelved.find_where(house => house.id == id) else return
+  new_id = page.uuid()
+  if rearrange(it => it.take_down(position, new_id)) { choose(none) }
 }
 
 pub fn choose(position: Size?) { @chosen_room = position.map(it => @tale.house.rooms[it]) }

@@ -1,13 +1,13 @@
 // The tabs under the dials.
 import widgets/tabs
-import ../examples { Example }
 import ../state
+import ./other_houses { OtherHouses }
 import ./room_list { RoomList }
 
 table Section | title: Str {
   rooms       | "Rooms"
   residents   | "Residents"
-  examples    | "Other houses"
+  houses      | "Other houses"
 }
 
 pub view Notebook() {
@@ -27,7 +27,7 @@ pub view Notebook() {
       match @section {
         :rooms => <RoomList/>
         :residents => <ResidentList/>
-        :examples => <ExampleList/>
+        :houses => <OtherHouses/>
       }
     </tabs.Panel>
   </section>
@@ -56,24 +56,4 @@ view ResidentList() {
       </li>
     }
   </ul>
-}
-
-view ExampleList() {
-  <ul class="entries examples">
-    for example in Example.all {
-      <li>
-        <button
-          class="plain"
-          aria-label="Open {example.title}"
-          on.click={state.open_example(example)}
-        >
-          <strong>{example.title}</strong>
-          <small>{example.blurb}</small>
-        </button>
-      </li>
-    }
-  </ul>
-  <p class="aside">
-    "Opening one replaces your house. Undo brings yours back, until you leave the page or make a change in another tab."
-  </p>
 }

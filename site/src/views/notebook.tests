@@ -1,4 +1,5 @@
 import test_tabs { css, open_tab, role }
+import ../examples { Example }
 import ../helpers { add_room, drawn, labels }
 
 with test_tabs

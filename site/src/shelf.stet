@@ -1,0 +1,41 @@
+// The shelf as the browser keeps it. Each house has a key of its own, so that neither damage to one
+// nor another tab's write can cost any other.
+import json { Json }
+import ./desk { Shelved }
+import ./saved { Saved }
+
+pub const prefix = "shelf/"
+
+data Entry { order: Int, house: Saved }
+Entry is Json { is_saved = true }
+
+fn stored_ids() -> List<Text> {
+  Storage.keys(:local).filter_map(key => key.strip_prefix(prefix).map(id => "{id}"))
+}
+
+fn load(id: Str) -> Shelved? {
+  entry = try json.try_decode<Entry>(try Storage.get(:local, prefix + id))
+  Shelved { id, order: entry.order, tale: Frozen.of(try entry.house.restore()) }
+}
+
+// What's stored under an id never changes, so the houses that are `known` aren't read again.
+pub fn read(known: [Shelved]) -> List<Shelved> {
+  by_id = Map.of(known, house => (house.id, house))
+  stored_ids()
+    .filter_map(id => if by_id.get(id) is some(house) { house } else { load(id) })
+    .sorted_by(house => -house.order)
+}
+
+// Returns false if the browser won't store it.
+pub fn put(house: Shelved) -> Bool {
+  entry = Entry { order: house.order, house: Saved.of(house.tale.value) }
+  Storage.set(:local, prefix + house.id, json.encode(entry))
+}
+
+pub fn erase(house: Shelved) { _ = Storage.set(:local, prefix + house.id, none) }
+
+// The houses on one shelf that aren't on the other.
+pub fn difference(one: [Shelved], other: [Shelved]) -> List<Shelved> {
+  ids = Set.of(other.map(house => house.id))
+  one.filter(house => not ids.has(house.id))
+}
