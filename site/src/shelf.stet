@@ -4,7 +4,7 @@ import json { Json }
 import ./desk { Shelved }
 import ./saved { Saved }
 
-pub const prefix = "shelf/"
+const prefix = "shelf/"
 
 data Entry { order: Int, house: Saved }
 Entry is Json { is_saved = true }
@@ -26,16 +26,24 @@ pub fn read(known: [Shelved]) -> List<Shelved> {
     .sorted_by(house => -house.order)
 }
 
-// Returns false if the browser won't store it.
-pub fn put(house: Shelved) -> Bool {
-  entry = Entry { order: house.order, house: Saved.of(house.tale.value) }
-  Storage.set(:local, prefix + house.id, json.encode(entry))
+// Returns false if the browser won't store them all.
+pub fn put(houses: [Shelved]) -> Bool {
+  for house in houses {
+    entry = Entry { order: house.order, house: Saved.of(house.tale.value) }
+    if not Storage.set(:local, prefix + house.id, json.encode(entry)) { return false }
+  }
+
+  true
 }
 
-pub fn erase(house: Shelved) { _ = Storage.set(:local, prefix + house.id, none) }
+pub fn erase(houses: [Shelved]) {
+  for house in houses { _ = Storage.set(:local, prefix + house.id, none) }
+}
+
+pub fn ids(houses: [Shelved]) -> Set<Text> { Set.of(houses.map(house => house.id)) }
 
 // The houses on one shelf that aren't on the other.
 pub fn difference(one: [Shelved], other: [Shelved]) -> List<Shelved> {
-  ids = Set.of(other.map(house => house.id))
-  one.filter(house => not ids.has(house.id))
+  others = ids(other)
+  one.filter(house => not others.has(house.id))
 }

@@ -1,5 +1,5 @@
-import test_tabs { BrowserTab, css, open_tab, role, wait }
-import ./helpers { labels, open_example, open_shelved, saved_by, shelved }
+import test_tabs { BrowserTab, css, open_blank_tab, open_tab, role, wait }
+import ./helpers { open_example, open_shelved, saved_by, shelved }
 
 with test_tabs
 
@@ -102,4 +102,76 @@ test "an Undo or a Redo that can't be stored waits until it can" {
     tab.click(button)
     expect tab.value(name_field) == after and shelved_names(tab) == [before]
   }
+}
+
+// The open house and then the shelf, as a new tab finds them.
+fn stored_houses() -> List<Text> {
+  tab = open_tab("/")
+  [tab.value(name_field)] + shelved_names(tab)
+}
+
+// Does what another tab would to open A and shelve B, and this tab doesn't hear of it.
+fn swap_unheard(tab: BrowserTab) {
+  other = open_blank_tab(browser: "other")
+  for key in tab.stored_keys(:local) {
+    other.store(:local, key, tab.stored(:local, key))
+    tab.store(:local, key, none, is_heard: false)
+  }
+
+  other.visit("/")
+  open_shelved(other, 0)
+  for key in other.stored_keys(:local) {
+    tab.store(:local, key, other.stored(:local, key), is_heard: false)
+  }
+}
+
+test "a tab that hasn't heard of an opening loses and doubles no house" {
+  tab = open_b_after_a()
+  tab.click("Rebuild")
+  tab.click("Undo")
+  swap_unheard(tab)
+  match each("change", "undo", "redo", "shelved", "example") {
+    "change" => tab.type("Height", "1")
+    "undo" => tab.click("Undo")
+    "redo" => tab.click("Redo")
+    "shelved" => open_shelved(tab, 0)
+    else => {
+      open_example(tab, "Widow’s End")
+      expect stored_houses() == ["Widow’s End", "A", "B"]
+      return
+    }
+  }
+
+  expect stored_houses() == ["A", "B"]
+  expect tab.value(name_field) == "A" and shelved_names(tab) == ["B"] and tab.is_disabled("Undo")
+}
+
+test "a house whose save has gone is shelved once, when any tab opens another" {
+  (one, two) = (open_tab("/"), open_tab("/"))
+  one.type(name_field, "A")
+  wait(100ms)
+  one.store(:local, "tale", each(some("damaged"), none))
+  wait(100ms)
+  open_example(each(two, open_tab("/")), "Widow’s End")
+  wait(100ms)
+  expect stored_houses() == ["Widow’s End", "A"] and one.value(name_field) == "Widow’s End"
+}
+
+test "a change that couldn't be saved neither costs a house nor is lost when another tab opens one" {
+  one = open_b_after_a()
+  other = open_tab("/")
+  one.set_storage_full(true)
+  one.type(name_field, "C")
+  is_still_full = each(false, true)
+  one.set_storage_full(is_still_full)
+  if is_still_full { swap_unheard(one) } else { open_shelved(other, 0) }
+  wait(100ms)
+  if is_still_full {
+    one.click("Rebuild")
+    expect one.has_text(warning, "couldn’t keep “C” on the shelf") and one.value(name_field) == "C"
+    one.set_storage_full(false)
+  }
+
+  one.click("Rebuild")
+  expect one.value(name_field) == "A" and stored_houses() == ["A", "C", "B"]
 }

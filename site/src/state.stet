@@ -1,5 +1,6 @@
 // What the page knows. Every change to the tale goes through `change`, and every change to the
 // shelf through `rearrange`, so that they can be undone.
+import json
 import page
 import storage
 import extra/undo
@@ -19,17 +20,17 @@ import ./whereabouts { Hour, whereabouts }
 type Gesture = turning(Dial) | naming_house | naming_room(id: Int) | naming_resident(Resident)
 data UnderWay { gesture: Gesture, start: Desk }
 
+const save_key = "tale"
+
 // Before it writes over a save that `Saved.read` refuses, the slot copies that to "tale.unread".
-live store = storage.slot(
-  "tale",
-  Saved.of(Example.manor.tale()),
-  from_text: Saved.read,
-  on.outside_change: follow_other_tab(),
-)
+live store = storage.slot(save_key, Saved.of(Example.manor.tale()), from_text: Saved.read)
 
-live other_shelves = storage.watch(shelf.prefix, on.outside_change: follow_other_shelf())
+// The save's text when this tab last read or wrote it. The slot can't be asked what other tabs have
+// saved, since it stops following them once a save of its own has failed.
+var last_save = save_text()
+live other_tabs = storage.watch("", on.outside_change: _ = catch_up())
 
-var desk = Desk { tale: stored_tale() else Example.manor.tale(), shelf: shelf.read([]) }
+var desk = Desk { tale: tale_in(save_text()) else Example.manor.tale(), shelf: shelf.read([]) }
 pub live tale = @desk.tale
 pub live shelved = @desk.shelf
 pub var hour = Hour.afternoon
@@ -49,7 +50,9 @@ pub live everyone = whereabouts(@tale.house.rooms, @tale.brief, @hour)
 pub live can_undo = @history.can_undo() or @has_pending_step
 pub live can_redo = @history.can_redo() and not @has_pending_step
 
-fn stored_tale() -> Tale? { @store.found?.restore() }
+fn save_text() -> Text? { Storage.get(:local, save_key) }
+
+fn tale_in(text: Str?) -> Tale? { json.try_decode<Saved>(try text)?.restore() }
 
 task report_damaged_save {
   if @store.is_unreadable {
@@ -61,6 +64,28 @@ task report_damaged_save {
   }
 }
 
+// Takes in what other tabs have stored, which has to be done before this one stores anything.
+// Returns false if that would cost this tab's house.
+fn catch_up() -> Bool {
+  houses = shelf.read(@shelved)
+  if shelf.ids(houses) != shelf.ids(@shelved) { follow(Desk { tale: @tale, shelf: houses }) }
+
+  text = save_text()
+  if text != @last_save and tale_in(text) is some(theirs) and theirs != @tale {
+    // If the save was damaged or couldn't be written, this tab may have the only copy of its house.
+    is_stored = tale_in(@last_save) == @tale or houses.any(it => it.tale.value == @tale)
+    var next = @desk
+    if is_stored { next.tale = theirs } else { next.open(theirs, page.uuid()) }
+    if not put_on_shelf(next) { return false }
+
+    follow(next)
+    if @store.has_failed { _ = save(theirs) }
+  }
+
+  @last_save = save_text()
+  true
+}
+
 // The history has to go, or Undo would erase the other tab's work.
 fn follow(take theirs: Desk) {
   @desk = theirs
@@ -68,40 +93,41 @@ fn follow(take theirs: Desk) {
   @under_way = none
 }
 
-fn follow_other_tab() { follow(Desk { ..@desk, tale: stored_tale() else return }) }
-
-fn follow_other_shelf() {
-  theirs = shelf.read(@shelved)
-  if theirs != @shelved { follow(Desk { ..@desk, shelf: theirs }) }
-}
-
 // Returns false if the browser won't store it.
 fn save(open: Tale) -> Bool {
   @store.set(Saved.of(open))
+  @last_save = save_text()
   not @store.has_failed
 }
 
-// Stores this desk and shows it. A house is stored in its new place before it leaves its old one,
-// and if the browser refuses that, the page says so and this returns false.
-fn move_to(take next: Desk) -> Bool {
-  (arriving, leaving) =
-    (shelf.difference(next.shelf, @shelved), shelf.difference(@shelved, next.shelf))
-  if not arriving.all(house => shelf.put(house)) { return refuse(next, arriving) }
+// Stores the houses that are new to this desk's shelf, or else says why not and returns false.
+fn put_on_shelf(next: Desk) -> Bool {
+  if shelf.put(shelf.difference(next.shelf, @shelved)) { return true }
 
-  // If the shelf isn't changing, the page goes on without its save.
-  if next.tale != @tale and not save(next.tale) and next.shelf != @shelved {
-    _ = refuse(next, arriving)
-    _ = save(@tale)
+  refuse(next)
+  false
+}
+
+// Stores this desk and shows it, or else says why not and returns false. A house is stored in its
+// new place before it leaves its old one.
+fn move_to(take next: Desk) -> Bool {
+  if not put_on_shelf(next) { return false }
+
+  // While the shelf stays as it is, the page can go on without its save.
+  if next.tale != @tale and not save(next.tale) and shelf.ids(next.shelf) != shelf.ids(@shelved) {
+    refuse(next)
+    _ = save(@tale)  // Or the slot would hold on to the other house.
     return false
   }
 
-  for house in leaving { shelf.erase(house) }
+  shelf.erase(shelf.difference(@shelved, next.shelf))
   @desk = next
   true
 }
 
-fn refuse(next: Desk, arriving: [Shelved]) -> Bool {
-  for house in arriving { shelf.erase(house) }
+fn refuse(next: Desk) {
+  arriving = shelf.difference(next.shelf, @shelved)
+  shelf.erase(arriving)
   deed = if arriving.first() is some(house) {
     "keep “{house.tale.house_name()}” on the shelf"
   } else {
@@ -109,7 +135,6 @@ fn refuse(next: Desk, arriving: [Shelved]) -> Bool {
   }
 
   toasts.show("The page couldn’t {deed}, since this browser won’t store any more.", kind: :warning)
-  false
 }
 
 // A claim can't name a callback's call, so `change` makes it through this.
@@ -123,13 +148,15 @@ fn change<E: Copy>(make_change: fn(edit Tale) fails E, part_of: Gesture? = none)
   claim before keep(_, _) { attempt returned _ }
   claim before save(_) { attempt returned _ }
 
-  var draft = @tale
+  seen = copy @tale
+  var draft = seen
   attempt(make_change, edit draft) catch _ {
     toasts.show("That won’t fit around the locked rooms. Try unlocking one.", kind: :warning)
     return
   }
 
-  if draft != @tale { keep(draft, part_of) }
+  // It's dropped if it was made to a house that another tab has since changed or replaced.
+  if draft != seen and catch_up() and @tale == seen { keep(draft, part_of) }
 }
 
 fn keep(take changed: Tale, part_of: Gesture?) {
@@ -162,12 +189,16 @@ pub fn end_gesture() {
 }
 
 pub fn step_back() {
+  if not catch_up() { return }
+
   end_gesture()
   var earlier = copy @desk
   if @history.undo(edit earlier) and not move_to(earlier) { @history.redo(edit earlier) }
 }
 
 pub fn step_forward() {
+  if not catch_up() { return }
+
   end_gesture()
   var later = copy @desk
   if @history.redo(edit later) and not move_to(later) { @history.undo(edit later) }
@@ -199,11 +230,15 @@ pub fn add_room(kind: Kind) { change(it => it.add_room(kind)) }
 pub fn remove_room(id: Int) { change(it => it.remove_room(id)) }
 
 pub fn open_example(example: Example) {
+  if not catch_up() { return }
+
   new_id = page.uuid()
   if rearrange(it => it.open(example.tale(), new_id)) { choose(none) }
 }
 
 pub fn open_shelved(id: Str) {
+  if not catch_up() { return }
+
   position = @shelved.find_where(house => house.id == id) else return
   new_id = page.uuid()
   if rearrange(it => it.take_down(position, new_id)) { choose(none) }
