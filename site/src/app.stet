@@ -1,6 +1,8 @@
 import site
+import widgets/dialog
 import widgets/toasts
 import widgets/tooltips
+import ./desk { Desk }
 import ./views/dials { DialBoard }
 import ./views/keys
 import ./views/notebook { Notebook }
@@ -10,6 +12,9 @@ import ./views/stage { Stage }
 import ./views/toolbar { Toolbar }
 
 const config = site.Config { base: "./" }
+
+// No house is removed from the shelf until the storyteller has said yes.
+claim before Desk.remove(_, _) { dialog.confirm returned true }
 
 view Page() {
   <main class="workshop light" on.keydown={keys.press(event)}>
@@ -22,6 +27,7 @@ view Page() {
     <Stage/>
     <RoomCard/>
     <PosterPress/>
+    <dialog.ConfirmDialog/>
     <toasts.ToastList/>
     <tooltips.Tooltips/>
   </main>

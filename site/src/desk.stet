@@ -44,3 +44,9 @@ pub fn Desk.take_down(edit self, position: Size, id: Str) {
   house = @shelf.remove(position)
   @open(house.tale.value, id)
 }
+
+pub fn Desk.remove(edit self, id: Str) {
+  claim @tale == old @tale and @shelf == (old @shelf).filter(house => house.id != id)
+
+  @shelf.retain(house => house.id != id)
+}

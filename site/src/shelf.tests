@@ -175,3 +175,45 @@ test "a change that couldn't be saved neither costs a house nor is lost when ano
   one.click("Rebuild")
   expect one.value(name_field) == "A" and stored_houses() == ["A", "C", "B"]
 }
+
+test "a house is removed from every tab's shelf, once the page has asked and been told yes" {
+  (one, other) = (open_tab("/"), open_tab("/"))
+  one.type(name_field, "A")
+  open_example(one, "Highmarch")
+  wait(100ms)
+  expect other.value(name_field) == "Highmarch" and shelved_names(other) == ["A"]
+
+  other.click("Remove A from the shelf")
+  expect other.is_visible("Remove “A” from the shelf?")
+  other.click("Keep it")
+  wait(1s)
+  expect shelved_names(one) == ["A"] and shelved_names(other) == ["A"]
+
+  other.click("Remove A from the shelf")
+  other.click("Remove")
+  wait(1s)
+  expect shelved(one) == [] and shelved(other) == [] and one.is_disabled("Undo")
+  one.reload()
+  expect shelved(one) == []
+}
+
+test "removing one of two houses of a name leaves the other, even when the storage is full" {
+  tab = open_b_after_a()
+  tab.type(name_field, "A")
+  open_example(tab, "Widow’s End")
+  tab.set_storage_full(true)
+  tab.click(css(".shelf li:first-child .icon"))
+  tab.click("Remove")
+  tab.reload()
+  expect shelved(tab) == ["A: 20 rooms"]
+}
+
+test "a yes does nothing to a house that another tab opened while the page was asking" {
+  one = open_b_after_a()
+  other = open_tab("/")
+  one.click("Remove A from the shelf")
+  open_shelved(other, 0)
+  wait(100ms)
+  one.click("Remove")
+  expect stored_houses() == ["A", "B"]
+}

@@ -244,6 +244,12 @@ pub fn open_shelved(id: Str) {
   if rearrange(it => it.take_down(position, new_id)) { choose(none) }
 }
 
+pub fn remove_shelved(id: Str) {
+  // This goes ahead even if the tab is behind, since it makes the room to catch up.
+  _ = catch_up()
+  _ = rearrange(it => it.remove(id))
+}
+
 pub fn choose(position: Size?) { @chosen_room = position.map(it => @tale.house.rooms[it]) }
 
 pub fn toggle_lock(position: Size) { change(it => it.toggle_lock(position)) }

@@ -218,7 +218,7 @@ fn Model.open(edit self, house: Named, others: [Named]) {
 
 fn take_any_step(tab: BrowserTab, edit model: Model, edit rng: random.Rng) {
   Houses { open, shelf } = copy model.now
-  match rng.below(12) {
+  match rng.below(13) {
     0..=2 => {
       title = ["A", "A", "B"][rng.below(3)]
       tab.type("Name of the house", title)
@@ -244,6 +244,13 @@ fn take_any_step(tab: BrowserTab, edit model: Model, edit rng: random.Rng) {
     9..=11 if not model.future.is_empty() => {
       tab.click("Redo")
       model.past.push(replace(edit model.now, model.future.remove(model.future.size - 1)))
+    }
+    12 if not shelf.is_empty() => {
+      row = rng.below(shelf.size)
+      tab.click(role(:tab, "Other houses"))
+      tab.click(css(".shelf li:nth-child({row + 1}) .icon"))
+      tab.click("Remove")
+      model.step_to(Houses { open, shelf: shelf[..row] + shelf[row + 1..] })
     }
     else => {}
   }

@@ -1,7 +1,22 @@
 // The shelf, and the examples under it.
+import icons { Icon }
+import widgets/dialog
 import ../desk { Shelved }
 import ../examples { Example }
 import ../state
+
+action ask_to_remove(id: Text, name: Text) {
+  skip if running
+
+  is_meant = await dialog.confirm(
+    "Remove “{name}” from the shelf?",
+    detail: "Undo can bring it back only until you leave the page or make a change in another tab.",
+    accept: "Remove",
+    decline: "Keep it",
+    is_destructive: true,
+  )
+  if is_meant { state.remove_shelved(id) }
+}
 
 pub view OtherHouses() {
   <div class="houses">
@@ -44,6 +59,14 @@ view ShelfEntry(house: Shelved) {
     >
       <strong>{name}</strong>
       <small>{size}</small>
+    </button>
+    <button
+      class="ghost icon small"
+      aria-label="Remove {name} from the shelf"
+      data-tip="Remove it"
+      on.click={ask_to_remove(house.id, name)}
+    >
+      <Icon name={icons.trash_2}/>
     </button>
   </li>
 }
