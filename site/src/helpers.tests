@@ -53,6 +53,22 @@ pub fn saved_by(tab: BrowserTab) -> Saved {
   json.decode<Saved>(tab.stored(:local, "tale") else panic("nothing was saved"))
 }
 
+// Cuts the text short, or changes one of its digits, until it won't open.
+pub fn spoiled(save: Str, edit rng: Rng, opens: fn(Str) -> Bool) -> Text {
+  loop {
+    var bytes: List<u8> = save.bytes
+    at = rng.between(1, bytes.size - 1)
+    if bytes[at].is_digit() {
+      bytes[at] = '0' + u8(rng.below(10))
+    } else if rng.chance(0.001) {
+      bytes.truncate(at)
+    }
+
+    text = bytes.utf8_lossy()
+    if not opens(text) { return text }
+  }
+}
+
 pub fn fits_across(thing: BoundingBox, place: BoundingBox) -> Bool {
   place.x <= thing.x and thing.x + thing.width <= place.x + place.width
 }

@@ -4,8 +4,8 @@ import ./examples { Example }
 import ./rules/house { inspect }
 import ./scene/furnishing { furnish }
 import ./helpers {
-  labels, open_example, open_saved, open_shelved, room, saved_by, shelved, stair_in_fireplace,
-  stair_in_shaft,
+  labels, open_example, open_saved, open_shelved, room, saved_by, shelved, spoiled,
+  stair_in_fireplace, stair_in_shaft,
 }
 
 with test_tabs
@@ -72,27 +72,11 @@ test "an open house stays when its save is removed from outside" {
   expect tab.value("Name of the house") == "Gormley" and not tab.is_disabled("Undo")
 }
 
-// Cuts the text short, or changes one of its digits, until it won't open.
-fn spoiled(save: Str, edit rng: random.Rng) -> Text {
-  loop {
-    var bytes: List<u8> = save.bytes
-    at = rng.between(1, bytes.size - 1)
-    if bytes[at].is_digit() {
-      bytes[at] = '0' + u8(rng.below(10))
-    } else if rng.chance(0.001) {
-      bytes.truncate(at)
-    }
-
-    text = bytes.utf8_lossy()
-    if json.try_decode<Saved>(text)?.restore() is none { return text }
-  }
-}
-
 // Each run takes seconds, so this draws its own few cases.
 test "no damage to a save takes an open house away, goes unsaid, or is written over" {
   var rng = random.new(each(0..12))
   save = json.encode(Saved.of(Example.cottage.tale()))
-  damaged = spoiled(save, edit rng)
+  damaged = spoiled(save, edit rng, text => json.try_decode<Saved>(text)?.restore() is not none)
   tab = open_saved(save)
   tab.click("Lock Kitchen")
   tab.store(:local, "tale", damaged)

@@ -5,6 +5,7 @@ import ./desk { Shelved }
 import ./saved { Saved }
 
 const prefix = "shelf/"
+const unread_prefix = "shelf.unread/"
 
 data Entry { order: Int, house: Saved }
 Entry is Json { is_saved = true }
@@ -23,7 +24,21 @@ pub fn read(known: [Shelved]) -> List<Shelved> {
   by_id = Map.of(known, house => (house.id, house))
   stored_ids()
     .filter_map(id => if by_id.get(id) is some(house) { house } else { load(id) })
-    .sorted_by(house => -house.order)
+    .sorted_by(house => house.order)
+    .reversed()
+}
+
+// Moves the text of each house that won't open to a key where nothing writes over it, and returns
+// how many there were. One that the browser has no room to move stays where it is.
+pub fn set_aside_damaged(sound: [Shelved]) -> Int {
+  sound_ids = ids(sound)
+  damaged = stored_ids().filter(id => not sound_ids.has(id) and load(id) is none)
+  for id in damaged {
+    text = Storage.get(:local, prefix + id) else continue
+    if Storage.set(:local, unread_prefix + id, text) { _ = Storage.set(:local, prefix + id, none) }
+  }
+
+  damaged.size
 }
 
 // Returns false if the browser won't store them all.

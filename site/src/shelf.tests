@@ -1,5 +1,7 @@
+import random
 import test_tabs { BrowserTab, css, open_blank_tab, open_tab, role, wait }
-import ./helpers { open_example, open_shelved, saved_by, shelved }
+import ./examples { Example }
+import ./helpers { open_example, open_shelved, saved_by, shelved, spoiled, stair_in_shaft }
 
 with test_tabs
 
@@ -216,4 +218,70 @@ test "a yes does nothing to a house that another tab opened while the page was a
   wait(100ms)
   one.click("Remove")
   expect stored_houses() == ["A", "B"]
+}
+
+// A cottage of each name is on the shelf, under its position in the list.
+fn open_with_shelf(names: [Text]) -> BrowserTab {
+  tab = open_blank_tab()
+  cottage = Saved.of(Example.cottage.tale())
+  for order, title in names {
+    entry = Entry { order, house: Saved { ..cottage, title } }
+    tab.store(:local, "shelf/{order}", json.encode(entry))
+  }
+
+  tab.visit("/")
+  tab
+}
+
+test "a shelved house whose rooms share a cell is reported and set aside, and the other opens" {
+  tab = open_b_after_a()
+  [key] = tab.stored_keys(:local).filter(it => it.starts_with("shelf/")) else panic("expected A")
+  b = saved_by(tab)
+  open_example(tab, "Widow’s End")
+  var entry = json.decode<Entry>(tab.stored(:local, key) else "")
+  entry.house.plan.rooms[1] = copy entry.house.plan.rooms[0]
+  tab.store(:local, key, json.encode(entry))
+  tab.reload()
+  expect tab.has_text(warning, "A house on your shelf couldn’t be opened.")
+  expect tab.stored(:local, key.replace("shelf/", "shelf.unread/")) == json.encode(entry)
+  expect shelved_names(tab) == ["B"]
+  open_shelved(tab, 0)
+  expect saved_by(tab) == b
+}
+
+// Each run takes seconds, so this draws its own few cases.
+test "no damage to shelved houses goes unsaid, is written over, or costs another house" {
+  var rng = random.new(each(0..6))
+  tab = open_with_shelf(["A", "B", "C"])
+  var damaged = Map<Int, Text>()
+  for id in [0, 2] {
+    sound = tab.stored(:local, "shelf/{id}") else ""
+    damaged[id] =
+      spoiled(sound, edit rng, text => json.try_decode<Entry>(text)?.house.restore() is not none)
+    tab.store(:local, "shelf/{id}", damaged[id])
+  }
+
+  // A tab that's open keeps its own copies.
+  wait(100ms)
+  expect shelved_names(tab) == ["C", "B", "A"] and tab.count(warning) == 0
+
+  // They're reported until there has been room to set them aside.
+  for is_full in [true, false] {
+    tab.set_storage_full(is_full)
+    tab.reload()
+    expect tab.has_text(warning, "2 houses on your shelf") and shelved_names(tab) == ["B"]
+  }
+
+  tab.reload()
+  expect tab.count(warning) == 0 and shelved_names(tab) == ["B"]
+  for id, text in damaged { expect tab.stored(:local, "shelf.unread/{id}") == text }
+}
+
+test "a save that's damaged, or from before there was a shelf, leaves the shelf as it is" {
+  (save, title) = each(("damaged", "Thistledown Manor"), (stair_in_shaft, "Nine, Pepper Street"))
+  names: List<Text> = each([], ["A"])
+  tab = open_with_shelf(names)
+  tab.store(:local, "tale", save, is_heard: false)
+  tab.reload()
+  expect tab.value(name_field) == title and shelved_names(tab) == names
 }

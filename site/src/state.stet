@@ -64,6 +64,14 @@ task report_damaged_save {
   }
 }
 
+task report_damaged_shelf {
+  damaged = shelf.set_aside_damaged(@shelved)
+  if damaged > 0 {
+    houses = if damaged == 1 { "A house" } else { "{damaged} houses" }
+    toasts.show("{houses} on your shelf couldn’t be opened.", kind: :warning, duration: 0s)
+  }
+}
+
 // Takes in what other tabs have stored, which has to be done before this one stores anything.
 // Returns false if that would cost this tab's house.
 fn catch_up() -> Bool {
