@@ -119,6 +119,9 @@ input.quiet:not(:hover, :focus) { border-color: transparent; background: none; b
 .houses .aside { margin-inline: 0.45rem; }
 .houses strong { padding-inline: 0.45rem; font: italic 1.1rem var(--font-heading); }
 
+/* A question or a toast may quote a house's name. */
+dialog, [data-kind] { overflow-wrap: anywhere; }
+
 .entries li.chosen { background: #ffd94a38; }
 button.locked, button.locked:hover { background: #ffd94a; color: var(--walnut); }
 

@@ -73,6 +73,15 @@ pub fn fits_across(thing: BoundingBox, place: BoundingBox) -> Bool {
   place.x <= thing.x and thing.x + thing.width <= place.x + place.width
 }
 
+pub fn expect_whole_controls(tab: BrowserTab) {
+  column = tab.bounding_box(css(".controls"))
+  for control in tab.bounding_boxes(css(".controls :is(.dial, button, input, small)")) {
+    expect fits_across(control, column)
+  }
+
+  expect not tab.overflows_horizontally(css("html, .controls, .dial, .entries li, .room-card"))
+}
+
 // Pieces of the names that someone might type, from the narrowest to the widest.
 const syllables: [Str; 10] = [
   "il", "a  ", "Den ", "THE DOWAGER’S ", "m", "W", "Щи", "غرفة ", "👻", "‱",

@@ -1,7 +1,10 @@
 import random
-import test_tabs { BrowserTab, css, open_blank_tab, open_tab, role, wait }
+import test_tabs { BoundingBox, BrowserTab, css, open_blank_tab, open_tab, role, wait }
 import ./examples { Example }
-import ./helpers { open_example, open_shelved, saved_by, shelved, spoiled, stair_in_shaft }
+import ./helpers {
+  any_name, expect_whole_controls, fits_across, open_example, open_shelved, saved_by, shelved,
+  spoiled, stair_in_shaft,
+}
 
 with test_tabs
 
@@ -220,15 +223,18 @@ test "a yes does nothing to a house that another tab opened while the page was a
   expect stored_houses() == ["A", "B"]
 }
 
-// A cottage of each name is on the shelf, under its position in the list.
-fn open_with_shelf(names: [Text]) -> BrowserTab {
-  tab = open_blank_tab()
+// Shelves a cottage of each name, under its position in the list.
+fn store_shelf(tab: BrowserTab, names: [Text]) {
   cottage = Saved.of(Example.cottage.tale())
   for order, title in names {
     entry = Entry { order, house: Saved { ..cottage, title } }
     tab.store(:local, "shelf/{order}", json.encode(entry))
   }
+}
 
+fn open_with_shelf(names: [Text]) -> BrowserTab {
+  tab = open_blank_tab()
+  store_shelf(tab, names)
   tab.visit("/")
   tab
 }
@@ -284,4 +290,37 @@ test "a save that's damaged, or from before there was a shelf, leaves the shelf 
   tab.store(:local, "tale", save, is_heard: false)
   tab.reload()
   expect tab.value(name_field) == title and shelved_names(tab) == names
+}
+
+fn expect_whole(tab: BrowserTab, part: Str, window: BoundingBox) {
+  expect not tab.overflows_horizontally(css(part))
+  for box in tab.bounding_boxes(css("{part}, {part} button")) {
+    expect fits_across(box, window) and 0.0 <= box.y and box.y + box.height <= window.height
+  }
+}
+
+test "no number of shelved houses, and no name of one, moves a dial or hides a control" {
+  set_time_limit(120s)
+  (width, widest) = each((320, "W"), (320, "‱"), (600, "👻"), (1280, "‱"))
+  var rng = random.new(width)
+  tab = open_with_shelf([])
+  tab.set_reduced_motion(true)
+  tab.resize(width, 640)
+  dials = tab.bounding_boxes(css(".dial"))
+
+  name = widest.repeat(40)
+  store_shelf(tab, List.filled_by(40, _ => any_name(edit rng)) + [name])
+  tab.reload()
+  tab.fire_event(role(:tab, "Other houses"), "click")
+  expect tab.count(css(".shelf li")) == 41 and tab.bounding_boxes(css(".dial")) == dials
+  expect_whole_controls(tab)
+
+  window = BoundingBox { x: 0.0, y: 0.0, width: F64(width), height: 640.0 }
+  tab.press_in(css(".shelf li:first-child .icon"), "enter")
+  expect_whole(tab, "dialog", window)
+  tab.click("Keep it")
+
+  tab.set_storage_full(true)
+  tab.press_in(css(".shelf li:first-child .plain"), "enter")
+  expect_whole(tab, "[data-kind='warning']", window)
 }

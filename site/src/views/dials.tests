@@ -4,19 +4,10 @@ import random
 import test_tabs { BrowserTab, css, open_blank_tab, open_tab, role, wait }
 import ../brief { Dial }
 import ../examples { Example }
-import ../helpers { add_room, any_name, fits_across, open_saved }
+import ../helpers { add_room, any_name, expect_whole_controls, open_saved }
 import ../saved { Saved }
 
 with test_tabs
-
-fn expect_whole_controls(tab: BrowserTab) {
-  column = tab.bounding_box(css(".controls"))
-  for control in tab.bounding_boxes(css(".controls :is(.dial, button, input, small)")) {
-    expect fits_across(control, column)
-  }
-
-  expect not tab.overflows_horizontally(css("html, .controls, .dial, .entries li, .room-card"))
-}
 
 fn type_and_expect_steady_controls(tab: BrowserTab, field: Str, text: Str) {
   tab.focus(field)  // This may scroll to the field.
