@@ -16,6 +16,10 @@ pub fn Example.tale(self) -> Tale {
 
 // The titles are compared first, to save building the others.
 pub fn is_example(tale: Tale) -> Bool {
+  claim if result {
+    any example: Example { example.tale() == tale }
+  }
+
   Example.all.any(example => example.title == tale.title and example.tale() == tale)
 }
 

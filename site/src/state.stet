@@ -119,6 +119,11 @@ fn put_on_shelf(next: Desk) -> Bool {
 // Stores this desk and shows it, or else says why not and returns false. A house is stored in its
 // new place before it leaves its old one.
 fn move_to(take next: Desk) -> Bool {
+  // The open house isn't written over unless the shelf has been stored.
+  claim before save(_) { shelf.put returned true }
+  claim if shelf.put returned false { not result }
+  claim result or toasts.show called
+
   if not put_on_shelf(next) { return false }
 
   // While the shelf stays as it is, the page can go on without its save.
