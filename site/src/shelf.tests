@@ -131,6 +131,7 @@ fn swap_unheard(tab: BrowserTab) {
 }
 
 test "a tab that hasn't heard of an opening loses and doubles no house" {
+  set_time_limit(120s)
   tab = open_b_after_a()
   tab.click("Rebuild")
   tab.click("Undo")
@@ -149,6 +150,10 @@ test "a tab that hasn't heard of an opening loses and doubles no house" {
 
   expect stored_houses() == ["A", "B"]
   expect tab.value(name_field) == "A" and shelved_names(tab) == ["B"] and tab.is_disabled("Undo")
+
+  // This saves the very house that the tab last knew to be saved.
+  open_shelved(tab, 0)
+  expect stored_houses() == ["B", "A"]
 }
 
 test "a house whose save has gone is shelved once, when any tab opens another" {
