@@ -42,6 +42,10 @@ pub fn Desk.take_down(edit self, position: Size, id: Str) {
   }
 
   house = @shelf.remove(position)
+  prove every tale: Tale {
+    copies(self, tale) == copies(old self, tale) - (if house.tale.value == tale { 1 } else { 0 })
+  }
+
   @open(house.tale.value, id)
 }
 
