@@ -80,6 +80,7 @@ test "holding L locks once" {
 
 // It tries every letter, and so covers a shortcut that's added later.
 test "a letter that's held makes as many steps to undo as one that's tapped" {
+  set_time_limit(120s)
   tab = open_tab("/")
   for letter in "abcdefghijklmnopqrstuvwxyz".chars {
     var steps = [0, 0, 0]

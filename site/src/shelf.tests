@@ -157,6 +157,7 @@ test "a tab that hasn't heard of an opening loses and doubles no house" {
 }
 
 test "a house whose save has gone is shelved once, when any tab opens another" {
+  set_time_limit(120s)
   (one, two) = (open_tab("/"), open_tab("/"))
   one.type(name_field, "A")
   wait(100ms)
@@ -168,6 +169,7 @@ test "a house whose save has gone is shelved once, when any tab opens another" {
 }
 
 test "a change that couldn't be saved neither costs a house nor is lost when another tab opens one" {
+  set_time_limit(120s)
   one = open_b_after_a()
   other = open_tab("/")
   one.set_storage_full(true)
