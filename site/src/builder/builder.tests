@@ -1,4 +1,6 @@
+import codec
 import random
+import sha256
 import ../brief { Dials }
 import ../rules/plan { Stair, is_indoors, room_at }
 
@@ -177,4 +179,28 @@ test "a plan is refused if it loses, changes or adds a locked room, or moves the
   expect approve(plan, [Room { ..kitchen, fireplace: none }], shaft) fails BrokenLock {}
   expect approve(plan, [], shaft) fails BrokenLock {}
   expect approve(plan, [kitchen], moved) fails BrokenLock {}
+}
+
+// The digest is of what the builder grew before there were places.
+test "dials and a list with no places grow the same houses as ever, around any locks" {
+  var rng = random.new(0), plans = ""
+  for _ in 0..150 {
+    kinds = Kind.all.filter(_ => rng.chance(0.25))
+    var house = build(Brief(u32.wrap(rng.next()), any_dials(edit rng), kinds))
+    for _ in 0..3 {
+      for room in house.rooms {
+        plans.add("{room.kind.name} {room.floor} {room.left} {room.width} {room.decor.seed} ")
+        plans.add("{room.fireplace else 999} {room.wish else 999} {room.aisles.size}\n")
+      }
+
+      plans.add("{house.shaft.column} {house.stairs.map(it => "{it.column}").join(" ")}\n")
+      for i in 0..house.rooms.size {
+        if rng.chance(0.15) { house.toggle_lock(i) }
+      }
+
+      house = rebuild(house, Brief(u32.wrap(rng.next()), any_dials(edit rng), kinds))
+    }
+  }
+
+  expect codec.hex(sha256.sha256(plans)[..8]) == "34df833ee38f51de"
 }
