@@ -4,13 +4,52 @@ import ../household { Resident }
 import ../rules/house { House }
 import ../rules/plan { Room }
 import ../whereabouts { Hour, is_asleep }
+import ./diners { Diner, line_up }
 import ./figure { Figure, cell_width, edge_x, floor_y }
 import ./floor_space { Placed, free_columns }
 
-// At this distance, a family of ten just fits into the smallest dining room.
 const elbow_room = 18
 
-pub fn residents_in(
+// The room's tables and its residents, from the back to the front. People stand behind a table, but
+// the children come to dinner in front of it, or its dishes would hide them.
+pub fn company_in(
+  room: Room,
+  house: House,
+  residents: [Resident],
+  things: [Placed],
+  tables: [Figure],
+  hour: Hour,
+) -> List<Figure> {
+  diners = if hour == :dinner and tables.first() is some(dining_table) {
+    line_up(residents, room, dining_table.x)
+  } else {
+    List<Diner>()
+  }
+
+  others = residents.filter(resident => not diners.any(it => it.resident == resident))
+  (children, adults) = (
+    diners.filter(it => it.resident.station == :child),
+    diners.filter(it => it.resident.station != :child),
+  )
+  residents_in(room, house, others, things, hour)
+    + adults.map(it => standing_at(it.x, it.resident, room, it.faces_left))
+    + tables
+    + children.map(it => standing_at(it.x, it.resident, room, it.faces_left))
+}
+
+fn standing_at(x: Int, resident: Resident, room: Room, faces_left: Bool) -> Figure {
+  Figure {
+    marks: likeness(resident),
+    x,
+    y: floor_y(room.floor),
+    palette: colors_of(resident),
+    is_flipped: faces_left,
+    scale: stature(resident),
+    name: resident.role,
+  }
+}
+
+fn residents_in(
   room: Room,
   house: House,
   residents: [Resident],
@@ -22,21 +61,15 @@ pub fn residents_in(
   middle = edge_x(room.left + room.right()) / 2
   var figures = List<Figure>(), standing = List<Int>(), sleepers = 0
   for resident in residents {
-    figure = Figure {
-      marks: likeness(resident),
-      y: floor_y(room.floor),
-      palette: colors_of(resident),
-      name: resident.role,
-    }
-
     if is_asleep(resident, hour) and pillows.get(sleepers) is some((x, y)) {
-      figures.push(Figure { ..figure, marks: sleeper, x, y: figure.y + y })
+      figure = standing_at(x, resident, room, false)
+      figures.push(Figure { ..figure, marks: sleeper, y: figure.y + y, scale: 1.0 })
       sleepers += 1
     } else {
       var spots = spots_in(room)
       spots.sort_by(it => (standing.has(it), awkwardness(it, resident, things, standing, free)))
       x = spots[0]
-      figures.push(Figure { ..figure, x, is_flipped: x > middle, scale: stature(resident) })
+      figures.push(standing_at(x, resident, room, x > middle))
       standing.push(x)
     }
   }

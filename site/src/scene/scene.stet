@@ -10,7 +10,7 @@ import ./figure { Figure }
 import ./furnishing { figure_of, furnish }
 import ./grounds { garden, landscape }
 import ./lighting { lighting_at, moon, shade_outdoors, shade_room, stars }
-import ./residents { residents_in }
+import ./residents { company_in }
 import ./roofs { roofs }
 import ./shaft { dumbwaiter }
 import ./stairs { front_door, stair_figure }
@@ -55,8 +55,8 @@ fn interior(room: Room, house: House, residents: [Resident], hour: Hour) -> List
   sky = lighting_at(hour).sky
   things = furnish(room, house)
   var figures = things.filter(it => not it.piece.is_table).map(it => figure_of(it, room, sky))
-  figures.append(residents_in(room, house, residents, things, hour))
-  figures.append(things.filter(it => it.piece.is_table).map(it => figure_of(it, room, sky)))
+  tables = things.filter(it => it.piece.is_table).map(it => figure_of(it, room, sky))
+  figures.append(company_in(room, house, residents, things, tables, hour))
   figures.push(shade_room(room, hour))
   figures
 }
