@@ -1,4 +1,5 @@
 // What the storyteller asks for: a list of rooms, and the settings of six dials.
+import ./places/place { Place }
 import ./rules/kinds { Kind }
 import ./rules/plan { Level }
 
@@ -49,7 +50,7 @@ pub fn Dials.turn(edit self, dial: Dial, level: Level) {
 }
 
 // An entry in the storyteller's list. While its name is blank, the room goes by its kind's title.
-pub data Wish { key id: Int, kind: Kind, name: Text = "" }
+pub data Wish { key id: Int, kind: Kind, name: Text = "", place: Place = Place {} }
 
 pub data Brief { seed: u32, dials: Dials, wishes: List<Wish> }
 
@@ -77,9 +78,15 @@ pub fn Brief.add(edit self, kind: Kind) {
   @wishes.push(Wish { id, kind })
 }
 
-// The kitchen and the dining room can't be removed.
+// The kitchen and the dining room can't be removed. The id may be used again, so no "Next to" is
+// left naming it.
 pub fn Brief.remove(edit self, id: Int) {
   @wishes.retain(wish => wish.id != id or wish.kind.use == :essential)
+  if @wish(id) is not none { return }
+
+  for edit wish in @wishes {
+    if wish.place.next_to == id { wish.place.next_to = none }
+  }
 }
 
 pub fn Brief.wish(self, id: Int) -> Wish? { @wishes.first_where(wish => wish.id == id) }

@@ -3,6 +3,7 @@
 import json { Json }
 import ./brief { Brief }
 import ./household { Resident }
+import ./places/fit { fits }
 import ./rules/house { is_relocked, reopen }
 import ./rules/plan { Plan }
 import ./tale { Tale }
@@ -36,6 +37,8 @@ pub fn Saved.restore(self) -> Tale? {
   if not @matches_brief() { return none }
 
   house.renew_locks()
+  if not fits(@brief.wishes, @brief.dials.height, house.rooms) { return none }
+
   Tale.of(@title, @brief, house, @names)
 }
 

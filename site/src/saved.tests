@@ -1,6 +1,7 @@
 import random
 import test_tabs { css, open_tab, role, wait }
 import ./examples { Example }
+import ./places/place { Place }
 import ./rules/house { inspect }
 import ./scene/furnishing { furnish }
 import ./helpers {
@@ -169,4 +170,31 @@ test "a room that an earlier version of the page locked keeps all that it had" {
       expect furnish(now, tale.house) == furnish(before, as_saved)
     }
   }
+}
+
+test "a save from before there were places opens with none" {
+  save = json.decode<Saved>(each(crypt_upstairs, stair_in_fireplace, stair_in_shaft))
+  expect save.restore() is some(tale) and tale.brief.wishes.all(it => it.place == Place {})
+}
+
+// The manor's library is on the ground floor of the left wing, next to the conservatory.
+fn manor_asking_of_library(place: Place) -> Saved {
+  var save = Saved.of(Example.manor.tale())
+  save.brief.wishes[3].place = place
+  save
+}
+
+test "a save whose rooms aren't where it asks is damaged" {
+  true_place = Place { storey: :ground, wing: :left, next_to: 5 }
+  expect manor_asking_of_library(true_place).restore() is some(tale)
+    and tale.brief.wishes[3].place == true_place
+
+  place = each(
+    Place { ..true_place, storey: :cellar },
+    Place { ..true_place, wing: :right },
+    Place { ..true_place, next_to: 2 },
+    Place { ..true_place, next_to: 3 },
+    Place { ..true_place, next_to: 99 },
+  )
+  expect manor_asking_of_library(place).restore() is none
 }

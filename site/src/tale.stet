@@ -3,6 +3,8 @@ import unicode
 import ./brief { Brief, Dial, Wish }
 import ./builder/builder { build, is_kept, is_up_to_date, keeps_locks, rebuild }
 import ./household { Resident }
+import ./places/fit { is_as_asked }
+import ./places/place { Place }
 import ./rules/house { House, is_relocked }
 import ./rules/kinds { Kind }
 import ./rules/plan { Level, Room }
@@ -14,6 +16,8 @@ pub type Tale {
   pub readonly house: House,
   pub readonly names: Map<Resident, Text>,
 }
+  // Every room is where she asked.
+  claim is_as_asked(@brief.wishes, @brief.dials.height, @house.rooms)
   // A name that was deleted leaves no trace, so tales that read the same are equal.
   claim every _, name in @names { not name.is_empty() }
   // A change that's refused changes nothing.
@@ -57,6 +61,8 @@ pub fn Tale.new(title: Str, brief: Brief) -> Tale {
 
 // For a house that has already been built.
 pub fn Tale.of(title: Str, brief: Brief, house: House, names: Map<Resident, Text>) -> Tale {
+  proved require is_as_asked(brief.wishes, brief.dials.height, house.rooms)
+
   var typed = names
   typed.retain((_, name) => not name.is_empty())
   Tale { title, brief, house, names: typed }
@@ -109,7 +115,19 @@ pub fn Tale.add_room(edit self, kind: Kind) {
 // A room that's struck from the list goes, even if it was locked.
 pub fn Tale.remove_room(edit self, id: Int) {
   claim if succeeds { is_up_to_date(@house) }
-  claim every wish in old @brief.wishes { wish.id == id or @brief.wishes.has(wish) }
+
+  // The other entries stay as they were, except that none is left next to a room that has gone.
+  claim every wish in old @brief.wishes {
+    wish.id == id
+      or @brief.wishes.has(
+        if wish.place.next_to == id and succeeds and @brief.wish(id) is none {
+          Wish { ..wish, place: Place { ..wish.place, next_to: none } }
+        } else {
+          wish
+        }
+      )
+  }
+
   claim every room in old @house.rooms {
     if room.is_locked and (room.wish != id or @brief.wish(id) is not none) {
       is_kept(room, old @house, @house)

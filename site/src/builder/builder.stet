@@ -1,5 +1,6 @@
 // Grows a house from a brief. The same brief always gives the same house.
 import ../brief { Brief }
+import ../places/fit { fits, is_as_asked }
 import ../rules/house { Fault, House, has_clear_ends, inspect }
 import ../rules/kinds { Kind }
 import ../rules/plan { Plan, Room, Shaft }
@@ -13,6 +14,7 @@ import ./turrets { add_spiral_stairs, add_turrets, beside_stranded_row, prop_up 
 
 pub data BrokenLock {}
 pub data CellarUpstairs {}
+pub data Misplaced {}
 
 // These aren't rules of every House, since one that was saved before they were made has to open.
 pub spec fn is_up_to_date(house: House) -> Bool {
@@ -38,23 +40,33 @@ pub spec fn keeps_locks(before: House, after: House) -> Bool {
     })
 }
 
-pub fn build(brief: Brief) -> House fails Fault | CellarUpstairs | BrokenLock {
+pub fn build(brief: Brief) -> House fails Fault | CellarUpstairs | BrokenLock | Misplaced {
+  claim if succeeds { is_as_asked(brief.wishes, brief.dials.height, result.rooms) }
   claim if succeeds { is_up_to_date(result) }
   claim if succeeds {
     every room in result.rooms { not room.is_locked }
   }
 
-  approve(propose(brief, [], none), [], none)
+  grow(brief, [], none)
 }
 
 // Builds a new house around the locked rooms of this one.
-pub fn rebuild(before: House, brief: Brief) -> House fails Fault | CellarUpstairs | BrokenLock {
+pub fn rebuild(before: House, brief: Brief) -> House
+    fails Fault | CellarUpstairs | BrokenLock | Misplaced {
+  claim if succeeds { is_as_asked(brief.wishes, brief.dials.height, result.rooms) }
   claim if succeeds { is_up_to_date(result) and keeps_locks(before, result) }
 
   locked = before.rooms.filter(room => room.is_locked)
   if locked.is_empty() { return build(brief) }
 
-  approve(propose(brief, locked, before.shaft), locked, before.shaft)
+  grow(brief, locked, before.shaft)
+}
+
+fn grow(brief: Brief, locked: [Room], previous_shaft: Shaft?) -> House {
+  plan = propose(brief, locked, previous_shaft)
+  if not fits(brief.wishes, brief.dials.height, plan.rooms) { fail Misplaced {} }
+
+  approve(plan, locked, previous_shaft)
 }
 
 fn approve(take plan: Plan, locked: [Room], previous_shaft: Shaft?) -> House {
