@@ -3,6 +3,7 @@
 import json { Json }
 import ./brief { Brief }
 import ./household { Resident }
+import ./places/clashes { check_places }
 import ./places/fit { fits }
 import ./rules/house { is_relocked, reopen }
 import ./rules/plan { Plan }
@@ -37,6 +38,7 @@ pub fn Saved.restore(self) -> Tale? {
   if not @matches_brief() { return none }
 
   house.renew_locks()
+  check_places(@brief) catch _ { return none }
   if not fits(@brief.wishes, @brief.dials.height, house.rooms) { return none }
 
   Tale.of(@title, @brief, house, @names)

@@ -198,3 +198,11 @@ test "a save whose rooms aren't where it asks is damaged" {
   )
   expect manor_asking_of_library(place).restore() is none
 }
+
+test "a save that asks for what the page would refuse is damaged, even if its rooms are there" {
+  var save = json.decode<Saved>(crypt_upstairs)
+  save.brief.wishes[4].place = Place { wing: :left }
+  expect save.restore() is not none
+  save.brief.wishes[4].place = Place { storey: :second }
+  expect save.restore() is none
+}
