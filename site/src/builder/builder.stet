@@ -1,20 +1,27 @@
 // Grows a house from a brief. The same brief always gives the same house.
+import random
 import ../brief { Brief }
+import ../places/clashes { Clash, check_places }
 import ../places/fit { fits, is_as_asked }
+import ../places/place { Wing }
+import ../places/rows { Row, rows_of }
 import ../rules/house { Fault, House, has_clear_ends, inspect }
 import ../rules/kinds { Kind }
 import ../rules/plan { Plan, Room, Shaft }
-import ./dumbwaiter { End, add_dumbwaiter }
+import ./dumbwaiter { End, Ends, add_dumbwaiter }
 import ./fireplaces { add_fireplaces }
 import ./orders { Order, orders_for }
 import ./plot { Plot }
 import ./stairwell { add_stairwell, is_in_the_way, main_stairs }
 import ./storeys { add_storeys }
+import ./suites { Suite, add_suite, no_space, take_suite }
 import ./turrets { add_spiral_stairs, add_turrets, beside_stranded_row, prop_up }
 
 pub data BrokenLock {}
 pub data CellarUpstairs {}
-pub data Misplaced {}
+
+// The rows that have asked for a place, and the rooms of the house that would grow if none had.
+data Requests { rows: List<Row> = [], guide: List<Room> = [] }
 
 // These aren't rules of every House, since one that was saved before they were made has to open.
 pub spec fn is_up_to_date(house: House) -> Bool {
@@ -40,7 +47,7 @@ pub spec fn keeps_locks(before: House, after: House) -> Bool {
     })
 }
 
-pub fn build(brief: Brief) -> House fails Fault | CellarUpstairs | BrokenLock | Misplaced {
+pub fn build(brief: Brief) -> House fails Fault | CellarUpstairs | BrokenLock | Clash {
   claim if succeeds { is_as_asked(brief.wishes, brief.dials.height, result.rooms) }
   claim if succeeds { is_up_to_date(result) }
   claim if succeeds {
@@ -52,7 +59,7 @@ pub fn build(brief: Brief) -> House fails Fault | CellarUpstairs | BrokenLock | 
 
 // Builds a new house around the locked rooms of this one.
 pub fn rebuild(before: House, brief: Brief) -> House
-    fails Fault | CellarUpstairs | BrokenLock | Misplaced {
+    fails Fault | CellarUpstairs | BrokenLock | Clash {
   claim if succeeds { is_as_asked(brief.wishes, brief.dials.height, result.rooms) }
   claim if succeeds { is_up_to_date(result) and keeps_locks(before, result) }
 
@@ -63,10 +70,29 @@ pub fn rebuild(before: House, brief: Brief) -> House
 }
 
 fn grow(brief: Brief, locked: [Room], previous_shaft: Shaft?) -> House {
-  plan = propose(brief, locked, previous_shaft)
-  if not fits(brief.wishes, brief.dials.height, plan.rooms) { fail Misplaced {} }
+  check_places(brief)
+  var plan = propose(brief, locked, previous_shaft)
+  if not fits(brief.wishes, brief.dials.height, plan.rooms) {
+    var requests = Requests {
+      rows: rows_of(brief, locked).filter(it => it.is_asked()),
+      guide: plan.rooms,
+    }
+
+    var rng = random.stream(brief.seed, 0)
+    requests.shuffle(edit rng)
+    plan = propose(brief, locked, previous_shaft, requests: requests)
+    if not fits(brief.wishes, brief.dials.height, plan.rooms) { fail no_space([]) }
+  }
 
   approve(plan, locked, previous_shaft)
+}
+
+// The first row has the pick of the sites, and a row may run either way.
+fn Requests.shuffle(edit self, edit rng: random.Rng) {
+  rng.shuffle(edit @rows)
+  for edit row in @rows {
+    if rng.chance(0.5) { row.wishes.reverse() }
+  }
 }
 
 fn approve(take plan: Plan, locked: [Room], previous_shaft: Shaft?) -> House {
@@ -85,7 +111,12 @@ fn approve(take plan: Plan, locked: [Room], previous_shaft: Shaft?) -> House {
   inspect(plan)
 }
 
-fn propose(brief: Brief, locked: [Room], previous_shaft: Shaft?) -> Plan {
+fn propose(
+  brief: Brief,
+  locked: [Room],
+  previous_shaft: Shaft?,
+  requests: Requests = Requests {},
+) -> Plan {
   var plot = Plot(brief, locked)
   var orders = orders_for(brief, locked)
   if locked.any(room => room.floor < plot.storeys() and is_in_the_way(room)) {
@@ -96,12 +127,27 @@ fn propose(brief: Brief, locked: [Room], previous_shaft: Shaft?) -> Plan {
 
   total_width = orders.sum(order => order.width) + locked.sum(room => room.width)
   wing = total_width / (plot.storeys() + 1) / 2
-  kitchen = take_end(edit orders, locked, :kitchen)
-  dining_room = take_end(edit orders, locked, :dining_room)
-  shaft =
-    add_dumbwaiter(edit plot, kitchen, dining_room, wing, previous_shaft) else fail Fault.bad_shaft
+  var suites = requests.rows.map(row => take_suite(edit orders, row))
+  ends = Ends {
+    kitchen: take_end(edit orders, edit suites, plot.rooms, :kitchen),
+    dining_room: take_end(edit orders, edit suites, plot.rooms, :dining_room),
+  }
+
+  shaft = add_dumbwaiter(edit plot, ends, wing, previous_shaft, not requests.rows.is_empty())
+    else fail Fault.bad_shaft
   prop_up(edit plot, edit orders, shaft)
-  add_turrets(edit plot, edit orders, wing * 3 / 4)
+
+  var aloft = List<(Order, Wing)>()
+  for suite in suites {
+    (floor, side) = suite.leaning(requests.guide)
+    if floor < plot.storeys() {
+      add_suite(edit plot, suite, floor, side)
+    } else {
+      aloft.push((suite.orders[0], side))
+    }
+  }
+
+  add_turrets(edit plot, edit orders, aloft, wing * 3 / 4)
   loop {
     plan = finish(plot, orders, shaft)
 
@@ -126,9 +172,12 @@ fn finish(take plot: Plot, orders: [Order], shaft: Shaft) -> Plan {
   plan
 }
 
-fn take_end(edit orders: List<Order>, locked: [Room], kind: Kind) -> End {
-  if locked.first_where(it => it.kind == kind) is some(room) { return :locked(room) }
+fn take_end(edit orders: List<Order>, edit suites: List<Suite>, built: [Room], kind: Kind) -> End {
+  if built.first_where(it => it.kind == kind) is some(room) { return :built(room) }
+  if suites.find_where(it => it.find(kind) is not none) is some(i) {
+    return :free(suites.remove(i))
+  }
 
   position = orders.find_where(order => order.kind == kind) else fail Fault.bad_shaft
-  :free(orders.remove(position))
+  :free(Suite.of(orders.remove(position)))
 }

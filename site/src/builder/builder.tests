@@ -2,6 +2,8 @@ import codec
 import random
 import sha256
 import ../brief { Dials }
+import ../places/clashes { change_any_place, is_possible }
+import ../places/place { Place }
 import ../rules/plan { Stair, is_indoors, room_at }
 
 // What a house owes its brief, beyond the rules that every House keeps.
@@ -203,4 +205,80 @@ test "dials and a list with no places grow the same houses as ever, around any l
   }
 
   expect codec.hex(sha256.sha256(plans)[..8]) == "34df833ee38f51de"
+}
+
+// Read off the rooms, with none of the code that the builder checks itself by.
+pub fn expect_as_asked(house: House, brief: Brief) {
+  top = house.rooms.count(room => room.kind == :landing)
+  for wish in brief.wishes {
+    [room] = house.rooms.filter(it => it.wish == wish.id) else panic("expected one room")
+    match wish.place.storey {
+      none => {}
+      some(:turret) => expect room.floor > top
+      some(:top) => expect room.floor == top
+      some(storey) => expect room.floor == Int(storey) - 1 and room.floor <= top
+    }
+
+    if wish.place.wing is some(wing) { expect (room.left < 0) == (wing == :left) }
+    if wish.place.next_to is some(id) {
+      beyond = [room.left - 1, room.right()].filter_map(it => room_at(house.rooms, room.floor, it))
+      expect beyond.any(it => house.rooms[it].wish == id)
+    }
+  }
+}
+
+test "with no room locked, all places that are possible are given" (seed: u32, kinds: List<Kind>) {
+  var rng = random.stream(seed, kinds.size)
+  var brief = Brief(seed, any_dials(edit rng), kinds)
+  for _ in 0..6 {
+    for _ in 0..rng.between(1, 20) {
+      var next = brief
+      change_any_place(edit next, edit rng)
+      if is_possible(next) { brief = next }
+    }
+
+    house = build(brief)
+    expect_well_built(house, brief)
+    expect_as_asked(house, brief)
+  }
+}
+
+test "the longest list of the widest rooms fits in one row, or in two that share the shaft" {
+  dials = Dials { wealth: 5, family: 5, eccentricity: each(0, 5), height: each(0, 5), grandeur: 5 }
+  var brief = Brief(7, dials, [Kind.ballroom; 22])
+  for id in 3..24 { brief.wishes[id].place.next_to = id - 1 }
+
+  brief.wishes[2].place = Place { storey: :top, wing: each(Wing.all) }
+  if each(true, false) {
+    brief.wishes[0].place.next_to = 23
+  } else {
+    for (id, next_to) in [(8, 0), (0, 7), (14, 13), (13, 13), (19, 1), (1, 18)] {
+      brief.wishes[id].place.next_to = if id == next_to { none } else { next_to }
+    }
+  }
+
+  house = build(brief)
+  expect_well_built(house, brief)
+  expect_as_asked(house, brief)
+}
+
+test "four rooms may be asked into the turrets of one wing, on the tallest and oddest house" {
+  dials = Dials { wealth: 5, family: 5, eccentricity: each(0, 5), height: 5 }
+  var brief = Brief(u32(each(0..4)), dials, [:ballroom, :study, :pantry, :library, :observatory])
+  for id in 2..6 {
+    brief.wishes[id].place = Place { storey: :turret, wing: :left }
+  }
+
+  house = build(brief)
+  expect_well_built(house, brief)
+  expect_as_asked(house, brief)
+  expect house.rooms.count(room => room.floor > 5) == max(4, dials.eccentricity)
+}
+
+test "an observatory that's asked only for a wing keeps its turret" {
+  var brief = Brief(2, Dials { family: 3, eccentricity: 3, height: 2 }, [:observatory])
+  brief.wishes[2].place.wing = each(Wing.all)
+  house = build(brief)
+  expect_as_asked(house, brief)
+  expect house.rooms.any(room => room.kind == :observatory and room.floor > 2)
 }

@@ -1,47 +1,86 @@
 // Chooses the dumbwaiter's column, and puts the kitchen and the dining room on it. This comes
 // before the other rooms, which can go anywhere.
+import ../rules/kinds { Kind }
 import ../rules/plan { Room, Shaft, plot_reach }
 import ./orders { Order }
 import ./plot { Plot }
 import ./stairwell
+import ./suites { Suite, awkwardness, lay_around }
 
 // A room needs this many columns for its hatch, its fire and its table.
 const least_width = 4
 
-// A place where the kitchen or the dining room could go. The lower its cost, the better it is.
-data Seat { room: Room, cost: Int }
+// A place where the kitchen or the dining room could go, with any neighbors that it has to have.
+// The lower its cost, the better it is.
+data Seat { rooms: List<Room>, cost: Int }
 
-// Each end of the shaft is a locked room, or one that's yet to be placed.
-pub type End = locked(Room) | free(Order)
+// Each end of the shaft is a room that's already built, or is in a suite that's yet to be.
+pub type End = built(Room) | free(Suite)
 
-data Option { shaft: Shaft, rooms: [Room; 2], cost: Int }
+pub data Ends { kitchen: End, dining_room: End }
+
+data Option { shaft: Shaft, rooms: List<Room>, cost: Int }
 
 // `wing` is roughly how many columns the house will reach on each side of the stairs. The previous
-// shaft is always among the options, so there's one that fits however many rooms are locked.
+// shaft is always among the options, so there's one that fits however many rooms are locked. But
+// places may rule that one out, and then the shaft goes as far as it has to.
 pub fn add_dumbwaiter(
   edit plot: Plot,
-  kitchen: End,
-  dining_room: End,
+  ends: Ends,
   wing: Int,
   previous: Shaft?,
+  has_places: Bool,
 ) -> Shaft? {
   ideal = ideal_shaft(edit plot, wing)
-  var options = List<Option>()
-  for shaft in shafts_near(ideal, previous else ideal) {
-    if previous is some(before) and plot.rooms.any(room => disturbs(shaft, before, room)) {
-      continue
-    }
-
-    cooking = seat_for(kitchen, plot.rooms, shaft.kitchen_floor, shaft.column) else continue
-    eating = seat_for(dining_room, plot.rooms, shaft.dining_floor, shaft.column) else continue
-    sprawl = overreach(cooking.room, wing) + overreach(eating.room, wing)
-    cost = cooking.cost + eating.cost + distance_between(shaft, ideal) + 2 * sprawl
-    options.push(Option { shaft, rooms: [cooking.room, eating.room], cost })
+  shafts = if has_places {
+    nearest = try every_shaft(plot, ends, ideal, previous else ideal)
+      .first_where(shaft => option_for(shaft, ends, plot.rooms, wing, previous) is not none)
+    shafts_near(nearest, nearest)
+  } else {
+    shafts_near(ideal, previous else ideal)
   }
 
-  best = try options.min_by(option => option.cost)
-  plot.rooms.extend(best.rooms.filter(room => not room.is_locked))
+  options = shafts.filter_map(shaft => option_for(shaft, ends, plot.rooms, wing, previous))
+  best = try options.min_by(option => option.cost + distance_between(option.shaft, ideal))
+  plot.rooms.extend(best.rooms)
   best.shaft
+}
+
+fn option_for(shaft: Shaft, ends: Ends, rooms: [Room], wing: Int, previous: Shaft?) -> Option? {
+  if previous is some(before) and rooms.any(room => disturbs(shaft, before, room)) { return none }
+
+  cooking = try seat_for(ends.kitchen, :kitchen, rooms, shaft.kitchen_floor, shaft.column)
+  eating = try seat_for(ends.dining_room, :dining_room, rooms, shaft.dining_floor, shaft.column)
+  laid = cooking.rooms + eating.rooms
+  sprawl = laid.sum(room => overreach(room, wing))
+  Option { shaft, rooms: laid, cost: cooking.cost + eating.cost + 2 * sprawl }
+}
+
+// Those nearest to the ideal come first. They go out far enough for both ends to clear all that's
+// built, and go up into a turret only as a last resort.
+fn every_shaft(plot: Plot, ends: Ends, ideal: Shaft, previous: Shaft) -> List<Shaft> {
+  built = plot.rooms.map(room => max(-room.left, room.right())).max() else 0
+  reach = min(built + ends.kitchen.width() + ends.dining_room.width(), plot_reach)
+  floors = List.filled_by(max(plot.storeys(), previous.top() + 1) + 1, i => i - 1)
+  var shafts = List<Shaft>()
+  for kitchen_floor in floors.filter(it => ends.kitchen.may_be_on(it)) {
+    for dining_floor in floors.filter(it => ends.dining_room.may_be_on(it) and it != kitchen_floor) {
+      for column in -reach..=reach { shafts.push(Shaft { column, kitchen_floor, dining_floor }) }
+    }
+  }
+
+  shafts.sorted_by(shaft => (shaft.top() >= plot.storeys(), distance_between(shaft, ideal)))
+}
+
+fn End.width(self) -> Int {
+  if self is :free(suite) { suite.width() } else { 0 }
+}
+
+fn End.may_be_on(self, floor: Int) -> Bool {
+  match self {
+    :built(room) => room.floor == floor
+    :free(suite) => suite.floors.has(floor)
+  }
 }
 
 fn shafts_near(ideal: Shaft, previous: Shaft) -> List<Shaft> {
@@ -81,10 +120,10 @@ fn disturbs(shaft: Shaft, previous: Shaft, room: Room) -> Bool {
   shaft.crosses(room) or room.fireplace == shaft.column
 }
 
-fn seat_for(end: End, rooms: [Room], floor: Int, column: Int) -> Seat? {
+fn seat_for(end: End, kind: Kind, rooms: [Room], floor: Int, column: Int) -> Seat? {
   match end {
-    :locked(room) => if room.has_cell(floor, column) { Seat { room, cost: 0 } } else { none }
-    :free(order) => best_seat(rooms, order, floor, column)
+    :built(room) => if room.has_cell(floor, column) { Seat { rooms: [], cost: 0 } } else { none }
+    :free(suite) => best_seat(rooms, suite, kind, floor, column)
   }
 }
 
@@ -107,24 +146,25 @@ fn ideal_shaft(edit plot: Plot, wing: Int) -> Shaft {
   Shaft { column, kitchen_floor: -1, dining_floor: if dines_upstairs { 1 } else { 0 } }
 }
 
-fn best_seat(rooms: [Room], order: Order, floor: Int, column: Int) -> Seat? {
+// The suite has the room of this kind on the shaft, and its neighbors on each side of that.
+fn best_seat(rooms: [Room], suite: Suite, kind: Kind, floor: Int, column: Int) -> Seat? {
+  position = try suite.find(kind)
+  order = suite.orders[position]
   var seats = List<Seat>()
   for width in least_width..=order.width {
     for left in column - width + 1..=column {
       room = Order { ..order, width }.built_at(floor, left) catch _ { continue }
       if stairwell.is_in_the_way(room) or rooms.any(other => other.overlaps(room)) { continue }
+      if not suite.wings.any(wing => wing.has(room)) { continue }
 
       // A shaft looks best against a side wall, where it leaves the middle of the room free.
       from_wall = min(column - left, room.right() - 1 - column)
-      slivers = rooms.count(other => leaves_sliver(room, other))
-      seats.push(Seat { room, cost: 8 * from_wall + 6 * slivers + 5 * (order.width - width) })
+      for is_mirrored in [false, true][..min(suite.orders.size, 2)] {
+        laid = [room] + (lay_around(suite, position, room, is_mirrored, rooms) else continue)
+        seats.push(Seat { rooms: laid, cost: 8 * from_wall + awkwardness(suite, laid, rooms) })
+      }
     }
   }
 
-  seats.min_by(seat => (seat.cost, seat.room.left.abs()))
-}
-
-// Whether the gap between the two is too narrow for a proper room.
-fn leaves_sliver(a: Room, b: Room) -> Bool {
-  a.floor == b.floor and 0 < max(a.left - b.right(), b.left - a.right()) < 3
+  seats.min_by(seat => (seat.cost, seat.rooms.sum(room => room.left.abs())))
 }

@@ -13,7 +13,7 @@ fn Gap.can_take(self, order: Order) -> Bool {
   @position != :between or @orders.sum(least_width) + least_width(order) <= @right - @left
 }
 
-fn least_width(order: Order) -> Int { max(3, order.kind.width - 1) }
+pub fn least_width(order: Order) -> Int { max(3, order.kind.width - 1) }
 
 fn most_width(order: Order) -> Int { order.kind.width + 2 }
 

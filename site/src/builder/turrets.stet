@@ -1,5 +1,6 @@
 // Turrets stand on the top floor, away from the main stairs, so they have spiral stairs of their
 // own.
+import ../places/place { Wing }
 import ../rules/kinds { Kind }
 import ../rules/plan { Column, Plan, Room, Shaft, Stair, is_indoors, room_at, top_floor }
 import ./clearance { admits_stair, leaves_space }
@@ -9,11 +10,13 @@ import ./stairwell
 
 const widest_turret = 4
 const most_rooms_in_one = 2
+const tallest_turret = 3
 
 // Moves the loftiest orders into one or two turrets, near the ends of wings of this length. There's
-// a room for each level of eccentricity, if the house can spare that many.
-pub fn add_turrets(edit plot: Plot, edit orders: List<Order>, wing: Int) {
-  standing = plot.rooms.count(room => room.floor >= plot.storeys())
+// a room for each level of eccentricity, if the house can spare that many. Those that
+// were `asked` for go up whatever the level, and count toward it.
+pub fn add_turrets(edit plot: Plot, edit orders: List<Order>, asked: [(Order, Wing)], wing: Int) {
+  standing = plot.rooms.count(room => room.floor >= plot.storeys()) + asked.size
   wanted = min(plot.brief.dials.eccentricity - standing, (orders.size + 1) / 3)
   var chosen = List<Order>()
   while chosen.size < wanted {
@@ -21,10 +24,15 @@ pub fn add_turrets(edit plot: Plot, edit orders: List<Order>, wing: Int) {
     chosen.insert(0, orders.remove(next))
   }
 
-  is_on_left = plot.rng.chance(0.5)
+  first_side: Wing = if plot.rng.chance(0.5) { :left } else { :right }
   split = if chosen.size > most_rooms_in_one { chosen.size / 2 } else { 0 }
-  add_turret(edit plot, chosen[split..], is_on_left, wing)
-  add_turret(edit plot, chosen[..split], not is_on_left, wing)
+  for side in Wing.all.sorted_by(it => it != first_side) {
+    share = if side == first_side { chosen[split..] } else { chosen[..split] }
+    stack = asked.filter(it => it.1 == side).map(it => it.0) + share
+    for turret in stack.sorted_by(order => order.loft).chunks(tallest_turret) {
+      add_turret(edit plot, turret, side == :left, wing)
+    }
+  }
 }
 
 // The position of the loftiest order that fits, of those that may go in a turret.

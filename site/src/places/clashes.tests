@@ -53,7 +53,7 @@ pub fn is_possible(brief: Brief) -> Bool {
     and cooking.any(a => eating.any(b => a.0 != b.0 and a.1 == b.1))
 }
 
-fn change_any_place(edit brief: Brief, edit rng: Rng) {
+pub fn change_any_place(edit brief: Brief, edit rng: Rng) {
   size = brief.wishes.size
   (i, step) = (rng.below(size), rng.between(1, size - 1))
   other = brief.wishes[(i + step) % size].id
