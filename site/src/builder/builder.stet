@@ -1,27 +1,35 @@
 // Grows a house from a brief. The same brief always gives the same house.
 import random
 import ../brief { Brief }
-import ../places/clashes { Clash, check_places }
+import ../places/clashes { Clash, check_places, clash }
 import ../places/fit { fits, is_as_asked }
 import ../places/place { Wing }
 import ../places/rows { Row, rows_of }
 import ../rules/house { Fault, House, has_clear_ends, inspect }
 import ../rules/kinds { Kind }
-import ../rules/plan { Plan, Room, Shaft }
+import ../rules/plan { Plan, Room, Shaft, door_column, is_indoors }
 import ./dumbwaiter { End, Ends, add_dumbwaiter }
 import ./fireplaces { add_fireplaces }
 import ./orders { Order, orders_for }
 import ./plot { Plot }
 import ./stairwell { add_stairwell, is_in_the_way, main_stairs }
 import ./storeys { add_storeys }
-import ./suites { Suite, add_suite, no_space, take_suite }
+import ./suites { Suite, add_suite, complete_suite, no_space, take_suite }
 import ./turrets { add_spiral_stairs, add_turrets, beside_stranded_row, prop_up }
 
 pub data BrokenLock {}
 pub data CellarUpstairs {}
 
-// The rows that have asked for a place, and the rooms of the house that would grow if none had.
-data Requests { rows: List<Row> = [], guide: List<Room> = [] }
+// Around locked rooms, one row may take the only site that another could have had.
+const tries = 8
+
+// One way to go about giving the places.
+data Approach {
+  rows: List<Row> = [],      // Those that ask for a place.
+  guide: List<Room> = [],    // The house that would grow if none did.
+  staying: List<Room> = [],  // Rooms that aren't locked, but are to be built where they were.
+  is_tight: Bool = false,
+}
 
 // These aren't rules of every House, since one that was saved before they were made has to open.
 pub spec fn is_up_to_date(house: House) -> Bool {
@@ -54,7 +62,7 @@ pub fn build(brief: Brief) -> House fails Fault | CellarUpstairs | BrokenLock | 
     every room in result.rooms { not room.is_locked }
   }
 
-  grow(brief, [], none)
+  grow(brief, [], none, [])
 }
 
 // Builds a new house around the locked rooms of this one.
@@ -66,29 +74,52 @@ pub fn rebuild(before: House, brief: Brief) -> House
   locked = before.rooms.filter(room => room.is_locked)
   if locked.is_empty() { return build(brief) }
 
-  grow(brief, locked, before.shaft)
+  grow(brief, locked, before.shaft, before.rooms)
 }
 
-fn grow(brief: Brief, locked: [Room], previous_shaft: Shaft?) -> House {
+// The places come into it only if the house that would grow without them doesn't fit.
+fn grow(brief: Brief, locked: [Room], previous_shaft: Shaft?, previous_rooms: [Room]) -> House {
   check_places(brief)
-  var plan = propose(brief, locked, previous_shaft)
-  if not fits(brief.wishes, brief.dials.height, plan.rooms) {
-    var requests = Requests {
-      rows: rows_of(brief, locked).filter(it => it.is_asked()),
-      guide: plan.rooms,
-    }
+  plain = propose(brief, locked, previous_shaft)
+  if fits(brief.wishes, brief.dials.height, plain.rooms) {
+    return approve(plain, locked, previous_shaft)
+  }
 
-    var rng = random.stream(brief.seed, 0)
-    requests.shuffle(edit rng)
-    plan = propose(brief, locked, previous_shaft, requests: requests)
-    if not fits(brief.wishes, brief.dials.height, plan.rooms) { fail no_space([]) }
+  rows = rows_of(brief, locked).filter(row => row.is_asked())
+  var approach = Approach { rows, guide: plain.rooms }, rng = random.new(brief.seed)
+  for attempt in 0..tries {
+    approach.shuffle(edit rng)
+    approach.is_tight = 2 * attempt >= tries
+    return grow_by(approach, brief, locked, previous_shaft) catch _ { continue }
+  }
+
+  // There's always space for a row where it already is, so Rebuild isn't refused for its sake.
+  approach.staying = rows.flat_map(row => able_to_stay(row, brief, previous_rooms))
+  grow_by(approach, brief, locked, previous_shaft)
+}
+
+fn grow_by(approach: Approach, brief: Brief, locked: [Room], previous_shaft: Shaft?) -> House {
+  plan = propose(brief, locked, previous_shaft, approach: approach)
+  if not fits(brief.wishes, brief.dials.height, plan.rooms) {
+    fail clash(:no_space, approach.rows.flat_map(row => row.wishes))
   }
 
   approve(plan, locked, previous_shaft)
 }
 
+// The row's unlocked rooms, if they're in their place. A crypt doesn't stay upstairs, and no room
+// stays on a main floor that the house has just lost.
+fn able_to_stay(row: Row, brief: Brief, previous_rooms: [Room]) -> List<Room> {
+  rooms = previous_rooms.filter(room => row.has(room) and not room.is_locked)
+  must_move = rooms.any(
+    room => (room.kind.is_underground() and room.floor >= 0)
+      or (room.floor > brief.dials.height and is_indoors(previous_rooms, room.floor, door_column))
+  )
+  if must_move or not fits(row.wishes, brief.dials.height, previous_rooms) { [] } else { rooms }
+}
+
 // The first row has the pick of the sites, and a row may run either way.
-fn Requests.shuffle(edit self, edit rng: random.Rng) {
+fn Approach.shuffle(edit self, edit rng: random.Rng) {
   rng.shuffle(edit @rows)
   for edit row in @rows {
     if rng.chance(0.5) { row.wishes.reverse() }
@@ -115,7 +146,7 @@ fn propose(
   brief: Brief,
   locked: [Room],
   previous_shaft: Shaft?,
-  requests: Requests = Requests {},
+  approach: Approach = Approach {},
 ) -> Plan {
   var plot = Plot(brief, locked)
   var orders = orders_for(brief, locked)
@@ -127,23 +158,42 @@ fn propose(
 
   total_width = orders.sum(order => order.width) + locked.sum(room => room.width)
   wing = total_width / (plot.storeys() + 1) / 2
-  var suites = requests.rows.map(row => take_suite(edit orders, row))
+  for room in approach.staying {
+    order = orders.remove(orders.find_where(it => it.wish == room.wish) else continue)
+    plot.rooms.push(Order { ..order, width: room.width }.built_at(room.floor, room.left))
+  }
+
+  // The rows that a built room holds in place have the least choice, so they go first.
+  var suites = List<Suite>()
+  for row in approach.rows {
+    suite = take_suite(edit orders, row, plot.rooms, approach.is_tight)
+    if suite.is_anchored() and not suite.orders().any(it => it.kind.use == :essential) {
+      complete_suite(edit plot, suite)
+    } else {
+      suites.push(suite)
+    }
+  }
+
   ends = Ends {
     kitchen: take_end(edit orders, edit suites, plot.rooms, :kitchen),
     dining_room: take_end(edit orders, edit suites, plot.rooms, :dining_room),
   }
 
-  shaft = add_dumbwaiter(edit plot, ends, wing, previous_shaft, not requests.rows.is_empty())
-    else fail Fault.bad_shaft
+  has_places = not approach.rows.is_empty()
+  shaft = add_dumbwaiter(edit plot, ends, wing, previous_shaft, has_places) else {
+    if has_places { fail no_space(ends.ids()) }
+    fail Fault.bad_shaft
+  }
+
   prop_up(edit plot, edit orders, shaft)
 
   var aloft = List<(Order, Wing)>()
   for suite in suites {
-    (floor, side) = suite.leaning(requests.guide)
+    (floor, side) = suite.leaning(approach.guide)
     if floor < plot.storeys() {
       add_suite(edit plot, suite, floor, side)
     } else {
-      aloft.push((suite.orders[0], side))
+      aloft.push((suite.orders()[0], side))
     }
   }
 

@@ -72,6 +72,14 @@ fn every_shaft(plot: Plot, ends: Ends, ideal: Shaft, previous: Shaft) -> List<Sh
   shafts.sorted_by(shaft => (shaft.top() >= plot.storeys(), distance_between(shaft, ideal)))
 }
 
+// The entries of the list that the shaft has to find a place for.
+pub fn Ends.ids(self) -> List<Int> {
+  [@kitchen, @dining_room].flat_map(end => match end {
+    :built(room) => [room.wish].filter_map(id => id)
+    :free(suite) => suite.ids()
+  })
+}
+
 fn End.width(self) -> Int {
   if self is :free(suite) { suite.width() } else { 0 }
 }
@@ -148,10 +156,9 @@ fn ideal_shaft(edit plot: Plot, wing: Int) -> Shaft {
 
 // The suite has the room of this kind on the shaft, and its neighbors on each side of that.
 fn best_seat(rooms: [Room], suite: Suite, kind: Kind, floor: Int, column: Int) -> Seat? {
-  position = try suite.find(kind)
-  order = suite.orders[position]
+  (position, order) = try suite.find(kind)
   var seats = List<Seat>()
-  for width in least_width..=order.width {
+  for width in least_width..=suite.most_width(order) {
     for left in column - width + 1..=column {
       room = Order { ..order, width }.built_at(floor, left) catch _ { continue }
       if stairwell.is_in_the_way(room) or rooms.any(other => other.overlaps(room)) { continue }
@@ -159,7 +166,7 @@ fn best_seat(rooms: [Room], suite: Suite, kind: Kind, floor: Int, column: Int) -
 
       // A shaft looks best against a side wall, where it leaves the middle of the room free.
       from_wall = min(column - left, room.right() - 1 - column)
-      for is_mirrored in [false, true][..min(suite.orders.size, 2)] {
+      for is_mirrored in [false, true][..min(suite.members.size, 2)] {
         laid = [room] + (lay_around(suite, position, room, is_mirrored, rooms) else continue)
         seats.push(Seat { rooms: laid, cost: 8 * from_wall + awkwardness(suite, laid, rooms) })
       }

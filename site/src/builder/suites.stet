@@ -9,25 +9,64 @@ import ./orders { Order }
 import ./plot { Plot }
 import ./stairwell
 
-pub data Suite { orders: List<Order>, floors: List<Int>, wings: List<Wing> }
+const widest_room = 12
+
+// A room that's already built is locked, or is being left where it was.
+pub type Member = built(Room) | free(Order)
+
+pub data Suite { members: List<Member>, floors: List<Int>, wings: List<Wing> }
 
 // For a room that may go anywhere.
 pub fn Suite.of(order: Order) -> Suite {
-  Suite { orders: [order], floors: List.filled_by(top_floor + 2, i => i - 1), wings: Wing.all }
+  floors = List.filled_by(top_floor + 2, i => i - 1)
+  Suite { members: [:free(order)], floors, wings: Wing.all }
 }
 
-pub fn take_suite(edit orders: List<Order>, row: Row) -> Suite {
-  taken = row.wishes.filter_map(
-    wish => orders.find_where(order => order.wish == wish.id).map(i => orders.remove(i))
-  )
-  Suite { orders: taken, floors: row.floors, wings: row.wings }
+// If it `is_tight`, its rooms are as narrow as they can be, to leave space for others.
+pub fn take_suite(edit orders: List<Order>, row: Row, built: [Room], is_tight: Bool) -> Suite {
+  var members = List<Member>()
+  for wish in row.wishes {
+    if built.first_where(it => it.wish == wish.id) is some(room) {
+      members.push(:built(room))
+    } else if orders.find_where(it => it.wish == wish.id) is some(i) {
+      order = orders.remove(i)
+      members.push(:free(if is_tight { Order { ..order, width: least_width(order) } } else { order }))
+    }
+  }
+
+  Suite { members, floors: row.floors, wings: row.wings }
 }
 
-pub fn Suite.find(self, kind: Kind) -> Size? { @orders.find_where(order => order.kind == kind) }
+fn orders_of(members: [Member]) -> List<Order> {
+  members.filter_map(member => if member is :free(order) { some(order) } else { none })
+}
 
-pub fn Suite.width(self) -> Int { @orders.sum(order => order.width) }
+pub fn Suite.orders(self) -> List<Order> { orders_of(@members) }
 
-pub fn Suite.ids(self) -> List<Int> { @orders.filter_map(order => order.wish) }
+// The position and the order of the room of this kind, if that's yet to be built.
+pub fn Suite.find(self, kind: Kind) -> (Size, Order)? {
+  for i, member in @members {
+    if member is :free(order) and order.kind == kind { return (i, order) }
+  }
+
+  none
+}
+
+pub fn Suite.is_anchored(self) -> Bool { @members.any(member => member is :built(_)) }
+
+// A room that has to reach a built neighbor may be stretched.
+pub fn Suite.most_width(self, order: Order) -> Int {
+  if @is_anchored() { widest_room } else { order.width }
+}
+
+pub fn Suite.width(self) -> Int { @orders().sum(order => order.width) }
+
+pub fn Suite.ids(self) -> List<Int> {
+  @members.filter_map(member => match member {
+    :built(room) => room.wish
+    :free(order) => order.wish
+  })
+}
 
 // The floor and the wing that the suite would like best, of those that it may have. It goes by the
 // middle one of its rooms in `guide`, which is the house that would have grown with no places.
@@ -49,7 +88,7 @@ pub fn add_suite(edit plot: Plot, suite: Suite, floor: Int, wing: Wing) {
     is_leftward = side == :left
     for room in plot.rooms_on(floor).filter(it => side.has(it) or it.kind.use == :stairwell) {
       wall = if is_leftward { Int(room.left) } else { room.right() }
-      laid = lay_out(suite.orders, floor, wall, is_leftward, plot.rooms) else continue
+      laid = lay_out(suite.members, floor, wall, is_leftward, plot.rooms) else continue
       cost = wall.abs() + awkwardness(suite, laid, plot.rooms) + if side == wing { 0 } else { 4 }
       options.push((cost, laid))
     }
@@ -59,10 +98,21 @@ pub fn add_suite(edit plot: Plot, suite: Suite, floor: Int, wing: Wing) {
   plot.rooms.extend(best)
 }
 
-// How much the suite's rooms were squeezed, and how many slivers they leave beside the others.
+// Builds the rest of a suite beside those of its rooms that are already built.
+pub fn complete_suite(edit plot: Plot, suite: Suite) {
+  for position, member in suite.members {
+    :built(anchor) = member else continue
+    laid = lay_around(suite, position, anchor, false, plot.rooms)
+      else lay_around(suite, position, anchor, true, plot.rooms)
+      else fail no_space(suite.ids())
+    return plot.rooms.extend(laid)
+  }
+}
+
+// How much the suite's rooms were squeezed or stretched, and how many slivers they leave beside the others.
 pub fn awkwardness(suite: Suite, laid: [Room], others: [Room]) -> Int {
   slivers = laid.sum(room => others.count(other => leaves_sliver(room, other)))
-  6 * slivers + 5 * (suite.width() - laid.sum(room => room.width))
+  6 * slivers + 5 * (suite.width() - laid.sum(room => room.width)).abs()
 }
 
 // Whether the gap between the two is too narrow for a proper room.
@@ -78,23 +128,30 @@ pub fn lay_around(
   is_mirrored: Bool,
   rooms: [Room],
 ) -> List<Room>? {
-  before = suite.orders[..position].reversed()
-  after: List<Order> = suite.orders[position + 1..]
+  before = suite.members[..position].reversed()
+  after: List<Member> = suite.members[position + 1..]
   (on_left, on_right) = if is_mirrored { (after, before) } else { (before, after) }
   left = try lay_out(on_left, pivot.floor, pivot.left, true, rooms)
   left + try lay_out(on_right, pivot.floor, pivot.right(), false, rooms)
 }
 
-// Lines the rooms up, going away from a wall, and squeezes them if something is in the way.
-fn lay_out(orders: [Order], floor: Int, wall: Int, is_leftward: Bool, rooms: [Room]) -> List<Room>? {
+// Lines the rooms up, going away from a wall, and squeezes them if something is in the way. Those
+// that come before a built member have to fill the gap up to it.
+fn lay_out(members: [Member], floor: Int, wall: Int, is_leftward: Bool, rooms: [Room]) -> List<Room>? {
+  count = members.find_where(member => member is :built(_)) else members.size
+  space = space_from(wall, floor, is_leftward, rooms)
   var laid = List<Room>(), edge = wall
-  for order in try fitted(orders, space_from(wall, floor, is_leftward, rooms)) {
+  for order in try fitted(orders_of(members[..count]), space, count < members.size) {
     left = if is_leftward { edge - order.width } else { edge }
     laid.push(order.built_at(floor, left) catch _ { return none })
     edge = if is_leftward { left } else { left + order.width }
   }
 
-  laid
+  some(:built(next)) = members.get(count) else return laid
+  (near, far) = if is_leftward { (next.right(), Int(next.left)) } else { (Int(next.left), next.right()) }
+  if next.floor != floor or near != edge { return none }
+
+  laid + try lay_out(members[count + 1..], floor, far, is_leftward, rooms)
 }
 
 // How many columns there are before the next room, the main stairs or the edge of the plot.
@@ -108,14 +165,17 @@ fn space_from(wall: Int, floor: Int, is_leftward: Bool, rooms: [Room]) -> Int {
   }
 }
 
-fn fitted(orders: [Order], space: Int) -> List<Order>? {
-  if orders.sum(least_width) > space { return none }
-
-  var fitting: List<Order> = orders
-  while fitting.sum(order => order.width) > space {
-    i = try fitting.find_last_where(order => order.width > least_width(order))
-    fitting[i].width -= 1
+fn fitted(take orders: List<Order>, space: Int, has_to_fill: Bool) -> List<Order>? {
+  while orders.sum(order => order.width) > space {
+    orders[try orders.find_where(order => order.width > least_width(order))].width -= 1
   }
 
-  fitting
+  while has_to_fill and orders.sum(order => order.width) < space {
+    narrowest = try orders.map(order => order.width).min()
+    if narrowest == widest_room { return none }
+
+    orders[try orders.find_where(order => order.width == narrowest)].width += 1
+  }
+
+  orders
 }
