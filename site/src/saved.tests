@@ -1,6 +1,7 @@
 import random
 import test_tabs { css, open_tab, role, wait }
 import ./examples { Example }
+import ./places/clashes { Clash }
 import ./places/place { Place }
 import ./rules/house { inspect }
 import ./scene/furnishing { furnish }
@@ -205,4 +206,12 @@ test "a save that asks for what the page would refuse is damaged, even if its ro
   expect save.restore() is not none
   save.brief.wishes[4].place = Place { storey: :second }
   expect save.restore() is none
+}
+
+test "a crypt that was saved upstairs goes down when it gets a neighbor, unless it's locked" {
+  var tale = json.decode<Saved>(crypt_upstairs).restore() else panic("an old save has to open")
+  expect tale.ask(2, :next_to(4)) fails Clash { reason: :locked, .. }
+  tale.unlock_all()
+  tale.ask(2, :next_to(4))
+  expect tale.house.rooms.filter(it => it.kind is :crypt | :parlor).map(it => it.floor) == [-1, -1]
 }

@@ -3,8 +3,9 @@ import unicode
 import ./brief { Brief, Dial, Wish }
 import ./builder/builder { build, is_kept, is_up_to_date, keeps_locks, rebuild }
 import ./household { Resident }
-import ./places/fit { is_as_asked }
-import ./places/place { Place }
+import ./places/clashes { Clash, check_locks, check_places }
+import ./places/fit { fits, is_as_asked }
+import ./places/place { Choice, Place }
 import ./rules/house { House, is_relocked }
 import ./rules/kinds { Kind }
 import ./rules/plan { Level, Room }
@@ -26,10 +27,10 @@ pub type Tale {
       identical(@brief, old @brief) and identical(@house, old @house)
     }
   }
-  // No change loses a name, an entry of the list or a dial's setting that it isn't about.
+  // No change loses a name, an entry of the list, a place or a dial's setting that it isn't about.
   claim every method except [rename_house] { @title == old @title }
   claim every method except [rename_resident] { @names == old @names }
-  claim every method except [add_room, remove_room, rename_room, regrow] {
+  claim every method except [add_room, remove_room, rename_room, ask, regrow] {
     @brief.wishes == old @brief.wishes
   }
   claim every method except [turn, regrow] { @brief.dials == old @brief.dials }
@@ -96,6 +97,11 @@ pub fn Tale.turn(edit self, dial: Dial, level: Level) {
   if @brief.dials.level(dial) == level { return }
   var brief = @brief
   brief.dials.turn(dial, level)
+  if dial == :height {
+    check_places(brief)
+    check_locks(brief, @house.rooms.filter(room => room.is_locked))
+  }
+
   if dial != :clutter { return @regrow(brief) }
 
   // Clutter is no reason to move a wall.
@@ -146,6 +152,44 @@ pub fn Tale.remove_room(edit self, id: Int) {
   }
 
   @house = rebuild(house, brief)
+  @brief = brief
+}
+
+// Sets one of the three choices of the entry with this id.
+pub fn Tale.ask(edit self, id: Int, choice: Choice) {
+  spec is_locked = any room in old @house.rooms { room.wish == id and room.is_locked }
+  claim @brief.wishes.size == old @brief.wishes.size
+  claim every i, wish in old @brief.wishes {
+    @brief.wishes[i]
+      == if succeeds and wish.id == id {
+        Wish { ..wish, place: wish.place.after(choice) }
+      } else {
+        wish
+      }
+  }
+
+  // A locked room's choices can't be changed, but any other's can go back to "Any".
+  claim if is_locked { fails }
+  claim if choice.is_any() and not is_locked { succeeds and @house == old @house }
+
+  // Nothing moves if the house already fits.
+  claim @house == old @house
+    or not is_as_asked(@brief.wishes, @brief.dials.height, old @house.rooms)
+
+  locked = @house.rooms.filter(room => room.is_locked)
+  if locked.any(room => room.wish == id) { fail Clash { reason: :locked, ids: [id] } }
+
+  var brief = @brief
+  for edit wish in brief.wishes {
+    if wish.id == id { wish.place = wish.place.after(choice) }
+  }
+
+  if not choice.is_any() {
+    check_places(brief)
+    check_locks(brief, locked)
+    if not fits(brief.wishes, brief.dials.height, @house.rooms) { return @regrow(brief) }
+  }
+
   @brief = brief
 }
 

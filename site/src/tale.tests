@@ -1,7 +1,13 @@
 import json
+import random
 import ./brief { Dials }
+import ./builder/builder { expect_as_asked }
 import ./examples { Example }
+import ./places/clashes { is_possible }
+import ./places/place { Storey, Wing }
 import ./rules/plan { Floor, Plan, Stair, Width, plot_reach }
+import ./scene/furnishing { furnish }
+import ./scene/recipes { furniture_for }
 import ./saved { Saved }
 import ./scene/scene { compose }
 
@@ -156,4 +162,112 @@ test "near the edge of the plot, a change is made or refused, and the house can 
     expect Saved.of(tale).restore() == tale
     expect not compose(tale.house, tale.brief, :midnight).is_empty()
   }
+}
+
+fn any_choice(wish: Wish, brief: Brief, edit rng: random.Rng) -> Choice {
+  is_any = rng.chance(0.15)
+  others = brief.wishes.filter(it => it.id != wish.id)
+  match rng.below(3) {
+    0 => :storey(if is_any { none } else { rng.choice(Storey.all) })
+    1 => :wing(if is_any { none } else { rng.choice(Wing.all) })
+    else => :next_to(if is_any { none } else { rng.choice(others)?.id })
+  }
+}
+
+fn any_step(may_lock: Bool, edit rng: random.Rng) -> Step {
+  pick = u8(rng.below(256))
+  match rng.below(if may_lock { 14 } else { 9 }) {
+    0..=1 => :turn(:height, rng.below(6))
+    2..=3 => :turn(Dial.all[rng.below(6)], rng.below(6))
+    4..=5 => :reshuffle(u32(pick))
+    6..=7 => :add(Kind.all[rng.below(Kind.all.size)])
+    8 => :remove(pick)
+    9..=11 => :toggle_lock(pick)
+    12 => :lock_every_third(pick)
+    else => :unlock_all
+  }
+}
+
+// Makes a choice or takes a step, and checks that it's refused only if it may be.
+fn change_at_random(edit tale: Tale, may_lock: Bool, edit rng: random.Rng) {
+  var wanted = copy tale.brief
+  has_locks = tale.house.rooms.any(room => room.is_locked)
+  if rng.chance(0.5) {
+    i = rng.below(wanted.wishes.size)
+    choice = any_choice(wanted.wishes[i], wanted, edit rng)
+    wanted.wishes[i].place = wanted.wishes[i].place.after(choice)
+    tale.ask(wanted.wishes[i].id, choice) catch _ {
+      expect has_locks or not is_possible(wanted)
+      return
+    }
+
+    expect tale.brief == wanted
+  } else {
+    step = any_step(may_lock, edit rng)
+    perform(edit tale, step) catch _ {
+      :turn(:height, level) = step else panic("only a choice or the height should be refused")
+      wanted.dials.height = level
+      expect has_locks or not is_possible(wanted)
+    }
+  }
+}
+
+test "whatever is changed, each room is where it was asked, is furnished, and is saved so" (
+  example: Example,
+  seed: u32,
+  may_lock: Bool,
+) {
+  var tale = example.tale(), rng = random.stream(seed, Int(example))
+  for _ in 0..30 {
+    change_at_random(edit tale, may_lock, edit rng)
+    expect is_possible(tale.brief)
+    expect_as_asked(tale.house, tale.brief)
+  }
+
+  expect json.decode<Saved>(json.encode(Saved.of(tale))).restore() == tale
+  for room in tale.house.rooms.filter(it => it.wish is not none) {
+    expect furnish(room, tale.house).any(it => it.piece.name == furniture_for(room)[0].name)
+  }
+}
+
+test "removing a room clears each 'Next to' that names it, even a locked room's, and no other" {
+  // The parlor is 2, the library 3, the music room 4 and the conservatory 5.
+  var tale = Example.manor.tale()
+  for (id, next_to) in [(2, 3), (4, 3), (5, 4)] { tale.ask(id, :next_to(next_to)) }
+
+  tale.ask(2, :wing(:left))
+  tale.toggle_lock(tale.house.rooms.find_where(it => it.wish == 2) else panic("no parlor"))
+  tale.remove_room(3)
+  tale.add_room(:study)
+  expect tale.brief.wishes.filter(it => it.place.is_asked()).map(it => (it.id, it.place))
+    == [(2, Place { wing: :left }), (5, Place { next_to: 4 })]
+}
+
+test "the house isn't lowered if that would leave a locked room's neighbor in a turret" {
+  var tale = Example.manor.tale()
+  tale.ask(2, :next_to(1))
+  tale.toggle_lock(tale.house.rooms.find_where(it => it.wish == 2) else panic("no parlor"))
+  expect tale.turn(:height, 0) fails Clash { reason: :turret_neighbor, .. }
+  expect tale.turn(:height, 1) succeeds
+}
+
+test "rooms that locks left side by side in a turret may be neighbors, and can still be rebuilt" {
+  var tale = Example.manor.tale()
+  for id in [1, 2] {
+    tale.toggle_lock(tale.house.rooms.find_where(it => it.wish == id) else panic("no such room"))
+  }
+
+  tale.turn(:height, 0)
+  tale.toggle_lock(tale.house.rooms.find_where(it => it.wish == 2) else panic("no parlor"))
+  expect tale.ask(2, :next_to(1)) fails Clash { reason: :turret_neighbor, .. }
+
+  tale.unlock_all()
+  before = copy tale.house
+  tale.ask(2, :next_to(1))
+  expect tale.house == before
+
+  id = each(1, 2)
+  tale.toggle_lock(tale.house.rooms.find_where(it => it.wish == id) else panic("no such room"))
+  tale.reshuffle(u32(each(0..8)))
+  expect_as_asked(tale.house, tale.brief)
 }

@@ -39,3 +39,20 @@ pub data Place { storey: Storey? = none, wing: Wing? = none, next_to: Int? = non
 pub fn Place.is_asked(self) -> Bool {
   @storey is not none or @wing is not none or @next_to is not none
 }
+
+// What one of a card's three choices is set to.
+pub type Choice = storey(Storey?) | wing(Wing?) | next_to(Int?)
+
+pub fn Choice.is_any(self) -> Bool { self is :storey(none) | :wing(none) | :next_to(none) }
+
+pub fn Place.after(self, choice: Choice) -> Place {
+  claim result.storey == if choice is :storey(storey) { storey } else { @storey }
+  claim result.wing == if choice is :wing(wing) { wing } else { @wing }
+  claim result.next_to == if choice is :next_to(next_to) { next_to } else { @next_to }
+
+  match choice {
+    :storey(storey) => Place { ..self, storey }
+    :wing(wing) => Place { ..self, wing }
+    :next_to(next_to) => Place { ..self, next_to }
+  }
+}
