@@ -15,7 +15,7 @@ pub fn floor_name(floor: Floor) -> Text {
   if floor < 0 { "Cellar" } else if floor == 0 { "Ground floor" } else { "{ordinals[floor]} floor" }
 }
 
-fn listed(items: [Text]) -> Text {
+pub fn listed(items: [Text]) -> Text {
   if items.size < 2 { return items.join("") }
 
   "{items[..items.size - 1].join(", ")} and {items[items.size - 1]}"

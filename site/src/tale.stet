@@ -256,6 +256,8 @@ pub fn Tale.room_name(self, room: Room) -> Text {
   or_default(name, room.kind.title)
 }
 
+pub fn Tale.entry_name(self, wish: Wish) -> Text { or_default(wish.name, wish.kind.title) }
+
 pub fn Tale.house_name(self) -> Text { or_default(@title, "A house with no name") }
 
 fn or_default(typed: Str, default: Str) -> Text {

@@ -1,0 +1,75 @@
+// Puts the places, and the reasons for refusing them, into words.
+import unicode
+import ../describe { listed }
+import ../tale { Tale }
+import ./clashes { Clash, Reason }
+import ./place { Place }
+
+// What a listed room goes by. It has a number if another shares its name.
+pub data Label { name: Text, number: Int? = none }
+
+pub fn Label.text(self) -> Text {
+  if @number is some(number) { "{@name} {number}" } else { @name }
+}
+
+// The label of each entry, by its id. A number is skipped if a room was named with it by hand.
+pub fn labels_of(tale: Tale) -> Map<Int, Label> {
+  names = tale.brief.wishes.map(wish => tale.entry_name(wish))
+  keys = names.map(name => key_of(name))
+  var labels = Map<Int, Label>(), last_numbers = Map<Text, Int>()
+  for i, wish in tale.brief.wishes {
+    var label = Label { name: names[i] }
+    if keys.count(key => key == keys[i]) > 1 {
+      edit number = last_numbers.get_or_insert(keys[i], 0)
+      number += 1
+      while keys.has("{keys[i]} {number}") { number += 1 }
+      label.number = number
+    }
+
+    labels[wish.id] = label
+  }
+
+  labels
+}
+
+// The page shows a run of spaces as one.
+fn key_of(name: Str) -> Text { unicode.name_key(name).words().list().join(" ") }
+
+pub fn label_of(id: Int, labels: Map<Int, Label>) -> Text {
+  labels.get(id)?.text() else panic("a place names only listed rooms")
+}
+
+// As in "Ground floor, right wing, next to Library".
+pub fn summary(place: Place, labels: Map<Int, Label>) -> Text {
+  var parts = List<Text>()
+  if place.storey is some(storey) { parts.push(storey.title) }
+  if place.wing is some(wing) {
+    parts.push("{if parts.is_empty() { wing.title } else { wing.name }} wing")
+  }
+
+  if place.next_to is some(id) {
+    parts.push("{if parts.is_empty() { "Next" } else { "next" }} to {label_of(id, labels)}")
+  }
+
+  parts.join(", ")
+}
+
+pub fn refusal(clash: Clash, labels: Map<Int, Label>) -> Text {
+  "That won’t work for {listed(clash.ids.map(id => label_of(id, labels)))}. {why(clash.reason)}"
+}
+
+table why(reason: Reason) -> Str {
+  :missing_floor       => "The house would be too low to have the floor that you asked for."
+  :out_of_cellar       => "A crypt or wine cellar has to be in the cellar, with all its neighbors."
+  :shaft_on_one_floor  => "The dumbwaiter needs the kitchen and dining room on different floors."
+  :shaft_across_wings  => "The dumbwaiter needs the kitchen and dining room in the same wing."
+  :shaft_in_turret     => "The kitchen and dining room can’t be asked into a turret."
+  :split_floors        => "Neighbors have to be on the same floor."
+  :split_wings         => "Neighbors have to be in the same wing."
+  :three_neighbors     => "A room has only two sides, so it can’t have three neighbors."
+  :ring                => "Neighbors stand in a row, and can’t form a ring."
+  :turret_neighbor     => "A room in a turret can’t have a neighbor."
+  :too_many_in_turrets => "Only four rooms can be asked into turrets."
+  :locked              => "A locked room would have to move. Try unlocking it."
+  :no_space            => "The locked rooms leave no space for the place. Try unlocking one."
+}
