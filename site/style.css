@@ -87,6 +87,18 @@ input.quiet:not(:hover, :focus) { border-color: transparent; background: none; b
 
 .entries input:not(:focus)::placeholder { color: var(--foreground); opacity: 1; }
 .entries small { padding-inline: 0.45rem; font-size: 0.75rem; color: var(--muted-foreground); }
+.entries li:has(.asked) { flex-wrap: wrap; row-gap: 0; }
+
+.entries .asked {
+  flex-basis: 100%;
+  margin: -0.2rem 0 0.2rem;
+  padding-inline: 0.45rem;
+  font-size: 0.75rem;
+  line-height: 1.25;
+  color: var(--primary);
+  overflow-wrap: anywhere;
+}
+
 .residents input { height: 1.6rem; }
 
 .residents .place {
@@ -127,7 +139,7 @@ button.locked, button.locked:hover { background: #ffd94a; color: var(--walnut); 
 
 .room-card {
   grid-area: card;
-  max-height: 38dvh;
+  max-height: 44dvh;
   margin: 0.4rem 0.9rem 0.9rem;
   padding: 0.65rem 0.8rem;
   overflow-y: auto;
@@ -139,7 +151,7 @@ button.locked, button.locked:hover { background: #ffd94a; color: var(--walnut); 
 }
 
 /* It quotes names as they're typed, and would push the controls about if it grew with them. */
-.room-card:has(h2) { height: 15.5rem; }
+.room-card:has(h2) { height: 19.5rem; }
 
 .room-card header { display: flex; align-items: center; gap: 0.3rem; }
 .room-card header:has(h2) { align-items: start; }
@@ -148,6 +160,34 @@ button.locked, button.locked:hover { background: #ffd94a; color: var(--walnut); 
 .room-card p { margin: 0.35rem 0 0; font: 0.97rem/1.3 var(--font-heading); }
 .room-card .directions { font-style: italic; }
 .room-card .inventory, .room-card small { color: var(--muted-foreground); }
+
+.choices {
+  display: grid;
+  grid-template-columns: auto minmax(0, 3fr) auto minmax(0, 2fr);
+  gap: 0.3rem 0.4rem;
+  margin-block: 0.3rem 0.5rem;
+}
+
+.choices label {
+  grid-column: span 2;
+  grid-template-columns: subgrid;
+  align-items: center;
+  gap: inherit;
+  font-size: 0.8rem;
+  white-space: nowrap;
+}
+
+.choices .neighbor { grid-column: 1 / -1; }
+.choices .neighbor select { grid-column: 2 / -1; }
+
+.choices select {
+  width: 100%;
+  min-width: 0;
+  min-height: 0;
+  height: 1.9rem;
+  padding-block: 0;
+  text-overflow: ellipsis;
+}
 
 @media (max-width: 56rem) {
   :root { --stage-height: min(92vw, 50dvh); }

@@ -6,9 +6,14 @@ import storage
 import extra/undo
 import widgets/toasts
 import ./brief { Dial }
+import ./builder/builder { BrokenLock, CellarUpstairs }
 import ./desk { Desk, Shelved }
 import ./examples { Example }
 import ./household { Resident }
+import ./places/clashes { Clash }
+import ./places/place { Choice }
+import ./places/wording
+import ./rules/house { Fault }
 import ./rules/kinds { Kind }
 import ./rules/plan { Level, Room }
 import ./saved { Saved }
@@ -32,6 +37,7 @@ live other_tabs = storage.watch("", on.outside_change: _ = catch_up())
 
 var desk = Desk { tale: tale_in(save_text()) else Example.manor.tale(), shelf: shelf.read([]) }
 pub live tale = @desk.tale
+pub live labels = wording.labels_of(@tale)
 pub live shelved = @desk.shelf
 pub var hour = Hour.afternoon
 
@@ -151,11 +157,11 @@ fn refuse(next: Desk) {
 }
 
 // A claim can't name a callback's call, so `change` makes it through this.
-fn attempt<E: Copy>(make_change: fn(edit Tale) fails E, edit draft: Tale) {
+fn attempt(make_change: fn(edit Tale) fails Fault | CellarUpstairs | BrokenLock | Clash, edit draft: Tale) {
   make_change(edit draft)
 }
 
-fn change<E: Copy>(make_change: fn(edit Tale) fails E, part_of: Gesture? = none) {
+fn change(make_change: fn(edit Tale) fails Fault | CellarUpstairs | BrokenLock | Clash, part_of: Gesture? = none) {
   // If the change is refused, the page says so, and nothing is kept or saved.
   claim after attempt(_, _) failed _ { toasts.show called }
   claim before keep(_, _) { attempt returned _ }
@@ -163,8 +169,13 @@ fn change<E: Copy>(make_change: fn(edit Tale) fails E, part_of: Gesture? = none)
 
   seen = copy @tale
   var draft = seen
-  attempt(make_change, edit draft) catch _ {
-    toasts.show("That won’t fit around the locked rooms. Try unlocking one.", kind: :warning)
+  attempt(make_change, edit draft) catch failure {
+    why = match failure {
+      Clash(clash) => wording.refusal(clash, @labels)
+      else => "That won’t fit around the locked rooms. Try unlocking one."
+    }
+
+    toasts.show(why, kind: :warning)
     return
   }
 
@@ -241,6 +252,8 @@ pub fn rename_resident(resident: Resident, name: Str) {
 pub fn add_room(kind: Kind) { change(it => it.add_room(kind)) }
 
 pub fn remove_room(id: Int) { change(it => it.remove_room(id)) }
+
+pub fn ask(id: Int, choice: Choice) { change(it => it.ask(id, choice)) }
 
 pub fn open_example(example: Example) {
   if not catch_up() { return }

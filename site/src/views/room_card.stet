@@ -1,7 +1,8 @@
-// Describes the chosen room, and has the button that locks it.
+// Describes the chosen room, and has the button that locks it and the choices that place it.
 import icons { Icon }
 import ../describe
 import ../state
+import ./place_choices { PlaceChoices }
 
 pub view RoomCard() {
   <section class="room-card" aria-label="The chosen room" aria-live="polite" tabindex="-1">
@@ -30,10 +31,11 @@ view Hint() {
 
 view Description(position: Size) {
   room = state.tale.house.rooms.get(position) else return
+  label = if room.wish is some(id) { state.labels.get(id) } else { none }
 
   <header>
     <hgroup>
-      <h2>{state.tale.room_name(room)}</h2>
+      <h2>{label?.text() else state.tale.room_name(room)}</h2>
       <small>{describe.floor_name(room.floor)}</small>
     </hgroup>
     if room.can_lock() {
@@ -52,6 +54,9 @@ view Description(position: Size) {
       <Icon name={icons.x}/>
     </button>
   </header>
+  if room.wish is some(id) and state.tale.brief.wish(id) is some(wish) {
+    <PlaceChoices key={id} wish={wish} is_locked={room.is_locked}/>
+  }
   <p class="directions">{describe.directions(state.tale, position)}</p>
   <p class="company">{describe.company(state.tale, state.everyone, position)}</p>
   <p class="inventory">{describe.inventory(state.tale.house, room)}</p>

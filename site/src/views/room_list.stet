@@ -3,6 +3,7 @@ import icons { Icon }
 import text_search
 import widgets/combobox
 import ../brief { Wish, max_wishes }
+import ../places/wording { summary }
 import ../rules/kinds { Kind }
 import ../state
 
@@ -18,7 +19,7 @@ pub view RoomList() {
   }
   <ul class="entries" aria-label="Rooms that the tale needs" tabindex="-1">
     for wish in state.tale.brief.wishes.reversed() {
-      <Entry wish={wish}/>
+      <Entry wish={wish} asked={summary(wish.place, state.labels)}/>
     }
   </ul>
   <p class="aside">
@@ -48,7 +49,7 @@ view RoomPicker() {
   </combobox.Combobox>
 }
 
-view Entry(wish: Wish) {
+view Entry(wish: Wish, asked: Str) {
   position = state.tale.house.rooms.find_where(it => it.wish == wish.id) else return
   is_locked = state.tale.house.rooms[position].is_locked
   is_needed = wish.kind.use == :essential
@@ -64,6 +65,7 @@ view Entry(wish: Wish) {
       on.change={state.end_gesture()}
     />
     if not wish.name.is_empty() { <small>{wish.kind.title}</small> }
+    if state.labels.get(wish.id)?.number is some(number) { <small>"no. {number}"</small> }
     <button
       class="ghost icon small"
       aria-label="Find {wish.kind.title}"
@@ -92,5 +94,6 @@ view Entry(wish: Wish) {
     >
       <Icon name={icons.x}/>
     </button>
+    if not asked.is_empty() { <p class="asked">{asked}</p> }
   </li>
 }
