@@ -151,7 +151,7 @@ button.locked, button.locked:hover { background: #ffd94a; color: var(--walnut); 
 }
 
 /* It quotes names as they're typed, and would push the controls about if it grew with them. */
-.room-card:has(h2) { height: 19.5rem; }
+.room-card:has(h2) { height: 19rem; }
 
 .room-card header { display: flex; align-items: center; gap: 0.3rem; }
 .room-card header:has(h2) { align-items: start; }
@@ -178,15 +178,20 @@ button.locked, button.locked:hover { background: #ffd94a; color: var(--walnut); 
 }
 
 .choices .neighbor { grid-column: 1 / -1; }
-.choices .neighbor select { grid-column: 2 / -1; }
 
 .choices select {
+  grid-column: 2 / -1;
   width: 100%;
   min-width: 0;
   min-height: 0;
   height: 1.9rem;
-  padding-block: 0;
+  padding: 0 1.6rem 0 0.3rem;
   text-overflow: ellipsis;
+}
+
+/* The card takes its space from the list, so a row that's found brings the next two with it. */
+@media (width > 56rem) {
+  .entries li.chosen { scroll-margin-bottom: 8rem; }
 }
 
 @media (max-width: 56rem) {
@@ -206,4 +211,9 @@ button.locked, button.locked:hover { background: #ffd94a; color: var(--walnut); 
 
   /* So a control that takes the focus has to be scrolled out from under it. */
   html:has(.controls :focus, .room-card :focus) { scroll-padding-top: calc(var(--stage-height) + 0.5rem); }
+
+  /* So does the card after Find, which a tap doesn't give the focus in every browser. */
+  html:not(:has(.controls :focus, .room-card :focus)) .room-card {
+    scroll-margin-top: calc(var(--stage-height) + 0.5rem);
+  }
 }

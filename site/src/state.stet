@@ -157,11 +157,17 @@ fn refuse(next: Desk) {
 }
 
 // A claim can't name a callback's call, so `change` makes it through this.
-fn attempt(make_change: fn(edit Tale) fails Fault | CellarUpstairs | BrokenLock | Clash, edit draft: Tale) {
+fn attempt(
+  make_change: fn(edit Tale) fails Fault | CellarUpstairs | BrokenLock | Clash,
+  edit draft: Tale,
+) {
   make_change(edit draft)
 }
 
-fn change(make_change: fn(edit Tale) fails Fault | CellarUpstairs | BrokenLock | Clash, part_of: Gesture? = none) {
+fn change(
+  make_change: fn(edit Tale) fails Fault | CellarUpstairs | BrokenLock | Clash,
+  part_of: Gesture? = none,
+) {
   // If the change is refused, the page says so, and nothing is kept or saved.
   claim after attempt(_, _) failed _ { toasts.show called }
   claim before keep(_, _) { attempt returned _ }

@@ -64,7 +64,9 @@ fn every_shaft(plot: Plot, ends: Ends, ideal: Shaft, previous: Shaft) -> List<Sh
   floors = List.filled_by(max(plot.storeys(), previous.top() + 1) + 1, i => i - 1)
   var shafts = List<Shaft>()
   for kitchen_floor in floors.filter(it => ends.kitchen.may_be_on(it)) {
-    for dining_floor in floors.filter(it => ends.dining_room.may_be_on(it) and it != kitchen_floor) {
+    for dining_floor in floors.filter(
+      it => ends.dining_room.may_be_on(it) and it != kitchen_floor
+    ) {
       for column in -reach..=reach { shafts.push(Shaft { column, kitchen_floor, dining_floor }) }
     }
   }

@@ -30,7 +30,9 @@ pub fn take_suite(edit orders: List<Order>, row: Row, built: [Room], is_tight: B
       members.push(:built(room))
     } else if orders.find_where(it => it.wish == wish.id) is some(i) {
       order = orders.remove(i)
-      members.push(:free(if is_tight { Order { ..order, width: least_width(order) } } else { order }))
+      members.push(
+        :free(if is_tight { Order { ..order, width: least_width(order) } } else { order })
+      )
     }
   }
 
@@ -109,7 +111,8 @@ pub fn complete_suite(edit plot: Plot, suite: Suite) {
   }
 }
 
-// How much the suite's rooms were squeezed or stretched, and how many slivers they leave beside the others.
+// How much the suite's rooms were squeezed or stretched, and how many slivers they leave beside the
+// others.
 pub fn awkwardness(suite: Suite, laid: [Room], others: [Room]) -> Int {
   slivers = laid.sum(room => others.count(other => leaves_sliver(room, other)))
   6 * slivers + 5 * (suite.width() - laid.sum(room => room.width)).abs()
@@ -137,7 +140,13 @@ pub fn lay_around(
 
 // Lines the rooms up, going away from a wall, and squeezes them if something is in the way. Those
 // that come before a built member have to fill the gap up to it.
-fn lay_out(members: [Member], floor: Int, wall: Int, is_leftward: Bool, rooms: [Room]) -> List<Room>? {
+fn lay_out(
+  members: [Member],
+  floor: Int,
+  wall: Int,
+  is_leftward: Bool,
+  rooms: [Room],
+) -> List<Room>? {
   count = members.find_where(member => member is :built(_)) else members.size
   space = space_from(wall, floor, is_leftward, rooms)
   var laid = List<Room>(), edge = wall
@@ -148,7 +157,12 @@ fn lay_out(members: [Member], floor: Int, wall: Int, is_leftward: Bool, rooms: [
   }
 
   some(:built(next)) = members.get(count) else return laid
-  (near, far) = if is_leftward { (next.right(), Int(next.left)) } else { (Int(next.left), next.right()) }
+  (near, far) = if is_leftward {
+    (next.right(), Int(next.left))
+  } else {
+    (Int(next.left), next.right())
+  }
+
   if next.floor != floor or near != edge { return none }
 
   laid + try lay_out(members[count + 1..], floor, far, is_leftward, rooms)

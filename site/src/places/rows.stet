@@ -48,7 +48,7 @@ fn row_of(wishes: [Wish], height: Int, locked: [Room]) -> Row {
     if wish.place.wing is some(wing) { wings.retain(it => it == wing) }
 
     // A lock can keep a crypt upstairs, if it was saved there, but only by itself.
-    room = locked.first_where(it => it.wish == wish.id)
+    room: read Room? = locked.first_where(it => it.wish == wish.id)
     if wish.kind.is_underground() and (room is none or wishes.size > 1) {
       floors.retain(floor => floor < 0)
     }

@@ -4,8 +4,20 @@ import ../describe
 import ../state
 import ./place_choices { PlaceChoices }
 
+// On a phone the card may be under the picture, and anywhere it may have been scrolled down.
+pub fn bring_into_sight() {
+  Window.scroll("room-card", 0, 0)
+  Window.scroll_into_view("room-card")
+}
+
 pub view RoomCard() {
-  <section class="room-card" aria-label="The chosen room" aria-live="polite" tabindex="-1">
+  <section
+    id="room-card"
+    class="room-card"
+    aria-label="The chosen room"
+    aria-live="polite"
+    tabindex="-1"
+  >
     if state.chosen is some(position) {
       <Description position={position}/>
     } else {

@@ -6,9 +6,13 @@
 //   Parlor  | Dining room  | Landing       | Music room
 //   Library | Conservatory | Front hall    | Museum  | Nook
 //             Kitchen      | Cellar stairs | Laundry | Pantry
-import test_tabs { css, open_tab, role }
-import ../brief { Dial }
-import ../helpers { add_room, labels, room }
+import json
+import test_tabs { BoundingBox, BrowserTab, css, open_tab, role }
+import ../brief { Brief, Dial, Dials }
+import ../helpers { add_room, expect_whole_controls, fits_across, labels, open_saved, room }
+import ../rules/kinds { Kind }
+import ../saved { Saved }
+import ../tale { Tale }
 
 with test_tabs
 
@@ -142,4 +146,60 @@ test "the crypt and the wine cellar are in the cellar with every dial at the top
   for dial in Dial.all { tab.type(dial.title, "5") }
 
   expect tab.is_visible("Crypt, Cellar") and tab.is_visible("Wine cellar, Cellar")
+}
+
+fn is_within(thing: BoundingBox, place: BoundingBox) -> Bool {
+  fits_across(thing, place)
+    and place.y <= thing.y + 0.5
+    and thing.y + thing.height <= place.y + place.height + 0.5
+}
+
+fn expect_card_in_sight(tab: BrowserTab, width: Int, height: Int) {
+  window = BoundingBox { x: 0.0, y: 0.0, width: F64(width), height: F64(height) }
+  (card, stage) = (tab.bounding_box(css(".room-card")), tab.bounding_box(css(".stage")))
+  parts = tab.bounding_boxes(css(".room-card :is(h2, select)"))
+  expect parts.size == 4
+  for part in parts {
+    expect is_within(part, window) and is_within(part, card) and not part.overlaps(stage)
+  }
+
+  if width < 800 { return }
+
+  controls = tab.bounding_box(css(".controls"))
+  expect is_within(controls, window) and not controls.overlaps(card)
+  expect is_within(tab.bounding_box(css(".entries .chosen")), controls)
+  expect tab.bounding_boxes(css(".entries li")).count(row => is_within(row, controls)) >= 3
+}
+
+test "after Find, the card's name and choices are in sight, and on a laptop so are three rows" {
+  set_time_limit(120s)
+  (width, height) = each((390, 800), (1366, 650))
+  tab = open_tab("/")
+  tab.resize(width, height)
+  for title in ["Observatory", "Kitchen", "Music room"] {
+    tab.click("Find {title}")
+    expect_card_in_sight(tab, width, height)
+    expect is_within(tab.bounding_box(css(".directions")), tab.bounding_box(css(".room-card")))
+  }
+}
+
+test "that's so for a full list with long names and places, and a card that was scrolled" {
+  set_time_limit(120s)
+  (width, height) = each((390, 800), (1366, 650))
+  var tale = Tale("", Brief(1, Dials { height: 1 }, [Kind.study; 22]))
+  for id in 2..24 {
+    tale.rename_room(id, "The room where Sir Percival was last see")
+    tale.ask(id, :storey(:second))
+    tale.ask(id, :next_to(if id == 2 { 3 } else { id - 1 }))
+  }
+
+  tab = open_saved(json.encode(Saved.of(tale)))
+  tab.set_reduced_motion(true)
+  tab.resize(width, height)
+  for row in [1, 24, 12, 2] {
+    tab.click(css(".entries li:nth-child({row}) [aria-label^='Find']"))
+    expect_card_in_sight(tab, width, height)
+    expect_whole_controls(tab)
+    tab.scroll_by(css(".room-card"), 0.0, 150.0)
+  }
 }

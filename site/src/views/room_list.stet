@@ -6,6 +6,7 @@ import ../brief { Wish, max_wishes }
 import ../places/wording { summary }
 import ../rules/kinds { Kind }
 import ../state
+import ./room_card
 
 pub view RoomList() {
   live others = state.tale.house.rooms.size - state.tale.brief.wishes.size
@@ -54,7 +55,7 @@ view Entry(wish: Wish, asked: Str) {
   is_locked = state.tale.house.rooms[position].is_locked
   is_needed = wish.kind.use == :essential
 
-  <li class.chosen={state.chosen == position}>
+  <li id="entry-{wish.id}" class.chosen={state.chosen == position}>
     <input
       class="quiet"
       aria-label="Rename {wish.kind.title}"
@@ -70,7 +71,11 @@ view Entry(wish: Wish, asked: Str) {
       class="ghost icon small"
       aria-label="Find {wish.kind.title}"
       data-tip="Show the way there"
-      on.click={state.choose(position)}
+      on.click={
+        state.choose(position)
+        Window.scroll_into_view("entry-{wish.id}")
+        room_card.bring_into_sight()
+      }
     >
       <Icon name={icons.footprints}/>
     </button>
