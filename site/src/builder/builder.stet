@@ -79,6 +79,9 @@ pub fn rebuild(before: House, brief: Brief) -> House
 
 // The places come into it only if the house that would grow without them doesn't fit.
 fn grow(brief: Brief, locked: [Room], previous_shaft: Shaft?, previous_rooms: [Room]) -> House {
+  claim if succeeds { is_approved(result, locked, previous_shaft) }
+  claim if succeeds { is_as_asked(brief.wishes, brief.dials.height, result.rooms) }
+
   check_places(brief)
   plain = propose(brief, locked, previous_shaft)
   if fits(brief.wishes, brief.dials.height, plain.rooms) {
@@ -99,6 +102,9 @@ fn grow(brief: Brief, locked: [Room], previous_shaft: Shaft?, previous_rooms: [R
 }
 
 fn grow_by(approach: Approach, brief: Brief, locked: [Room], previous_shaft: Shaft?) -> House {
+  claim if succeeds { is_approved(result, locked, previous_shaft) }
+  claim if succeeds { is_as_asked(brief.wishes, brief.dials.height, result.rooms) }
+
   plan = propose(brief, locked, previous_shaft, approach: approach)
   if not fits(brief.wishes, brief.dials.height, plan.rooms) {
     fail clash(:no_space, approach.rows.flat_map(row => row.wishes))
@@ -126,7 +132,25 @@ fn Approach.shuffle(edit self, edit rng: random.Rng) {
   }
 }
 
+// The house has just these locked rooms, and the dumbwaiter is where it was in each of them.
+spec fn is_approved(house: House, locked: [Room], previous_shaft: Shaft?) -> Bool {
+  is_up_to_date(house)
+    and (every room in house.rooms {
+      if room.is_locked { locked.has(room) }
+    })
+    and (every room in locked {
+      house.rooms.has(room)
+        and (if previous_shaft is some(shaft) {
+          shaft.column_in(room) == house.shaft.column_in(room)
+        })
+    })
+}
+
 fn approve(take plan: Plan, locked: [Room], previous_shaft: Shaft?) -> House {
+  claim if succeeds {
+    result.rooms == plan.rooms and is_approved(result, locked, previous_shaft)
+  }
+
   if plan.rooms.any(room => room.kind.is_underground() and room.floor >= 0 and not room.is_locked) {
     fail CellarUpstairs {}
   }
