@@ -161,11 +161,15 @@ button.locked, button.locked:hover { background: #ffd94a; color: var(--walnut); 
 .room-card .directions { font-style: italic; }
 .room-card .inventory, .room-card small { color: var(--muted-foreground); }
 
+/* They stay in sight, however far a long name would push them down. */
 .choices {
+  position: sticky;
+  bottom: -0.65rem;
   display: grid;
   grid-template-columns: auto minmax(0, 3fr) auto minmax(0, 2fr);
   gap: 0.3rem 0.4rem;
-  margin-block: 0.3rem 0.5rem;
+  padding-block: 0.3rem;
+  background: inherit;
 }
 
 .choices label {

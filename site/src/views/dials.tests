@@ -45,13 +45,13 @@ test "naming the chosen room doesn't move the dials, though its card has more to
   type_and_expect_steady_controls(tab, "Rename Library", "Madame Wormwood’s morning room")
 }
 
-test "a long name leaves the card's buttons in sight, in a short window" {
+test "a long name leaves the card's buttons and choices in sight, in a short window" {
   tab = open_tab("/")
   tab.resize(320, 320)
   tab.press_in("Find Library", "enter")
   tab.paste("Rename Library", "‱".repeat(40))
   card = tab.bounding_box(css(".room-card"))
-  for button in tab.bounding_boxes(css(".room-card button")) {
+  for button in tab.bounding_boxes(css(".room-card :is(button, select)")) {
     expect button.y + button.height <= card.y + card.height
   }
 }
