@@ -205,8 +205,13 @@ fn propose(
 
   has_places = not approach.rows.is_empty()
   shaft = add_dumbwaiter(edit plot, ends, wing, previous_shaft, has_places) else {
-    if has_places { fail no_space(ends.ids()) }
-    fail Fault.bad_shaft
+    if not has_places { fail Fault.bad_shaft }
+
+    // The shaft has to stay in each locked room that it passes through.
+    holding = locked.filter(room => previous_shaft?.column_in(room) is not none)
+    fail no_space(
+      ends.ids() + holding.filter_map(it => it.wish).filter(it => not ends.ids().has(it))
+    )
   }
 
   prop_up(edit plot, edit orders, shaft)

@@ -71,5 +71,5 @@ table why(reason: Reason) -> Str {
   :turret_neighbor     => "A room in a turret can’t have a neighbor."
   :too_many_in_turrets => "Only four rooms can be asked into turrets."
   :locked              => "A locked room would have to move. Try unlocking it."
-  :no_space            => "The locked rooms leave no space for the place. Try unlocking one."
+  :no_space            => "The locked rooms leave no space for that. Try unlocking one."
 }

@@ -257,3 +257,13 @@ test "only a listed room has choices, and their letters don't rebuild or lock" {
 
   expect tab.is_visible("Floor") and tab.is_disabled("Undo")
 }
+
+test "a locked room that the dumbwaiter passes through is named, if it leaves no space" {
+  tab = open_tab("/")
+  tab.click("Lock Conservatory")
+  expect refuse(tab, "Kitchen", "Wing", "Right").contains(
+    "for Kitchen, Dining room and Conservatory. The locked rooms leave no space for that."
+  )
+  tab.click("Lock Conservatory")
+  grant(tab, "Kitchen", "Wing", "Right")
+}
