@@ -216,7 +216,11 @@ button.locked, button.locked:hover { background: #ffd94a; color: var(--walnut); 
   /* So a control that takes the focus has to be scrolled out from under it. */
   html:has(.controls :focus, .room-card :focus) { scroll-padding-top: calc(var(--stage-height) + 0.5rem); }
 
-  /* So does the card after Find, which a tap doesn't give the focus in every browser. */
+  /* A tab brings the top of its panel with it. A panel that took the focus while out of sight would
+     be centered, which puts its top under the picture. */
+  .notebook [role="tab"] { scroll-margin-bottom: 3rem; }
+
+  /* The card has to clear the picture after Find too, though a tap may not move the focus. */
   html:not(:has(.controls :focus, .room-card :focus)) .room-card {
     scroll-margin-top: calc(var(--stage-height) + 0.5rem);
   }
