@@ -221,7 +221,7 @@ button.locked, button.locked:hover { background: #ffd94a; color: var(--walnut); 
   .notebook [role="tab"] { scroll-margin-bottom: 3rem; }
 
   /* The card has to clear the picture after Find too, though a tap may not move the focus. */
-  html:not(:has(.controls :focus, .room-card :focus)) .room-card {
+  .controls:not(:focus-within) ~ .room-card:not(:focus-within) {
     scroll-margin-top: calc(var(--stage-height) + 0.5rem);
   }
 }
