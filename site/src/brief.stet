@@ -1,4 +1,5 @@
 // What the storyteller asks for: a list of rooms, and the settings of six dials.
+import ./places/fires { Fire }
 import ./places/place { Place }
 import ./rules/kinds { Kind }
 import ./rules/plan { Level }
@@ -50,7 +51,13 @@ pub fn Dials.turn(edit self, dial: Dial, level: Level) {
 }
 
 // An entry in the storyteller's list. While its name is blank, the room goes by its kind's title.
-pub data Wish { key id: Int, kind: Kind, name: Text = "", place: Place = Place {} }
+pub data Wish {
+  key id: Int,
+  kind: Kind,
+  name: Text = "",
+  place: Place = Place {},
+  fireplace: Fire? = none,  // None stands for "Any".
+}
 
 pub data Brief { seed: u32, dials: Dials, wishes: List<Wish> }
 

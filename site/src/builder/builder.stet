@@ -2,6 +2,7 @@
 import random
 import ../brief { Brief }
 import ../places/clashes { Clash, check_places, clash }
+import ../places/fires { check_fires, is_heated_as_asked }
 import ../places/fit { fits, is_as_asked }
 import ../places/place { Wing }
 import ../places/rows { Row, rows_of }
@@ -57,6 +58,7 @@ pub spec fn keeps_locks(before: House, after: House) -> Bool {
 
 pub fn build(brief: Brief) -> House fails Fault | CellarUpstairs | BrokenLock | Clash {
   claim if succeeds { is_as_asked(brief.wishes, brief.dials.height, result.rooms) }
+  claim if succeeds { is_heated_as_asked(brief.wishes, result.rooms) }
   claim if succeeds { is_up_to_date(result) }
   claim if succeeds {
     every room in result.rooms { not room.is_locked }
@@ -69,6 +71,7 @@ pub fn build(brief: Brief) -> House fails Fault | CellarUpstairs | BrokenLock | 
 pub fn rebuild(before: House, brief: Brief) -> House
     fails Fault | CellarUpstairs | BrokenLock | Clash {
   claim if succeeds { is_as_asked(brief.wishes, brief.dials.height, result.rooms) }
+  claim if succeeds { is_heated_as_asked(brief.wishes, result.rooms) }
   claim if succeeds { is_up_to_date(result) and keeps_locks(before, result) }
 
   locked = before.rooms.filter(room => room.is_locked)
@@ -81,10 +84,12 @@ pub fn rebuild(before: House, brief: Brief) -> House
 fn grow(brief: Brief, locked: [Room], previous_shaft: Shaft?, previous_rooms: [Room]) -> House {
   claim if succeeds { is_approved(result, locked, previous_shaft) }
   claim if succeeds { is_as_asked(brief.wishes, brief.dials.height, result.rooms) }
+  claim if succeeds { is_heated_as_asked(brief.wishes, result.rooms) }
 
   check_places(brief)
   plain = propose(brief, locked, previous_shaft)
   if fits(brief.wishes, brief.dials.height, plain.rooms) {
+    check_fires(brief.wishes, plain.rooms)
     return approve(plain, locked, previous_shaft)
   }
 
@@ -104,12 +109,14 @@ fn grow(brief: Brief, locked: [Room], previous_shaft: Shaft?, previous_rooms: [R
 fn grow_by(approach: Approach, brief: Brief, locked: [Room], previous_shaft: Shaft?) -> House {
   claim if succeeds { is_approved(result, locked, previous_shaft) }
   claim if succeeds { is_as_asked(brief.wishes, brief.dials.height, result.rooms) }
+  claim if succeeds { is_heated_as_asked(brief.wishes, result.rooms) }
 
   plan = propose(brief, locked, previous_shaft, approach: approach)
   if not fits(brief.wishes, brief.dials.height, plan.rooms) {
     fail clash(:no_space, approach.rows.flat_map(row => row.wishes))
   }
 
+  check_fires(brief.wishes, plan.rooms)
   approve(plan, locked, previous_shaft)
 }
 
@@ -243,8 +250,8 @@ fn finish(take plot: Plot, orders: [Order], shaft: Shaft) -> Plan {
   add_storeys(edit plot, orders, shaft)
 
   var plan = Plan { rooms: plot.rooms, stairs: main_stairs(plot), shaft }
-  add_spiral_stairs(edit plan, plot.storeys())
-  add_fireplaces(edit plan)
+  add_spiral_stairs(edit plan, plot.storeys(), plot.brief.wishes)
+  add_fireplaces(edit plan, plot.brief.wishes)
 
   // The page lists the rooms in reading order, from the top left.
   plan.rooms.sort_by(room => (-room.floor, room.left))

@@ -1,4 +1,6 @@
 // Keeps fireplaces and stairs from crowding out a room's furniture, or each other.
+import ../brief { Wish }
+import ../places/fires { Fire, fire_asked_of }
 import ../rules/plan { Plan, Room }
 
 // Whether a fireplace, the shaft or a stair stands in this column of the room.
@@ -7,16 +9,21 @@ pub fn is_taken(column: Int, room: Room, plan: Plan) -> Bool {
     or plan.stairs.any(stair => stair.column == column and stair.touches(room))
 }
 
-// A stair can't stand in a fire or in the shaft, or take the last place for a kitchen's range.
-pub fn admits_stair(column: Int, room: Room, plan: Plan) -> Bool {
+// Where a fireplace could go. No flue shares the shaft's column, even above or below the shaft.
+pub fn hearth_columns(room: Room, plan: Plan) -> List<Int> {
+  List.filled_by(room.width, i => room.left + i)
+    .filter(column => column != plan.shaft.column and not is_taken(column, room, plan))
+}
+
+// A stair can't stand in a fire or in the shaft, or take the last place for a kitchen's range or
+// for a fireplace that was asked for.
+pub fn admits_stair(column: Int, room: Room, plan: Plan, wishes: [Wish]) -> Bool {
   if room.has_fire_or_shaft(column, plan.shaft) { return false }
-  if room.kind != :kitchen or room.fireplace is not none { return true }
 
-  for other in room.left..room.right() {
-    if other != column and not is_taken(other, room, plan) { return true }
-  }
+  needs_fire = room.kind == :kitchen or fire_asked_of(room, wishes) == Fire.yes
+  if not needs_fire or room.fireplace is not none { return true }
 
-  false
+  hearth_columns(room, plan).any(other => other != column)
 }
 
 // Whether something in this column would leave two side by side, as a bed or a table needs.

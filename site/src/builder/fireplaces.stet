@@ -1,11 +1,29 @@
-// Gives fireplaces to the rooms that can afford them, lined up so that they share chimneys.
+// Gives fireplaces to the rooms that can afford them or were asked to have one, lined up so that
+// they share chimneys.
+import ../brief { Wish }
+import ../places/fires { Fire, fire_asked_of }
 import ../rules/plan { Plan, Room }
-import ./clearance { is_taken, leaves_space }
+import ./clearance { hearth_columns, is_taken, leaves_space }
 
-pub fn add_fireplaces(edit plan: Plan) {
+pub fn add_fireplaces(edit plan: Plan, wishes: [Wish]) {
   for i in 0..plan.rooms.size {
     if wants_fire(plan.rooms[i]) { plan.rooms[i].fireplace = best_column(plan.rooms[i], plan) }
   }
+
+  // Her choices come last, so that they don't sway the builder's for the other rooms.
+  for i in 0..plan.rooms.size {
+    fire = fire_asked_of(plan.rooms[i], wishes) else continue
+    plan.rooms[i].fireplace = column_for(fire, plan.rooms[i], plan)
+  }
+}
+
+// Where the room's fireplace is to be. One that was asked for goes in even if it crowds the
+// furniture.
+fn column_for(fire: Fire, room: Room, plan: Plan) -> Int? {
+  if fire == :no { return none }
+  if room.fireplace is some(column) { return column }
+
+  hearth_columns(room, plan).max_by(column => merit(column, room, plan))
 }
 
 fn wants_fire(room: Room) -> Bool {
@@ -16,13 +34,9 @@ fn wants_fire(room: Room) -> Bool {
 }
 
 fn best_column(room: Room, plan: Plan) -> Int? {
-  var columns = List<Int>()
-  for column in room.left..room.right() {
-    if column == plan.shaft.column or is_taken(column, room, plan) { continue }
-    if room.kind == :kitchen or leaves_space(column, room, plan) { columns.push(column) }
-  }
-
-  columns.max_by(column => merit(column, room, plan))
+  hearth_columns(room, plan)
+    .filter(column => room.kind == :kitchen or leaves_space(column, room, plan))
+    .max_by(column => merit(column, room, plan))
 }
 
 fn suits(column: Int, room: Room, plan: Plan) -> Bool {

@@ -1,5 +1,6 @@
 // Turrets stand on the top floor, away from the main stairs, so they have spiral stairs of their
 // own.
+import ../brief { Wish }
 import ../places/place { Wing }
 import ../rules/kinds { Kind }
 import ../rules/plan { Column, Plan, Room, Shaft, Stair, is_indoors, room_at, top_floor }
@@ -97,12 +98,12 @@ fn gaps_under(room: Room, rooms: [Room]) -> List<(Int, Int)> {
 }
 
 // Joins each room above the main floors to the one below it, if they have a place for a stair.
-pub fn add_spiral_stairs(edit plan: Plan, storeys: Int) {
+pub fn add_spiral_stairs(edit plan: Plan, storeys: Int, wishes: [Wish]) {
   for room in plan.rooms.filter(it => it.floor >= storeys) {
     var options = List<(Int, Stair)>()
     for column in room.left..room.right() {
       below = plan.rooms[room_at(plan.rooms, room.floor - 1, column) else continue]
-      if not admits_stair(column, room, plan) or not admits_stair(column, below, plan) { continue }
+      if not [room, below].all(it => admits_stair(column, it, plan, wishes)) { continue }
 
       cost = nuisance(column, room, plan) + nuisance(column, below, plan)
       options.push((cost, Stair { floor: below.floor, column, is_spiral: true }))

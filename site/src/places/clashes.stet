@@ -20,6 +20,8 @@ pub type Reason =
   | too_many_in_turrets
   | locked
   | no_space
+  | kitchen_range
+  | no_hearth
 
 // `ids` are those of the entries concerned.
 pub data Clash { reason: Reason, ids: List<Int> }

@@ -72,4 +72,6 @@ table why(reason: Reason) -> Str {
   :too_many_in_turrets => "Only four rooms can be asked into turrets."
   :locked              => "A locked room would have to move. Try unlocking it."
   :no_space            => "The locked rooms leave no space for that. Try unlocking one."
+  :kitchen_range       => "The kitchen always has its range."
+  :no_hearth           => "Stairs or the dumbwaiter leave no space for a fireplace. Rebuild, and ask again."
 }
