@@ -4,6 +4,7 @@ import json { Json }
 import ./brief { Brief }
 import ./household { Resident }
 import ./places/clashes { check_places }
+import ./places/fires { check_fires }
 import ./places/fit { fits }
 import ./rules/house { is_relocked, reopen }
 import ./rules/plan { Plan }
@@ -40,6 +41,7 @@ pub fn Saved.restore(self) -> Tale? {
   house.renew_locks()
   check_places(@brief) catch _ { return none }
   if not fits(@brief.wishes, @brief.dials.height, house.rooms) { return none }
+  check_fires(@brief.wishes, house.rooms) catch _ { return none }
 
   Tale.of(@title, @brief, house, @names)
 }

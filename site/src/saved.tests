@@ -2,6 +2,7 @@ import random
 import test_tabs { css, open_tab, role, wait }
 import ./examples { Example }
 import ./places/clashes { Clash }
+import ./places/fires { Fire }
 import ./places/place { Place }
 import ./rules/house { inspect }
 import ./scene/furnishing { furnish }
@@ -214,4 +215,21 @@ test "a crypt that was saved upstairs goes down when it gets a neighbor, unless 
   tale.unlock_all()
   tale.ask(2, :next_to(4))
   expect tale.house.rooms.filter(it => it.kind is :crypt | :parlor).map(it => it.floor) == [-1, -1]
+}
+
+test "a save from before there was a choice of fireplace opens with Any, and the fires that it had" {
+  save = json.decode<Saved>(each(crypt_upstairs, stair_in_fireplace, stair_in_shaft))
+  tale = save.restore() else panic("an old save has to open")
+  expect tale.brief.wishes.all(it => it.fireplace is none)
+  expect tale.house.rooms.map(it => it.fireplace) == save.plan.rooms.map(it => it.fireplace)
+}
+
+// The manor's kitchen is 0. Its parlor is 2 and has a fireplace, and its music room is 4 and has
+// none.
+test "a save is damaged if its fireplaces aren't as it asks, or it has a choice for the kitchen" {
+  (id, fire) = (each(0, 2, 4), each(Fire.all))
+  var save = Saved.of(Example.manor.tale())
+  save.brief.wishes[id].fireplace = fire
+  opened = Saved.read(json.encode(save))
+  expect opened == if (id, fire) is (2, :yes) | (4, :no) { some(save) } else { none }
 }

@@ -4,6 +4,7 @@ import ./brief { Brief, Dial, Wish }
 import ./builder/builder { build, is_kept, is_up_to_date, keeps_locks, rebuild }
 import ./household { Resident }
 import ./places/clashes { Clash, check_locks, check_places }
+import ./places/fires { is_heated_as_asked }
 import ./places/fit { fits, is_as_asked }
 import ./places/place { Choice, Place }
 import ./rules/house { House, is_relocked }
@@ -19,6 +20,8 @@ pub type Tale {
 }
   // Every room is where she asked.
   claim is_as_asked(@brief.wishes, @brief.dials.height, @house.rooms)
+  // Every room has a fireplace if she said Yes, and none if she said No.
+  claim is_heated_as_asked(@brief.wishes, @house.rooms)
   // A name that was deleted leaves no trace, so tales that read the same are equal.
   claim every _, name in @names { not name.is_empty() }
   // A change that's refused changes nothing.
@@ -63,6 +66,7 @@ pub fn Tale.new(title: Str, brief: Brief) -> Tale {
 // For a house that has already been built.
 pub fn Tale.of(title: Str, brief: Brief, house: House, names: Map<Resident, Text>) -> Tale {
   proved require is_as_asked(brief.wishes, brief.dials.height, house.rooms)
+  proved require is_heated_as_asked(brief.wishes, house.rooms)
 
   var typed = names
   typed.retain((_, name) => not name.is_empty())
