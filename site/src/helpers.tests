@@ -3,6 +3,8 @@ import json
 import random { Rng }
 import test_tabs { BoundingBox, BrowserTab, css, open_blank_tab, role }
 import unicode
+import ./brief { Brief, Dials }
+import ./rules/plan { Plan, Room, Shaft, Stair }
 import ./saved { Saved }
 
 // The names of the rooms in the picture, from the top left.
@@ -41,6 +43,25 @@ pub fn open_shelved(tab: BrowserTab, row: Int) {
 // Nine, Pepper Street, lowered around locked rooms, as an earlier version of the page saved it.
 pub const stair_in_fireplace: Str = embed "old_saves/stair_in_fireplace.json"
 pub const stair_in_shaft: Str = embed "old_saves/stair_in_shaft.json"
+
+// A save whose study has the shaft's column, a stair from below and a stair to the room above.
+pub fn crowded_study() -> Text {
+  rooms: List<Room> = [
+    Room { kind: :box_room, floor: 2, left: 2, width: 3 },
+    Room { kind: :study, floor: 1, left: 2, width: 3, aisles: [3, 4], wish: 2 },
+    Room { kind: :hall, floor: 0, left: -2, width: 4 },
+    Room { kind: :dining_room, floor: 0, left: 2, width: 5, wish: 1 },
+    Room { kind: :cellar_stairs, floor: -1, left: -2, width: 4 },
+    Room { kind: :kitchen, floor: -1, left: 2, width: 5, fireplace: 6, wish: 0 },
+  ]
+  stairs: List<Stair> = [
+    Stair { floor: -1, column: 0 },
+    Stair { floor: 0, column: 3, is_spiral: true },
+    Stair { floor: 1, column: 4, is_spiral: true },
+  ]
+  plan = Plan { rooms, stairs, shaft: Shaft { column: 2, kitchen_floor: -1, dining_floor: 0 } }
+  json.encode(Saved { title: "", brief: Brief(1, Dials {}, [:study]), plan, names: Map() })
+}
 
 pub fn open_saved(save: Str) -> BrowserTab {
   tab = open_blank_tab()

@@ -2,12 +2,13 @@
 import unicode
 import ./brief { Brief, Dial, Wish }
 import ./builder/builder { build, is_kept, is_up_to_date, keeps_locks, rebuild }
+import ./builder/fireplaces { column_for }
 import ./household { Resident }
 import ./places/clashes { Clash, check_locks, check_places }
-import ./places/fires { is_heated_as_asked }
+import ./places/fires { Fire, check_fires, is_heated_as_asked }
 import ./places/fit { fits, is_as_asked }
 import ./places/place { Choice, Place }
-import ./rules/house { House, is_relocked }
+import ./rules/house { House, has_clear_ends, is_relocked }
 import ./rules/kinds { Kind }
 import ./rules/plan { Level, Room }
 
@@ -30,10 +31,10 @@ pub type Tale {
       identical(@brief, old @brief) and identical(@house, old @house)
     }
   }
-  // No change loses a name, an entry of the list, a place or a dial's setting that it isn't about.
+  // No change loses a name, an entry of the list, a choice or a dial's setting that it isn't about.
   claim every method except [rename_house] { @title == old @title }
   claim every method except [rename_resident] { @names == old @names }
-  claim every method except [add_room, remove_room, rename_room, ask, regrow] {
+  claim every method except [add_room, remove_room, rename_room, ask, ask_for_fire, regrow] {
     @brief.wishes == old @brief.wishes
   }
   claim every method except [turn, regrow] { @brief.dials == old @brief.dials }
@@ -42,8 +43,9 @@ pub type Tale {
     keeps_locks(old @house, @house)
   }
   // A change either leaves every room and stair where it was, or builds a house that has no
-  // unlocked crypt or wine cellar upstairs, and no stair in a fireplace or in the shaft.
-  claim every method {
+  // unlocked crypt or wine cellar upstairs, and no stair in a fireplace or in the shaft. Choosing a
+  // fireplace moves nothing either, as its own claims say.
+  claim every method except [ask_for_fire] {
     is_laid_out_alike(old @house, @house) or is_up_to_date(@house)
   }
 
@@ -159,7 +161,7 @@ pub fn Tale.remove_room(edit self, id: Int) {
   @brief = brief
 }
 
-// Sets one of the three choices of the entry with this id.
+// Sets one of the three choices of where the entry with this id goes.
 pub fn Tale.ask(edit self, id: Int, choice: Choice) {
   spec is_locked = any room in old @house.rooms { room.wish == id and room.is_locked }
   claim @brief.wishes.size == old @brief.wishes.size
@@ -194,6 +196,58 @@ pub fn Tale.ask(edit self, id: Int, choice: Choice) {
     if not fits(brief.wishes, brief.dials.height, @house.rooms) { return @regrow(brief) }
   }
 
+  @brief = brief
+}
+
+// Says whether the entry with this id has a fireplace. The house doesn't regrow.
+pub fn Tale.ask_for_fire(edit self, id: Int, fireplace: Fire?) {
+  spec is_locked = any room in old @house.rooms { room.wish == id and room.is_locked }
+  claim @brief.wishes.size == old @brief.wishes.size
+  claim every i, wish in old @brief.wishes {
+    @brief.wishes[i] == if succeeds and wish.id == id { Wish { ..wish, fireplace } } else { wish }
+  }
+
+  // No room or stair moves, and all that changes is this room's fireplace.
+  claim @house.stairs == old @house.stairs and @house.shaft == old @house.shaft
+  claim @house.rooms.size == old @house.rooms.size
+  claim every i, room in old @house.rooms {
+    @house.rooms[i]
+      == if room.wish == id { Room { ..room, fireplace: @house.rooms[i].fireplace } } else { room }
+  }
+
+  // No stair is left in a fire that it wasn't in before.
+  claim every stair in @house.stairs {
+    if has_clear_ends(stair, old @house.rooms, old @house.shaft) {
+      has_clear_ends(stair, @house.rooms, @house.shaft)
+    }
+  }
+
+  // A locked room's choice can't be changed, but any other's can go back to "Any".
+  claim if is_locked { fails }
+  claim if fireplace is none and not is_locked { succeeds and @house == old @house }
+
+  // Nothing changes if the room is already as she asks.
+  claim @house == old @house or not is_heated_as_asked(@brief.wishes, old @house.rooms)
+
+  if @house.rooms.any(room => room.wish == id and room.is_locked) {
+    fail Clash { reason: :locked_hearth, ids: [id] }
+  }
+
+  var brief = @brief, house = copy @house
+  for edit wish in brief.wishes {
+    if wish.id == id { wish.fireplace = fireplace }
+  }
+
+  if fireplace is some(fire)
+      and brief.wish(id) is not none
+      and house.rooms.find_where(room => room.wish == id and not fire.fits(room))
+        is some(position) {
+    column = column_for(fire, house.rooms[position], house.plan())
+    house.set_fireplace(position, column) catch _ { fail Clash { reason: :no_hearth, ids: [id] } }
+  }
+
+  check_fires(brief.wishes, house.rooms)
+  @house = house
   @brief = brief
 }
 

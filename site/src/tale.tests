@@ -3,6 +3,7 @@ import random
 import ./brief { Dials }
 import ./builder/builder { expect_as_asked }
 import ./examples { Example }
+import ./helpers { crowded_study, stair_in_fireplace, stair_in_shaft }
 import ./places/clashes { is_possible }
 import ./places/place { Storey, Wing }
 import ./rules/plan { Floor, Plan, Stair, Width, plot_reach }
@@ -270,4 +271,84 @@ test "rooms that locks left side by side in a turret may be neighbors, and can s
   tale.toggle_lock(tale.house.rooms.find_where(it => it.wish == id) else panic("no such room"))
   tale.reshuffle(u32(each(0..8)))
   expect_as_asked(tale.house, tale.brief)
+}
+
+// A plain model of when Yes can be given.
+fn has_cell_for_fire(room: Room, house: House) -> Bool {
+  for column in room.left..room.left + room.width {
+    has_stair = house.stairs.any(it => it.column == column and room.floor - it.floor is 0 | 1)
+    if not has_stair and column != house.shaft.column { return true }
+  }
+
+  false
+}
+
+// Chooses for a room, and checks that it's refused just if it has to be, and what it changed.
+fn ask_for_any_fire(edit tale: Tale, edit rng: random.Rng) {
+  before = copy tale
+  i = rng.below(before.brief.wishes.size)
+  id = before.brief.wishes[i].id
+  [room] = before.house.rooms.filter(it => it.wish == id) else panic("expected one room")
+  fire: Fire? = if rng.chance(0.6) { :yes } else if rng.chance(0.6) { :no } else { none }
+  is_refused = room.is_locked
+    or (room.kind == :kitchen and fire is not none)
+    or (fire == Fire.yes and room.fireplace is none and not has_cell_for_fire(room, before.house))
+  if is_refused {
+    expect tale.ask_for_fire(id, fire) fails _
+    expect tale == before
+    return
+  }
+
+  tale.ask_for_fire(id, fire)
+  expect tale.brief.wishes[i].fireplace == fire
+  expect tale.house.stairs == before.house.stairs
+  expect tale.house.rooms.map(it => if it.wish == id {
+    Room { ..it, fireplace: room.fireplace }
+  } else {
+    it
+  }) == before.house.rooms
+
+  if fire is none or (fire == Fire.yes) == (room.fireplace is not none) {
+    expect tale.house == before.house
+  }
+}
+
+test "whatever is changed, each fireplace is as it was asked, and is saved so" (
+  example: Example,
+  seed: u32,
+  may_lock: Bool,
+) {
+  var tale = example.tale(), rng = random.stream(seed, Int(example))
+  for _ in 0..20 {
+    ask_for_any_fire(edit tale, edit rng)
+    expect_as_asked(tale.house, tale.brief)
+    change_at_random(edit tale, may_lock, edit rng)
+    expect_as_asked(tale.house, tale.brief)
+  }
+
+  expect json.decode<Saved>(json.encode(Saved.of(tale))).restore() == tale
+}
+
+test "a house that was saved with a stair in a fire or the shaft takes choices, and doesn't regrow" (
+  seed: u32,
+) {
+  save = json.decode<Saved>(each(stair_in_fireplace, stair_in_shaft))
+  var tale = save.restore() else panic("an old save has to open"), rng = random.new(seed)
+  tale.unlock_all()
+  for _ in 0..6 { ask_for_any_fire(edit tale, edit rng) }
+}
+
+test "a room that takes a removed one's id doesn't take its choice of fireplace" {
+  var tale = Example.manor.tale()
+  tale.ask_for_fire(4, :yes)
+  tale.remove_room(4)
+  tale.add_room(:armory)
+  expect tale.brief.wish(4) == Wish { id: 4, kind: :armory }
+}
+
+test "Yes is refused where stairs and the shaft's column fill the room, until it's rebuilt" {
+  var tale = Saved.read(crowded_study())?.restore() else panic("the save has to open")
+  expect tale.ask_for_fire(2, :yes) fails Clash { reason: :no_hearth, .. }
+  tale.reshuffle(1)
+  expect tale.ask_for_fire(2, :yes) succeeds
 }

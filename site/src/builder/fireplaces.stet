@@ -19,7 +19,7 @@ pub fn add_fireplaces(edit plan: Plan, wishes: [Wish]) {
 
 // Where the room's fireplace is to be. One that was asked for goes in even if it crowds the
 // furniture.
-fn column_for(fire: Fire, room: Room, plan: Plan) -> Int? {
+pub fn column_for(fire: Fire, room: Room, plan: Plan) -> Int? {
   if fire == :no { return none }
   if room.fireplace is some(column) { return column }
 

@@ -21,6 +21,7 @@ pub type Reason =
   | locked
   | no_space
   | kitchen_range
+  | locked_hearth
   | no_hearth
 
 // `ids` are those of the entries concerned.

@@ -73,5 +73,6 @@ table why(reason: Reason) -> Str {
   :locked              => "A locked room would have to move. Try unlocking it."
   :no_space            => "The locked rooms leave no space for that. Try unlocking one."
   :kitchen_range       => "The kitchen always has its range."
+  :locked_hearth       => "A locked room can’t gain or lose a fireplace. Try unlocking it."
   :no_hearth           => "Stairs or the dumbwaiter leave no space for a fireplace. Rebuild, and ask again."
 }

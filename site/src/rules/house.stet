@@ -204,3 +204,18 @@ pub fn House.set_clutter(edit self, clutter: Level) {
     Room { ..room, decor: Decor { ..room.decor, clutter } }
   }))
 }
+
+// Puts the room's fireplace in this column, or takes it out, and runs the flues again.
+pub fn House.set_fireplace(edit self, position: Size, fireplace: Column?) fails Fault {
+  require position < @rooms.size
+
+  var plan = @plan()
+  plan.rooms[position].fireplace = fireplace
+
+  // `inspect` would refuse an old save for a stair that's in some other room's fireplace.
+  if @stairs.any(stair => stair.column == fireplace and stair.touches(@rooms[position])) {
+    fail Fault.blocked_stair
+  }
+
+  self = reopen(plan)
+}
