@@ -193,6 +193,11 @@ button.locked, button.locked:hover { background: #ffd94a; color: var(--walnut); 
   text-overflow: ellipsis;
 }
 
+/* On the narrowest phone, lining up with its longer label would cut a floor's name short. */
+@media (width < 22rem) {
+  .choices .fireplace { grid-template-columns: auto minmax(0, 1fr); }
+}
+
 /* The card takes its space from the list, so a row that's found brings the next two with it. */
 @media (width > 56rem) {
   .entries li.chosen { scroll-margin-bottom: 8rem; }

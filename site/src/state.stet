@@ -11,6 +11,7 @@ import ./desk { Desk, Shelved }
 import ./examples { Example }
 import ./household { Resident }
 import ./places/clashes { Clash }
+import ./places/fires { Fire }
 import ./places/place { Choice }
 import ./places/wording
 import ./rules/house { Fault }
@@ -260,6 +261,8 @@ pub fn add_room(kind: Kind) { change(it => it.add_room(kind)) }
 pub fn remove_room(id: Int) { change(it => it.remove_room(id)) }
 
 pub fn ask(id: Int, choice: Choice) { change(it => it.ask(id, choice)) }
+
+pub fn ask_for_fire(id: Int, fireplace: Fire?) { change(it => it.ask_for_fire(id, fireplace)) }
 
 pub fn open_example(example: Example) {
   if not catch_up() { return }

@@ -11,7 +11,8 @@ pub fn is_taken(column: Int, room: Room, plan: Plan) -> Bool {
 
 // Where a fireplace could go. No flue shares the shaft's column, even above or below the shaft.
 pub fn hearth_columns(room: Room, plan: Plan) -> List<Int> {
-  List.filled_by(room.width, i => room.left + i)
+  List
+    .filled_by(room.width, i => room.left + i)
     .filter(column => column != plan.shaft.column and not is_taken(column, room, plan))
 }
 

@@ -12,7 +12,9 @@ pub table Fire | title: Str {
 pub spec fn is_heated_as_asked(wishes: [Wish], rooms: [Room]) -> Bool {
   every wish in wishes {
     (if wish.kind == :kitchen { wish.fireplace is none })
-      and (if wish.fireplace == Fire.yes { any room in rooms { room.wish == wish.id } })
+      and (if wish.fireplace == Fire.yes {
+        any room in rooms { room.wish == wish.id }
+      })
       and (every room in rooms {
         if room.wish == wish.id {
           (if wish.fireplace == Fire.yes { room.fireplace is not none })

@@ -1,9 +1,9 @@
-// Puts the places, and the reasons for refusing them, into words.
+// Puts the choices, and the reasons for refusing them, into words.
 import unicode
+import ../brief { Wish }
 import ../describe { listed }
 import ../tale { Tale }
 import ./clashes { Clash, Reason }
-import ./place { Place }
 
 // What a listed room goes by. It has a number if another shares its name.
 pub data Label { name: Text, number: Int? = none }
@@ -39,8 +39,9 @@ pub fn label_of(id: Int, labels: Map<Int, Label>) -> Text {
   labels.get(id)?.text() else panic("a place names only listed rooms")
 }
 
-// As in "Ground floor, right wing, next to Library".
-pub fn summary(place: Place, labels: Map<Int, Label>) -> Text {
+// As in "Ground floor, right wing, next to Library, with a fireplace".
+pub fn summary(wish: Wish, labels: Map<Int, Label>) -> Text {
+  place = wish.place
   var parts = List<Text>()
   if place.storey is some(storey) { parts.push(storey.title) }
   if place.wing is some(wing) {
@@ -49,6 +50,12 @@ pub fn summary(place: Place, labels: Map<Int, Label>) -> Text {
 
   if place.next_to is some(id) {
     parts.push("{if parts.is_empty() { "Next" } else { "next" }} to {label_of(id, labels)}")
+  }
+
+  match wish.fireplace {
+    some(:yes) => parts.push("{if parts.is_empty() { "With" } else { "with" }} a fireplace")
+    some(:no) => parts.push("{if parts.is_empty() { "No" } else { "no" }} fireplace")
+    none => {}
   }
 
   parts.join(", ")

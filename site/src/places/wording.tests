@@ -1,4 +1,6 @@
 import ../brief { Brief, Dials }
+import ./fires { Fire }
+import ./place { Place }
 
 fn labels_for(names: [Str]) -> List<Text> {
   var tale = Tale("", Brief(1, Dials {}, List.filled(names.size, :study)))
@@ -22,11 +24,23 @@ test "no two rooms go by the same label" (picks: Picks) {
   expect Set.of(labels.map(it => it.lower_ascii().replace("  ", " "))).size == picks.size
 }
 
-test "a place is summed up by the choices that were made" {
+fn summed_up(place: Place, fireplace: Fire? = none) -> Text {
   labels = Map.of([3], id => (id, Label { name: "Library", number: 2 }))
-  expect summary(Place { storey: :ground, wing: :right, next_to: 3 }, labels)
+  summary(Wish { id: 2, kind: :study, place, fireplace }, labels)
+}
+
+test "a place is summed up by the choices that were made" {
+  expect summed_up(Place { storey: :ground, wing: :right, next_to: 3 })
     == "Ground floor, right wing, next to Library 2"
-  expect summary(Place { wing: :left, next_to: 3 }, labels) == "Left wing, next to Library 2"
-  expect summary(Place { next_to: 3 }, labels) == "Next to Library 2"
-  expect summary(Place { storey: :turret }, labels) == "Turret"
+  expect summed_up(Place { wing: :left, next_to: 3 }) == "Left wing, next to Library 2"
+  expect summed_up(Place { next_to: 3 }) == "Next to Library 2"
+  expect summed_up(Place { storey: :turret }) == "Turret"
+}
+
+test "a fireplace comes after the place" {
+  expect summed_up(Place {}) == ""
+  expect summed_up(Place {}, fireplace: :yes) == "With a fireplace"
+  expect summed_up(Place {}, fireplace: :no) == "No fireplace"
+  expect summed_up(Place { storey: :second }, fireplace: :yes) == "Second floor, with a fireplace"
+  expect summed_up(Place { next_to: 3 }, fireplace: :no) == "Next to Library 2, no fireplace"
 }

@@ -1,15 +1,16 @@
-// The three choices on a listed room's card.
+// The choices on a listed room's card: three for its place, and one for its fireplace.
 import ../brief { Wish }
+import ../places/fires { Fire }
 import ../places/place { Storey, Wing }
 import ../state
 
-// "Any" has an empty value, which is no floor's or wing's name, and no id.
+// "Any" has an empty value, which is no other option's name or id.
 pub view PlaceChoices(wish: Wish, is_locked: Bool) {
   // In the order of the list, which has the newest first.
   others =
     state.labels.map((id, label) => (id, label.text())).filter(it => it.0 != wish.id).reversed()
 
-  <div class="choices" role="group" aria-label="Where it goes">
+  <div class="choices" role="group" aria-label="What you ask for it">
     <label>
       "Floor"
       <select
@@ -45,5 +46,18 @@ pub view PlaceChoices(wish: Wish, is_locked: Bool) {
         }
       </select>
     </label>
+    if wish.kind != :kitchen {
+      <label class="fireplace">
+        "Fireplace"
+        <select
+          disabled={is_locked}
+          value={wish.fireplace?.name else ""}
+          on.change={state.ask_for_fire(wish.id, Fire.from_name(value))}
+        >
+          <option value="">"Any"</option>
+          for fire in Fire.all { <option value={fire.name}>{fire.title}</option> }
+        </select>
+      </label>
+    }
   </div>
 }

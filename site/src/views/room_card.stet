@@ -1,4 +1,4 @@
-// Describes the chosen room, and has the button that locks it and the choices that place it.
+// Describes the chosen room, and has the button that locks it and the choices that she has for it.
 import icons { Icon }
 import ../describe
 import ../state

@@ -158,7 +158,8 @@ fn expect_card_in_sight(tab: BrowserTab, width: Int, height: Int) {
   window = BoundingBox { x: 0.0, y: 0.0, width: F64(width), height: F64(height) }
   (card, stage) = (tab.bounding_box(css(".room-card")), tab.bounding_box(css(".stage")))
   parts = tab.bounding_boxes(css(".room-card :is(h2, select)"))
-  expect parts.size == 4
+  expect parts.size == if tab.texts(css(".room-card h2")) == ["Kitchen"] { 4 } else { 5 }
+  expect not parts[0].overlaps(tab.bounding_box(css(".choices")))
   for part in parts {
     expect is_within(part, window) and is_within(part, card) and not part.overlaps(stage)
   }
@@ -183,13 +184,14 @@ test "after Find, the card's name and choices are in sight, and on a laptop so a
   }
 }
 
-test "that's so for a full list with long names and places, and a card that was scrolled" {
+test "that's so for a full list with long names and choices, and a card that was scrolled" {
   set_time_limit(120s)
   (width, height) = each((390, 800), (1366, 650))
   var tale = Tale("", Brief(1, Dials { height: 1 }, [Kind.study; 22]))
   for id in 2..24 {
     tale.rename_room(id, "The room where Sir Percival was last see")
     tale.ask(id, :storey(:second))
+    tale.ask_for_fire(id, :yes)
     tale.ask(id, :next_to(if id == 2 { 3 } else { id - 1 }))
   }
 

@@ -20,7 +20,7 @@ pub view RoomList() {
   }
   <ul class="entries" aria-label="Rooms that the tale needs" tabindex="-1">
     for wish in state.tale.brief.wishes.reversed() {
-      <Entry wish={wish} asked={summary(wish.place, state.labels)}/>
+      <Entry wish={wish} asked={summary(wish, state.labels)}/>
     }
   </ul>
   <p class="aside">
