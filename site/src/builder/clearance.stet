@@ -27,10 +27,11 @@ pub fn admits_stair(column: Int, room: Room, plan: Plan, wishes: [Wish]) -> Bool
   hearth_columns(room, plan).any(other => other != column)
 }
 
-// Whether something in this column would leave two side by side, as a bed or a table needs.
+// Whether something in this column would leave two side by side, as a bed or a table needs. A room
+// that was locked may have an aisle whose stair has gone.
 pub fn leaves_space(column: Int, room: Room, plan: Plan) -> Bool {
   for start in room.left..room.right() - 1 {
-    if [start, start + 1].all(it => it != column and not is_taken(it, room, plan)) { return true }
+    if [start, start + 1].all(it => it != column and not is_taken(it, room, plan) and not room.aisles.has(it)) { return true }
   }
 
   false

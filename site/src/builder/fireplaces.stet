@@ -18,12 +18,14 @@ pub fn add_fireplaces(edit plan: Plan, wishes: [Wish]) {
 }
 
 // Where the room's fireplace is to be. One that was asked for goes in even if it crowds the
-// furniture.
+// furniture, but it splits the room only as a last resort.
 pub fn column_for(fire: Fire, room: Room, plan: Plan) -> Int? {
   if fire == :no { return none }
   if room.fireplace is some(column) { return column }
 
-  hearth_columns(room, plan).max_by(column => merit(column, room, plan))
+  hearth_columns(room, plan).max_by(
+    column => (not room.is_split_by(column), merit(column, room, plan))
+  )
 }
 
 fn wants_fire(room: Room) -> Bool {

@@ -54,6 +54,10 @@ pub fn Room.is_for_show(self) -> Bool {
 
 pub fn Room.spans(self, column: Int) -> Bool { @left <= column < @right() }
 
+// Whether something in this column would leave just one on each side, so that a bed or a piano
+// couldn't stand clear of it.
+pub fn Room.is_split_by(self, column: Int) -> Bool { @width == 3 and column == @left + 1 }
+
 pub fn Room.has_cell(self, floor: Int, column: Int) -> Bool {
   // The rules are all stated in cells, so this says just which ones a room has.
   claim result == (floor == @floor and 0 <= column - @left < @width)

@@ -6,7 +6,7 @@ import ../rules/plan { Column, Room, Stair, door_column }
 import ./figure { edge_x }
 import ./stairs { climbs_leftward }
 
-const wall_margin = 6
+pub const wall_margin = 6
 
 pub data Placed { piece: Piece, x: Int, y: Int = 0, is_flipped: Bool = false }
 

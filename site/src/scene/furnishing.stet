@@ -6,7 +6,7 @@ import ../rules/house { House }
 import ../rules/plan { Room }
 import ./dressing { clutter_in, hangings_in }
 import ./figure { Figure, edge_x, floor_y }
-import ./floor_space { Placed, arrange, free_columns }
+import ./floor_space { Placed, arrange, free_columns, wall_margin }
 import ./recipes { furniture_for, luxuries, oddities }
 import ./wallpaper { palette_of }
 
@@ -27,7 +27,21 @@ fn furniture_in(room: Room, house: House) -> List<Placed> {
 
   // A shaft or a stair has cut this room in two. A bedroom still needs its bed, so that stands in
   // front.
-  [Placed { piece: main_piece, x: edge_x(room.left + 1) }]
+  [Placed { piece: main_piece, x: crowded_x(main_piece, room) }]
+}
+
+// Only a fireplace that was asked for is ever in so crowded a room, and it has to show. So the
+// piece backs up to the wall that's farther from it.
+fn crowded_x(piece: Piece, room: Room) -> Int {
+  if room.kind == :kitchen { return edge_x(room.left + 1) }
+
+  fire = room.fireplace else return edge_x(room.left + 1)
+  reach = wall_margin + piece.width / 2
+  if 2 * fire + 1 < room.left + room.right() {
+    edge_x(room.right()) - reach
+  } else {
+    edge_x(room.left) + reach
+  }
 }
 
 fn choose_furniture(room: Room, edit rng: random.Rng) -> List<Piece> {

@@ -45,16 +45,23 @@ fn structure(house: House, dials: Dials, hour: Hour) -> List<Figure> {
   var figures = house.rooms.map(room => far_wall(room, lighting_at(hour).sky))
   figures.append(walls(house.rooms))
   figures.append(house.flues.map(flue => chimney(flue, house.rooms, dials.eccentricity)))
-  figures.append(house.rooms.filter_map(fireplace))
+  figures.append(house.rooms.filter(room => not has_fire_in_front(room)).filter_map(fireplace))
   figures.extend([dumbwaiter(house.shaft), front_door()])
   figures.append(house.stairs.map(stair => stair_figure(stair, dials.grandeur)))
   figures
+}
+
+// The main piece would hide a fireplace that splits its room.
+fn has_fire_in_front(room: Room) -> Bool {
+  room.fireplace is some(column) and room.is_split_by(column)
 }
 
 fn interior(room: Room, house: House, residents: [Resident], hour: Hour) -> List<Figure> {
   sky = lighting_at(hour).sky
   things = furnish(room, house)
   var figures = things.filter(it => not it.piece.is_table).map(it => figure_of(it, room, sky))
+  if has_fire_in_front(room) and fireplace(room) is some(fire) { figures.push(fire) }
+
   tables = things.filter(it => it.piece.is_table).map(it => figure_of(it, room, sky))
   figures.append(company_in(room, house, residents, things, tables, hour))
   figures.push(shade_room(room, hour))
