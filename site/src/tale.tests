@@ -7,6 +7,7 @@ import ./helpers { crowded_study, stair_in_fireplace, stair_in_shaft }
 import ./places/clashes { is_possible }
 import ./places/place { Storey, Wing }
 import ./rules/plan { Floor, Plan, Stair, Width, plot_reach }
+import ./scene/floor_space { free_columns }
 import ./scene/furnishing { furnish }
 import ./scene/recipes { furniture_for }
 import ./saved { Saved }
@@ -351,4 +352,15 @@ test "Yes is refused where stairs and the shaft's column fill the room, until it
   expect tale.ask_for_fire(2, :yes) fails Clash { reason: :no_hearth, .. }
   tale.reshuffle(1)
   expect tale.ask_for_fire(2, :yes) succeeds
+}
+
+// The music room has columns 2 to 6, and would otherwise get its fireplace in column 3.
+test "a fireplace leaves space for the piano, beside the aisle of a stair that has gone" {
+  var save = Saved.of(Example.manor.tale())
+  position = save.plan.rooms.find_where(it => it.wish == 4) else panic("no music room")
+  save.plan.rooms[position].aisles = [5]
+  var tale = save.restore() else panic("a room may have such an aisle once it has been locked")
+  tale.ask_for_fire(4, :yes)
+  free = free_columns(tale.house.rooms[position], tale.house)
+  expect free.any(column => free.has(column + 1))
 }

@@ -31,7 +31,11 @@ pub fn admits_stair(column: Int, room: Room, plan: Plan, wishes: [Wish]) -> Bool
 // that was locked may have an aisle whose stair has gone.
 pub fn leaves_space(column: Int, room: Room, plan: Plan) -> Bool {
   for start in room.left..room.right() - 1 {
-    if [start, start + 1].all(it => it != column and not is_taken(it, room, plan) and not room.aisles.has(it)) { return true }
+    if [start, start + 1].all(
+      it => it != column and not is_taken(it, room, plan) and room.aisles.all(aisle => aisle != it)
+    ) {
+      return true
+    }
   }
 
   false

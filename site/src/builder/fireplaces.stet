@@ -23,9 +23,8 @@ pub fn column_for(fire: Fire, room: Room, plan: Plan) -> Int? {
   if fire == :no { return none }
   if room.fireplace is some(column) { return column }
 
-  hearth_columns(room, plan).max_by(
-    column => (not room.is_split_by(column), merit(column, room, plan))
-  )
+  hearth_columns(room, plan)
+    .max_by(column => (not room.is_split_by(column), merit(column, room, plan)))
 }
 
 fn wants_fire(room: Room) -> Bool {
