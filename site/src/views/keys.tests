@@ -1,6 +1,9 @@
 // The browser has an Undo of its own, for what was typed. These tests keep Ctrl+Z to the page's.
-import test_tabs { BrowserTab, css, open_tab, role }
-import ../helpers { labels, saved_by }
+import json
+import test_tabs { BrowserTab, open_tab, role }
+import ../examples { Example }
+import ../helpers { labels, open_saved, saved_by }
+import ../saved { Saved }
 
 with test_tabs
 
@@ -46,4 +49,69 @@ test "Ctrl+Z in a name takes back a rebuild, and in Add a room it only clears th
   tab.type("Add a room", each("cry", " "))
   tab.press("ctrl+z")
   expect tab.value("Add a room") == "" and saved_by(tab) == before
+}
+
+// What's saved, and what the controls and the picture show.
+fn all_of(tab: BrowserTab, names: [Str]) -> (Text?, List<Text>, List<Text>) {
+  (tab.stored(:local, "tale"), names.map(name => tab.value(name)), labels(tab))
+}
+
+// It goes through the page by Tab, and so covers a control that's added later.
+test "wherever the focus is, the keys do just what the Undo and Redo buttons do" {
+  set_time_limit(180s)
+  (section, field) = each(("Rooms", "Rename Parlor"), ("Residents", "Rename Cordelia"))
+  names = ["Name of the house", field]
+  tab = open_saved(json.encode(Saved.of(Example.cottage.tale())))
+  tab.click("Find Kitchen")
+  tab.click(role(:tab, section))
+  tab.click("Rebuild")
+  for name in names { tab.type(name, "Jo") }
+  tab.type("Clutter", "0")
+
+  var steps = [all_of(tab, names)].list()
+  for _ in 0..3 {
+    tab.click("Undo")
+    steps.push(all_of(tab, names))
+  }
+
+  for _ in 0..3 { tab.click("Redo") }
+
+  tab.focus("Name of the house")
+  loop {
+    for step in steps[1..] {
+      tab.press("ctrl+z")
+      expect all_of(tab, names) == step
+    }
+
+    for step in reverse steps[..3] {
+      tab.press("ctrl+shift+z")
+      expect all_of(tab, names) == step
+    }
+
+    if tab.is_focused("Next to") { break }
+    tab.press("tab")
+  }
+}
+
+test "in the midst of typing any name, Ctrl+Z takes back that burst and no other" {
+  (section, field) = each(
+    ("Rooms", "Name of the house"),
+    ("Rooms", "Rename Library"),
+    ("Residents", "Rename Hester"),
+  )
+  tab = open_with_den()
+  tab.click(role(:tab, section))
+  before = all_of(tab, [field])
+  for name in ["Jo", "Al"] {
+    tab.type(field, name)
+    after = all_of(tab, [field])
+    for (keys, expected) in [("ctrl+z", before), ("ctrl+shift+z", after), ("ctrl+z", before)] {
+      tab.press(keys)
+      expect all_of(tab, [field]) == expected
+    }
+  }
+
+  // Leaving the field doesn't bring back what was typed.
+  tab.press("tab")
+  expect all_of(tab, [field]) == before and tab.is_enabled("Redo")
 }
