@@ -1,9 +1,12 @@
 // The browser has an Undo of its own, for what was typed. These tests keep Ctrl+Z to the page's.
 import json
 import test_tabs { BrowserTab, open_tab, role }
+import ../brief { Brief, Dials }
 import ../examples { Example }
-import ../helpers { labels, open_saved, saved_by }
+import ../helpers { add_room, labels, open_saved, saved_by }
+import ../rules/kinds { Kind }
 import ../saved { Saved }
+import ../tale { Tale }
 
 with test_tabs
 
@@ -114,4 +117,38 @@ test "in the midst of typing any name, Ctrl+Z takes back that burst and no other
   // Leaving the field doesn't bring back what was typed.
   tab.press("tab")
   expect all_of(tab, [field]) == before and tab.is_enabled("Redo")
+}
+
+test "Redo leaves the text in Add a room, and R and L there just type" {
+  tab = open_with_den()
+  tab.press("ctrl+z")
+  before = labels(tab)
+  tab.click("Find Library")
+  tab.click("Add a room")
+  for key in ["l", "r"] { tab.press(key) }
+
+  expect labels(tab) == before and not tab.is_visible("Unlock")
+  tab.press("ctrl+shift+z")
+  expect tab.value("Add a room") == "lr" and tab.value("Rename Parlor") == "den"
+}
+
+test "the keys go on working once Undo has removed the field that had the focus" {
+  tab = open_with_den()
+  add_room(tab, "Crypt")
+  tab.type("Rename Crypt", "tomb")
+  for _ in 0..3 { tab.press("ctrl+z") }
+
+  expect crypt_and_parlor(tab) == (false, "")
+  for _ in 0..3 { tab.press("ctrl+shift+z") }
+
+  expect labels(tab).has("tomb") and labels(tab).has("den")
+}
+
+test "Ctrl+Z takes back the room that filled the list, though Add a room has gone" {
+  tab = open_saved(json.encode(Saved.of(Tale("", Brief(1, Dials {}, [Kind.study; 21])))))
+  tab.type("Add a room", "crypt")
+  tab.press("enter")
+  expect labels(tab).has("Crypt") and not tab.is_visible("Add a room")
+  tab.press("ctrl+z")
+  expect not labels(tab).has("Crypt") and tab.is_visible("Add a room")
 }

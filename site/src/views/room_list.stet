@@ -6,6 +6,7 @@ import ../brief { Wish, max_wishes }
 import ../places/wording { summary }
 import ../rules/kinds { Kind }
 import ../state
+import ./keys
 import ./room_card
 
 pub view RoomList() {
@@ -41,6 +42,13 @@ view RoomPicker() {
     mode={:auto_highlight}
     no_options="Add the nearest thing, and then rename it."
     on.input={@query = value}
+    on.keydown={
+      if keys.is_undo(event) and not @query.is_empty() {
+        event.prevent_default()
+        event.stop_propagation()
+        @query = ""
+      }
+    }
     on.pick={
       state.add_room(value)
       @query = ""
