@@ -73,6 +73,18 @@ class Chromium:
         self.wait_until_drawn(selector)
         self.call("it => document.querySelector(it).click()", selector)
 
+    def focus(self, label):
+        field = f"[aria-label='{label}']"
+        self.wait_until_drawn(field)
+        self.call("it => document.querySelector(it).focus()", field)
+
+    def type(self, label, text):
+        self.focus(label)
+        self.ask("Input.insertText", text=text)
+
+    def value(self, label):
+        return self.call("it => document.querySelector(it).value", f"[aria-label='{label}']")
+
     def close(self):
         self.process.stdin.close()
         try:
