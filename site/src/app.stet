@@ -17,7 +17,11 @@ const config = site.Config { base: "./" }
 claim before Desk.remove(_, _) { dialog.confirm returned true }
 
 view Page() {
-  <main class="workshop light" on.keydown={keys.press(event)}>
+  <main
+    class="workshop light"
+    on.keydown={keys.press(event)}
+    on.beforeinput={keys.keep_to_focused_field(event.handle)}
+  >
     <header class="masthead">
       <h1>"The House Cut Open"</h1>
       <p>"Turn the dials, and see where your tale happens."</p>

@@ -1,4 +1,5 @@
 // The keyboard's shortcuts.
+import browser
 import widgets/shortcuts { Command, Listener, keys_of }
 import ../state
 
@@ -31,5 +32,14 @@ pub fn press(key: KeyEvent) {
     :close => state.choose(none)
     :undo => state.step_back()
     :redo => state.step_forward()
+  }
+}
+
+// The Undo in the browser's menus goes to the field that was last typed in, wherever the focus is.
+pub fn keep_to_focused_field(handle: EventHandle) {
+  typing = browser.event_of(handle)?.as<InputEvent>() else return
+  field = typing.target?.as<Element>() else return
+  if typing.input_type is "historyUndo" | "historyRedo" and not field.matches(":focus") {
+    typing.prevent_default()
   }
 }
