@@ -331,3 +331,34 @@ test "no number of shelved houses, and no name of one, moves a dial or hides a c
   tab.press_in(css(".shelf li:first-child .plain"), "enter")
   expect_whole(tab, "[data-kind='warning']", window)
 }
+
+const unsaved = css("[role='alert']", showing: "Your changes couldn't be saved on this device.")
+
+// The simulated storage is either full or not, so the test says whether this makes room.
+fn remove_top_house(tab: BrowserTab, makes_room: Bool = true) {
+  tab.click(role(:tab, "Other houses"))
+  tab.click(css(".shelf li:first-child .icon"))
+  tab.set_storage_full(not makes_room)
+  tab.click("Remove")
+}
+
+test "each change that can't be saved is reported, until removing a house makes room for them" {
+  set_time_limit(120s)
+  tab = open_tab("/")
+  tab.type("Rename Parlor", "den")
+  open_example(tab, "Highmarch")
+  tab.click(role(:tab, "Rooms"))
+  tab.set_storage_full(true)
+  tab.type("Rename Library", "archive")
+  expect tab.count(unsaved) == 1
+  tab.click("Dismiss")
+  expect tab.count(unsaved) == 0
+  tab.type("Rename Study", "snug")
+  expect tab.count(unsaved) == 1
+
+  remove_top_house(tab, makes_room: true)
+  expect tab.count(unsaved) == 0
+  tab.reload()
+  expect tab.value("Rename Library") == "archive" and tab.value("Rename Study") == "snug"
+  expect tab.value(name_field) == "Highmarch" and shelved(tab) == []
+}
