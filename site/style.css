@@ -134,6 +134,23 @@ input.quiet:not(:hover, :focus) { border-color: transparent; background: none; b
 /* A question or a toast may quote a house's name. */
 dialog, [data-kind] { overflow-wrap: anywhere; }
 
+.unsaved {
+  position: fixed;
+  inset: auto 1rem 1rem;
+  z-index: 2;
+  width: fit-content;
+  margin: 0 auto;
+  padding: 0.75rem 1rem;
+  border-radius: 0.6rem;
+  background: var(--foreground);
+  color: var(--background);
+}
+
+.unsaved button { margin-inline-start: 0.5rem; color: inherit; text-decoration: underline; }
+
+/* A toast would cover it in a narrow window. */
+.unsaved ~ * .toasts { --toasts-inset: auto 1rem 6rem auto; }
+
 .entries li.chosen { background: #ffd94a38; }
 button.locked, button.locked:hover { background: #ffd94a; color: var(--walnut); }
 

@@ -10,6 +10,7 @@ import ./views/poster { PosterPress }
 import ./views/room_card { RoomCard }
 import ./views/stage { Stage }
 import ./views/toolbar { Toolbar }
+import ./views/unsaved_notice { UnsavedNotice }
 
 const config = site.Config { base: "./" }
 
@@ -30,6 +31,7 @@ view Page() {
     <div class="controls"><DialBoard/><Notebook/></div>
     <Stage/>
     <RoomCard/>
+    <UnsavedNotice/>
     <PosterPress/>
     <dialog.ConfirmDialog/>
     <toasts.ToastList/>

@@ -29,7 +29,8 @@ data UnderWay { gesture: Gesture, start: Desk }
 const save_key = "tale"
 
 // Before it writes over a save that `Saved.read` refuses, the slot copies that to "tale.unread".
-live store = storage.slot(save_key, Saved.of(Example.manor.tale()), from_text: Saved.read)
+// Its own notice would come for only the first of several saves that fail.
+live store = storage.slot(save_key, Saved.of(Example.manor.tale()), from_text: Saved.read, shows_notice: false)
 
 // The save's text when this tab last read or wrote it. The slot can't be asked what other tabs have
 // saved, since it stops following them once a save of its own has failed.
@@ -41,6 +42,11 @@ pub live tale = @desk.tale
 pub live labels = wording.labels_of(@tale)
 pub live shelved = @desk.shelf
 pub var hour = Hour.afternoon
+
+// A save that fails does no harm if that very house is stored already.
+live is_unsaved = @store.has_failed and tale_in(@last_save) != @tale
+var is_notice_dismissed = false
+pub live shows_unsaved_notice = @is_unsaved and not @is_notice_dismissed
 
 // A gesture goes into the history only when it ends, since it may end where it began.
 var under_way: UnderWay? = none
@@ -80,8 +86,8 @@ task report_damaged_shelf {
 }
 
 // Takes in what other tabs have stored, which has to be done before this one stores anything.
-// Returns false if that would cost this tab's house.
-fn catch_up() -> Bool {
+// Returns false if that would cost this tab's house, and says why unless it `is_quiet`.
+fn catch_up(is_quiet: Bool = false) -> Bool {
   houses = shelf.read(@shelved)
   if shelf.ids(houses) != shelf.ids(@shelved) { follow(Desk { tale: @tale, shelf: houses }) }
 
@@ -91,7 +97,10 @@ fn catch_up() -> Bool {
     is_stored = tale_in(@last_save) == @tale or houses.any(it => it.tale.value == @tale)
     var next = @desk
     if is_stored { next.tale = theirs } else { next.open(theirs, page.uuid()) }
-    if not put_on_shelf(next) { return false }
+    if not put_on_shelf(next) {
+      if not is_quiet { refuse(next) }
+      return false
+    }
 
     follow(next)
     if @store.has_failed { _ = save(theirs) }
@@ -112,16 +121,14 @@ fn follow(take theirs: Desk) {
 fn save(open: Tale) -> Bool {
   @store.set(Saved.of(open))
   @last_save = save_text()
+  @is_notice_dismissed = false
   not @store.has_failed
 }
 
-// Stores the houses that are new to this desk's shelf, or else says why not and returns false.
-fn put_on_shelf(next: Desk) -> Bool {
-  if shelf.put(shelf.difference(next.shelf, @shelved)) { return true }
+pub fn dismiss_unsaved_notice() { @is_notice_dismissed = true }
 
-  refuse(next)
-  false
-}
+// Stores the houses that are new to this desk's shelf, and returns false if the browser won't.
+fn put_on_shelf(next: Desk) -> Bool { shelf.put(shelf.difference(next.shelf, @shelved)) }
 
 // Stores this desk and shows it, or else says why not and returns false. A house is stored in its
 // new place before it leaves its old one.
@@ -131,7 +138,10 @@ fn move_to(take next: Desk) -> Bool {
   claim if shelf.put returned false { not result }
   claim result or toasts.show called
 
-  if not put_on_shelf(next) { return false }
+  if not put_on_shelf(next) {
+    refuse(next)
+    return false
+  }
 
   // While the shelf stays as it is, the page can go on without its save.
   if next.tale != @tale and not save(next.tale) and shelf.ids(next.shelf) != shelf.ids(@shelved) {
@@ -140,8 +150,12 @@ fn move_to(take next: Desk) -> Bool {
     return false
   }
 
-  shelf.erase(shelf.difference(@shelved, next.shelf))
+  leaving = shelf.difference(@shelved, next.shelf)
+  shelf.erase(leaving)
   @desk = next
+
+  // There may now be room for the open house, but never in place of one that another tab has saved.
+  if not leaving.is_empty() and @is_unsaved and save_text() == @last_save { _ = save(@tale) }
   true
 }
 
@@ -281,8 +295,9 @@ pub fn open_shelved(id: Str) {
 
 pub fn remove_shelved(id: Str) {
   // This goes ahead even if the tab is behind, since it makes the room to catch up.
-  _ = catch_up()
+  _ = catch_up(is_quiet: true)
   _ = rearrange(it => it.remove(id))
+  _ = catch_up()
 }
 
 pub fn choose(position: Size?) { @chosen_room = position.map(it => @tale.house.rooms[it]) }
