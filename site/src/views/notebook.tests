@@ -1,4 +1,4 @@
-import test_tabs { css, open_tab, role }
+import test_tabs { BrowserTab, css, open_tab, role }
 import ../examples { Example }
 import ../helpers { add_room, drawn, labels }
 
@@ -100,4 +100,25 @@ test "each example opens, and Undo brings the last house back" {
 
   tab.click("Undo")
   expect tab.value("Name of the house") == "Highmarch" and tab.value("Wealth") == "5"
+}
+
+fn offered_for(tab: BrowserTab, typed: Str) -> List<Text> {
+  tab.type("Add a room", typed)
+  tab.texts(role(:option))
+}
+
+test "Add a room ignores spaces around a name, and counts several between words as one" {
+  tab = open_tab("/")
+  for typed in ["Music room ", "music  room", "\u{3000}music\u{a0}room"] {
+    expect offered_for(tab, typed) == ["Music room"]
+  }
+
+  expect offered_for(tab, "   ").size == 25
+  expect offered_for(tab, "dungeon ") == []
+  expect tab.is_visible("Add the nearest thing, and then rename it.")
+  for i, typed in ["crypt ", " crypt"] {
+    expect offered_for(tab, typed) == ["Crypt"]
+    tab.press("enter")
+    expect labels(tab).count(name => name == "Crypt") == i + 1
+  }
 }
