@@ -1,6 +1,7 @@
 // The storyteller's list of the rooms that she needs.
 import icons { Icon }
 import text_search
+import unicode
 import widgets/combobox
 import ../brief { Wish, max_wishes }
 import ../places/wording { summary }
@@ -31,8 +32,9 @@ pub view RoomList() {
 
 view RoomPicker() {
   var query = ""
+  live sought = unicode.words(@query).join(" ")
   live matches =
-    Kind.all.filter(kind => kind.use == :optional and text_search.contains(kind.title, @query))
+    Kind.all.filter(kind => kind.use == :optional and text_search.contains(kind.title, @sought))
 
   <combobox.Combobox
     aria-label="Add a room"
