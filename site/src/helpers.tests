@@ -70,6 +70,15 @@ pub fn open_saved(save: Str) -> BrowserTab {
   tab
 }
 
+pub fn open_on_phone() -> BrowserTab {
+  tab = open_blank_tab()
+  tab.add_touch_screen()
+  tab.set_reduced_motion(true)
+  tab.resize(390, 800)
+  tab.visit("/")
+  tab
+}
+
 pub fn saved_by(tab: BrowserTab) -> Saved {
   json.decode<Saved>(tab.stored(:local, "tale") else panic("nothing was saved"))
 }

@@ -4,7 +4,7 @@ import random
 import test_tabs { BrowserTab, css, open_blank_tab, open_tab, role, wait }
 import ../brief { Dial }
 import ../examples { Example }
-import ../helpers { add_room, any_name, expect_whole_controls, open_saved }
+import ../helpers { add_room, any_name, expect_whole_controls, open_on_phone, open_saved }
 import ../saved { Saved }
 
 with test_tabs
@@ -112,15 +112,6 @@ test "each notch of a dial gives its own level, in any window" {
     click_notch(tab, dial, level)
     expect tab.value(dial.title) == "{level}"
   }
-}
-
-fn open_on_phone() -> BrowserTab {
-  tab = open_blank_tab()
-  tab.add_touch_screen()
-  tab.set_reduced_motion(true)
-  tab.resize(390, 800)
-  tab.visit("/")
-  tab
 }
 
 test "a finger that scrolls the page from a dial doesn't turn it" {

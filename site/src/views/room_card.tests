@@ -9,7 +9,9 @@
 import json
 import test_tabs { BoundingBox, BrowserTab, css, open_tab, role }
 import ../brief { Brief, Dial, Dials }
-import ../helpers { add_room, expect_whole_controls, fits_across, labels, open_saved, room }
+import ../helpers {
+  add_room, expect_whole_controls, fits_across, labels, open_on_phone, open_saved, room,
+}
 import ../rules/kinds { Kind }
 import ../saved { Saved }
 import ../tale { Tale }
@@ -204,4 +206,39 @@ test "that's so for a full list with long names and choices, and a card that was
     expect_whole_controls(tab)
     tab.scroll_by(css(".room-card"), 0.0, 150.0)
   }
+}
+
+// How far the page has been scrolled down.
+fn scrolled(tab: BrowserTab) -> F64 { -tab.bounding_box(css(".masthead")).y }
+
+fn name_and_choices(tab: BrowserTab) -> List<BoundingBox> {
+  tab.bounding_boxes(css(".room-card :is(h2, select)"))
+}
+
+fn expect_card_and_picture(tab: BrowserTab, width: Int, height: Int) {
+  window = BoundingBox { x: 0.0, y: 0.0, width: F64(width), height: F64(height) }
+  (card, stage) = (tab.bounding_box(css(".room-card")), tab.bounding_box(css(".stage")))
+  expect is_within(stage, window)
+  for part in name_and_choices(tab) {
+    expect is_within(part, window) and is_within(part, card) and not part.overlaps(stage)
+  }
+}
+
+test "on a phone, a room that's picked in the picture or under Residents has its card in sight" {
+  tab = open_on_phone()
+  tab.tap(room("Library"))
+  expect tab.texts(css(".room-card h2")) == ["Library"] and scrolled(tab) == 0.0
+  expect_card_and_picture(tab, 390, 800)
+
+  tab.hover(css(".notebook .aside"))
+  expect scrolled(tab) > 500.0
+  tab.tap(room("Parlor"))
+  expect tab.texts(css(".room-card h2")) == ["Parlor"] and name_and_choices(tab).size == 5
+  expect_card_and_picture(tab, 390, 800)
+
+  tab.tap(role(:tab, "Residents"))
+  tab.hover(css(".residents li:last-child"))
+  tab.tap(css(".residents .place", text: "Bathroom"))
+  expect tab.texts(css(".room-card h2")) == ["Bathroom"]
+  expect_card_and_picture(tab, 390, 800)
 }
