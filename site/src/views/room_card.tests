@@ -7,10 +7,11 @@
 //   Library | Conservatory | Front hall    | Museum  | Nook
 //             Kitchen      | Cellar stairs | Laundry | Pantry
 import json
+import random
 import test_tabs { BoundingBox, BrowserTab, css, open_tab, role }
 import ../brief { Brief, Dial, Dials }
 import ../helpers {
-  add_room, expect_whole_controls, fits_across, labels, open_on_phone, open_saved, room,
+  add_room, any_name, expect_whole_controls, fits_across, labels, open_on_phone, open_saved, room,
 }
 import ../rules/kinds { Kind }
 import ../saved { Saved }
@@ -241,4 +242,55 @@ test "on a phone, a room that's picked in the picture or under Residents has its
   tab.tap(css(".residents .place", text: "Bathroom"))
   expect tab.texts(css(".room-card h2")) == ["Bathroom"]
   expect_card_and_picture(tab, 390, 800)
+}
+
+// Each run takes seconds, so this draws its own few cases.
+test "however a room is picked, its card is in sight, and the page scrolls only if it has to" {
+  set_time_limit(180s)
+  (width, height) = each((390, 800), (320, 568), (390, 1100), (850, 480), (1366, 650))
+  var rng = random.new(height)
+  tab = open_tab("/")
+  tab.set_reduced_motion(true)
+  tab.resize(width, height)
+  tab.type("Rename Library", any_name(edit rng))
+  for _ in 0..16 {
+    (section, ways) = [
+      ("Rooms", ".room"),
+      ("Rooms", "[aria-label^='Find']"),
+      ("Residents", ".place"),
+    ][rng.below(3)]
+    tab.press_in(role(:tab, section), "enter")
+    if rng.chance(0.5) { tab.press("escape") }
+    way = css(":nth-child({rng.between(1, 7)} of :has(> {ways})) > {ways}")
+    if rng.chance(0.7) { tab.focus(way) }
+    tab.scroll_by(css(".room-card"), 0.0, F64(rng.below(100)))
+    tab.scroll_by(css(".masthead"), 0.0, F64(rng.below(if rng.chance(0.7) { 200 } else { 900 })))
+
+    // A real click would first scroll to the control.
+    (top, stage) = (scrolled(tab), tab.bounding_box(css(".stage")))
+    if ways == ".room" and tab.is_focused(way) {
+      tab.press(["enter", "space"][rng.below(2)])
+    } else {
+      tab.fire_event(way, "click")
+    }
+
+    expect_card_and_picture(tab, width, height)
+    moved = scrolled(tab) - top
+    expect moved == 0.0
+      or name_and_choices(tab)
+        .any(it => it.y + moved < stage.y + stage.height or it.y + it.height + moved > F64(height))
+  }
+}
+
+test "turning a dial or rebuilding doesn't scroll to the card" {
+  tab = open_on_phone()
+  tab.tap(room("Library"))
+  tab.focus("Height")
+  tab.hover(css(".notebook .aside"))
+  top = scrolled(tab)
+  for key in ["r", "right", "ctrl+z"] {
+    before = labels(tab)
+    tab.press(key)
+    expect labels(tab) != before and scrolled(tab) == top
+  }
 }
