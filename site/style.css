@@ -242,7 +242,7 @@ button.locked, button.locked:hover { background: #ffd94a; color: var(--walnut); 
      be centered, which puts its top under the picture. */
   .notebook [role="tab"] { scroll-margin-bottom: 3rem; }
 
-  /* The card has to clear the picture after Find too, though a tap may not move the focus. */
+  /* The card has to clear the picture when a room is picked too, though a tap may not move the focus. */
   .controls:not(:focus-within) ~ .room-card:not(:focus-within) {
     scroll-margin-top: calc(var(--stage-height) + 0.5rem);
   }

@@ -2,6 +2,7 @@
 import widgets/tabs
 import ../state
 import ./other_houses { OtherHouses }
+import ./room_card
 import ./room_list { RoomList }
 
 table Section | title: Str {
@@ -50,7 +51,7 @@ view ResidentList() {
           />
           <small>{resident.role}</small>
         </label>
-        <button class="link place" on.click={state.choose(presence.room)}>
+        <button class="link place" on.click={room_card.pick(presence.room)}>
           {state.tale.room_name(state.tale.house.rooms[presence.room])}
         </button>
       </li>

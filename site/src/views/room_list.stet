@@ -82,9 +82,8 @@ view Entry(wish: Wish, asked: Str) {
       aria-label="Find {wish.kind.title}"
       data-tip="Show the way there"
       on.click={
-        state.choose(position)
-        Window.scroll_into_view("entry-{wish.id}")
-        room_card.bring_into_sight()
+        room_card.pick(position)
+        if not room_card.is_below_picture() { Window.scroll_into_view("entry-{wish.id}") }
       }
     >
       <Icon name={icons.footprints}/>

@@ -7,6 +7,7 @@ import ../scene/figure { edge_x, floor_y, room_height, storey_height }
 import ../scene/trail { trail_to }
 import ../state
 import ./illustration { Illustration }
+import ./room_card
 
 pub view Stage() {
   <div class="stage">
@@ -42,9 +43,9 @@ view RoomButton(room: Room, position: Size) {
       tabindex="0"
       aria-label="{state.tale.room_name(room)}, {floor_name(room.floor)}{@lock_note}"
       aria-pressed={@is_chosen}
-      on.click={state.choose(position)}
-      on.keydown.enter={state.choose(position)}
-      on.keydown.space.prevent={state.choose(position)}
+      on.click={room_card.pick(position)}
+      on.keydown.enter={room_card.pick(position)}
+      on.keydown.space.prevent={room_card.pick(position)}
     />
     if room.is_locked {
       <g class="padlock" transform="translate({edge_x(room.width) - 20} 20)">
