@@ -1,7 +1,7 @@
 // The dials share a column with the notebook. These tests measure that column in the browser.
 import json
 import random
-import test_tabs { BrowserTab, css, open_blank_tab, open_tab, role, wait }
+import test_tabs { BoundingBox, BrowserTab, css, open_blank_tab, open_tab, role, wait }
 import ../brief { Dial }
 import ../examples { Example }
 import ../helpers { add_room, any_name, expect_whole_controls, open_on_phone, open_saved }
@@ -161,4 +161,33 @@ test "a finger turns a dial by a tap or a sideways drag, and never by scrolling"
     tab.press("ctrl+z")
     expect tab.value(dial.title) == level
   }
+}
+
+// A field's right edge is left out, since it gives way to the room's kind and number.
+fn layout(tab: BrowserTab) -> List<BoundingBox> {
+  tab.bounding_boxes(css(".dial, .entries li, .entries button"))
+    + tab.bounding_boxes(css("input")).map(field => BoundingBox { ..field, width: 0.0 })
+}
+
+test "naming a room that others are next to moves no dial, row or field" {
+  set_time_limit(120s)
+  neighbor = each("Parlor", "Library")
+  tab = open_tab("/")
+  tab.set_reduced_motion(true)
+  tab.resize(1366, 650)
+  for title in ["Conservatory", "Music room"] {
+    tab.click("Find {title}")
+    tab.type("Next to", neighbor)
+    tab.type("Fireplace", "Yes")
+  }
+
+  tab.reload()
+  tab.click("Rename {neighbor}")
+  (before, name) = (layout(tab), "The room where the dowager was poisoned")
+  for key in name.chars.list().map(c => if c == ' ' { "space" } else { "{c}" }) + ["enter"] {
+    tab.press(key)
+    expect layout(tab) == before
+  }
+
+  expect tab.texts(css(".asked")) == List.filled(2, "Next to {name}, with a fireplace")
 }
