@@ -2,10 +2,14 @@
 import json
 import random
 import test_tabs { BoundingBox, BrowserTab, css, open_blank_tab, open_tab, role, wait }
-import ../brief { Dial }
+import ../brief { Brief, Dial, Dials }
 import ../examples { Example }
 import ../helpers { add_room, any_name, expect_whole_controls, open_on_phone, open_saved }
+import ../places/fires { Fire }
+import ../places/place { Storey, Wing }
+import ../rules/kinds { Kind }
 import ../saved { Saved }
+import ../tale { Tale }
 
 with test_tabs
 
@@ -190,4 +194,45 @@ test "naming a room that others are next to moves no dial, row or field" {
   }
 
   expect tab.texts(css(".asked")) == List.filled(2, "Next to {name}, with a fireplace")
+}
+
+// Twelve rooms of the kind that has the longest title. Each with an odd id is next to the one
+// before it, and has other choices at random.
+fn tale_of_pairs(edit rng: random.Rng) -> Tale {
+  var tale = Tale("", Brief(1, Dials { height: 1 }, [Kind.servants_room; 12]))
+  for id in 3..14 by 2 {
+    tale.ask(id, :next_to(id - 1))
+    tale.ask(id, :storey([none, some(Storey.cellar), some(:ground), some(:second)][rng.below(4)]))
+    tale.ask(id, :wing([none, some(Wing.right)][rng.below(2)]))
+    tale.ask_for_fire(id, [none, some(Fire.yes), some(:no)][rng.below(3)])
+  }
+
+  tale
+}
+
+// Each run takes seconds, so this draws its own few cases.
+test "no name or number moves a row or cuts short what it asks, whatever that is, in any window" {
+  set_time_limit(180s)
+  (width, is_touched) = each((320, true), (320, false), (390, true), (700, false), (1366, false))
+  var rng = random.new(width + if is_touched { 1 } else { 0 })
+  tab = open_blank_tab()
+  if is_touched { tab.add_touch_screen() }
+  tab.set_reduced_motion(true)
+  tab.resize(width, 650)
+  tab.store(:local, "tale", json.encode(Saved.of(tale_of_pairs(edit rng))))
+  tab.visit("/")
+  for id in 2..14 {
+    field = css("#entry-{id} input")
+    if id == 8 { tab.click(css("#entry-{id} [aria-label^='Find']")) }
+    tab.focus(field)
+    before = layout(tab)
+
+    // The first keeps the room's number, and the last gives the kitchen one.
+    for name in [" ", any_name(edit rng), "W".repeat(40), "Kitchen"][..rng.between(2, 4)] {
+      tab.press("ctrl+a")
+      tab.paste(field, name)
+      expect layout(tab) == before and not tab.overflows_horizontally(css(".asked"))
+      expect_whole_controls(tab)
+    }
+  }
 }
