@@ -50,6 +50,9 @@
 /* A quiet field reads as plain text until it's pointed at. */
 input.quiet:not(:hover, :focus) { border-color: transparent; background: none; box-shadow: none; }
 
+/* Or the browser may scroll to hold its text still, which an emoji can shift by a pixel. */
+input.quiet { overflow-anchor: none; }
+
 .stage {
   grid-area: stage;
   min-height: 0;
@@ -89,15 +92,29 @@ input.quiet:not(:hover, :focus) { border-color: transparent; background: none; b
 .entries small { padding-inline: 0.45rem; font-size: 0.75rem; color: var(--muted-foreground); }
 .entries li:has(.asked) { flex-wrap: wrap; row-gap: 0; }
 
+/* A kind and a number take their space from the field, and never wrap the row, in any font. */
+.entries li > small {
+  flex: 99 1 0;
+  max-width: max-content;
+  overflow: hidden;
+  text-overflow: ellipsis;
+  white-space: nowrap;
+}
+
 .entries .asked {
   flex-basis: 100%;
+  min-width: 0;
   margin: -0.2rem 0 0.2rem;
   padding-inline: 0.45rem;
   font-size: 0.75rem;
   line-height: 1.25;
   color: var(--primary);
-  overflow-wrap: anywhere;
 }
+
+/* A line that quotes a name would push the rows about if it wrapped as the name was typed. */
+.asked span { display: block; }
+.asked span:has(bdi) { white-space: nowrap; }
+.asked bdi { display: inline-block; overflow: hidden; text-overflow: ellipsis; vertical-align: top; }
 
 .residents input { height: 1.6rem; }
 

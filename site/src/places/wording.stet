@@ -35,12 +35,16 @@ pub fn labels_of(tale: Tale) -> Map<Int, Label> {
 // The page shows a run of spaces as one.
 fn key_of(name: Str) -> Text { unicode.name_key(name).words().list().join(" ") }
 
-pub fn label_of(id: Int, labels: Map<Int, Label>) -> Text {
-  labels.get(id)?.text() else panic("a place names only listed rooms")
+fn label_of(id: Int, labels: Map<Int, Label>) -> Label {
+  labels.get(id) else panic("a place names only listed rooms")
 }
 
-// As in "Ground floor, right wing, next to Library, with a fireplace".
-pub fn summary(wish: Wish, labels: Map<Int, Label>) -> Text {
+// A line of what a row says was asked. `name` is a neighbor's, which the row may shorten.
+pub data Line { before: Text, name: Text = "", after: Text = "" }
+
+// As in "Ground floor, right wing, next to Library, with a fireplace". A neighbor begins a line, so
+// that where the lines break never depends on a name.
+pub fn summary(wish: Wish, labels: Map<Int, Label>) -> List<Line> {
   place = wish.place
   var parts = List<Text>()
   if place.storey is some(storey) { parts.push(storey.title) }
@@ -48,21 +52,26 @@ pub fn summary(wish: Wish, labels: Map<Int, Label>) -> Text {
     parts.push("{if parts.is_empty() { wing.title } else { wing.name }} wing")
   }
 
-  if place.next_to is some(id) {
-    parts.push("{if parts.is_empty() { "Next" } else { "next" }} to {label_of(id, labels)}")
+  where_asked = parts.join(", ")
+  is_first = not place.is_asked()
+  fire: Text = match wish.fireplace {
+    some(:yes) => if is_first { "With a fireplace" } else { ", with a fireplace" }
+    some(:no) => if is_first { "No fireplace" } else { ", no fireplace" }
+    none => if is_first { return [] } else { "" }
   }
 
-  match wish.fireplace {
-    some(:yes) => parts.push("{if parts.is_empty() { "With" } else { "with" }} a fireplace")
-    some(:no) => parts.push("{if parts.is_empty() { "No" } else { "no" }} fireplace")
-    none => {}
+  id = place.next_to else return [Line { before: where_asked + fire }]
+  neighbor = label_of(id, labels)
+  after = if neighbor.number is some(number) { " {number}{fire}" } else { fire }
+  if where_asked.is_empty() {
+    return [Line { before: "Next to ", name: neighbor.name, after }]
   }
 
-  parts.join(", ")
+  [Line { before: "{where_asked}, " }, Line { before: "next to ", name: neighbor.name, after }]
 }
 
 pub fn refusal(clash: Clash, labels: Map<Int, Label>) -> Text {
-  "That won’t work for {listed(clash.ids.map(id => label_of(id, labels)))}. {why(clash.reason)}"
+  "That won’t work for {listed(clash.ids.map(id => label_of(id, labels).text()))}. {why(clash.reason)}"
 }
 
 table why(reason: Reason) -> Str {

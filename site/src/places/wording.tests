@@ -27,6 +27,8 @@ test "no two rooms go by the same label" (picks: Picks) {
 fn summed_up(place: Place, fireplace: Fire? = none) -> Text {
   labels = Map.of([3], id => (id, Label { name: "Library", number: 2 }))
   summary(Wish { id: 2, kind: :study, place, fireplace }, labels)
+    .map(line => line.before + line.name + line.after)
+    .join("")
 }
 
 test "a place is summed up by the choices that were made" {

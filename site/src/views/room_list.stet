@@ -4,7 +4,7 @@ import text_search
 import unicode
 import widgets/combobox
 import ../brief { Wish, max_wishes }
-import ../places/wording { summary }
+import ../places/wording { Line, summary }
 import ../rules/kinds { Kind }
 import ../state
 import ./keys
@@ -60,7 +60,7 @@ view RoomPicker() {
   </combobox.Combobox>
 }
 
-view Entry(wish: Wish, asked: Str) {
+view Entry(wish: Wish, asked: [Line]) {
   position = state.tale.house.rooms.find_where(it => it.wish == wish.id) else return
   is_locked = state.tale.house.rooms[position].is_locked
   is_needed = wish.kind.use == :essential
@@ -108,6 +108,21 @@ view Entry(wish: Wish, asked: Str) {
     >
       <Icon name={icons.x}/>
     </button>
-    if not asked.is_empty() { <p class="asked">{asked}</p> }
+    if not asked.is_empty() {
+      <p class="asked">
+        for i, line in asked key i { <AskedLine line={line}/> }
+      </p>
+    }
   </li>
+}
+
+// A neighbor's name gets the space that the other words leave. They're narrower than as many zeros.
+view AskedLine(line: Line) {
+  <span>
+    {line.before}
+    if not line.name.is_empty() {
+      <bdi style.max-width="calc(100% - {line.before.size + line.after.size}ch)">{line.name}</bdi>
+      {line.after}
+    }
+  </span>
 }
