@@ -30,7 +30,8 @@ const save_key = "tale"
 
 // Before it writes over a save that `Saved.read` refuses, the slot copies that to "tale.unread".
 // Its own notice would come for only the first of several saves that fail.
-live store = storage.slot(save_key, Saved.of(Example.manor.tale()), from_text: Saved.read, shows_notice: false)
+live store =
+  storage.slot(save_key, Saved.of(Example.manor.tale()), from_text: Saved.read, shows_notice: false)
 
 // The save's text when this tab last read or wrote it. The slot can't be asked what other tabs have
 // saved, since it stops following them once a save of its own has failed.

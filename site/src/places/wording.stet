@@ -46,6 +46,8 @@ pub data Line { before: Text, name: Text = "", after: Text = "" }
 // that where the lines break never depends on a name.
 pub fn summary(wish: Wish, labels: Map<Int, Label>) -> List<Line> {
   place = wish.place
+  if not place.is_asked() and wish.fireplace is none { return [] }
+
   var parts = List<Text>()
   if place.storey is some(storey) { parts.push(storey.title) }
   if place.wing is some(wing) {
@@ -57,7 +59,7 @@ pub fn summary(wish: Wish, labels: Map<Int, Label>) -> List<Line> {
   fire: Text = match wish.fireplace {
     some(:yes) => if is_first { "With a fireplace" } else { ", with a fireplace" }
     some(:no) => if is_first { "No fireplace" } else { ", no fireplace" }
-    none => if is_first { return [] } else { "" }
+    none => ""
   }
 
   id = place.next_to else return [Line { before: where_asked + fire }]
