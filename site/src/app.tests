@@ -1,5 +1,5 @@
 import test_tabs { BrowserTab, css, open_tab, role, wait }
-import ./helpers { drawn, labels, room }
+import ./helpers { drag, drawn, labels, room }
 
 with test_tabs
 
@@ -154,14 +154,8 @@ test "whatever is pasted into the names, the saved picture is still XML" {
 
 test "one drag of a dial is one step to undo" {
   tab = open_tab("/")
-  width = tab.bounding_box("Height").width
-  for drag in [[0.5, 0.75, 0.98], [0.5, 0.25, 0.02]] {
-    tab.point_at("Height", width * drag[0], 40.0)
-    tab.pointer_down()
-    for share in drag { tab.point_at("Height", width * share, 40.0) }
-    tab.pointer_up()
-  }
-
+  drag(tab, "Height", [0.5, 0.75, 0.98])
+  drag(tab, "Height", [0.5, 0.25, 0.02])
   expect tab.value("Height") == "0"
   tab.click("Undo")
   expect tab.value("Height") == "5"

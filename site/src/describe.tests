@@ -1,6 +1,7 @@
 import random { Rng }
 import ./brief { Brief, Dial, Dials }
 import ./examples { Example }
+import ./helpers { lock_tale_at_random }
 import ./rules/house { reopen }
 import ./rules/plan { Plan, Shaft, Stair, door_column, is_indoors, room_at }
 
@@ -62,10 +63,7 @@ fn expect_sure_directions(tale: Tale) {
 fn lowered_around_locks(example: Example, edit rng: Rng) -> Tale {
   var tale = example.tale()
   for dial in Dial.all { tale.turn(dial, rng.below(6)) }
-  for position in 0..tale.house.rooms.size {
-    if rng.chance(0.4) { tale.toggle_lock(position) }
-  }
-
+  lock_tale_at_random(edit tale, edit rng, 0.4)
   tale.turn(:height, rng.below(2))
   tale
 }

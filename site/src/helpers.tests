@@ -1,11 +1,16 @@
-// Steps and questions that the page tests share.
+// Steps, questions and saves that the tests share.
 import json
 import random { Rng }
 import test_tabs { BoundingBox, BrowserTab, css, open_blank_tab, role }
 import unicode
 import ./brief { Brief, Dials }
+import ./rules/house { House }
+import ./rules/kinds { Kind }
 import ./rules/plan { Plan, Room, Shaft, Stair }
 import ./saved { Saved }
+import ./tale { Tale }
+
+pub const warning = css("[data-kind='warning']")
 
 // The names of the rooms in the picture, from the top left.
 pub fn labels(tab: BrowserTab) -> List<Text> { tab.texts(css(".picture text")) }
@@ -17,6 +22,15 @@ pub fn room(title: Str) -> Text { css(".room[aria-label^='{title},']") }
 pub fn add_room(tab: BrowserTab, title: Str) {
   tab.type("Add a room", title)
   tab.click(role(:option, title))
+}
+
+// Presses a dial at the first of these shares of its width, and lets go at the last.
+pub fn drag(tab: BrowserTab, dial: Str, shares: [F64]) {
+  width = tab.bounding_box(dial).width
+  tab.point_at(dial, width * shares[0], 40.0)
+  tab.pointer_down()
+  for share in shares[1..] { tab.point_at(dial, width * share, 40.0) }
+  tab.pointer_up()
 }
 
 // Each house on the shelf, from the top, as "A: 20 rooms".
@@ -44,6 +58,11 @@ pub fn open_shelved(tab: BrowserTab, row: Int) {
 pub const stair_in_fireplace: Str = embed "old_saves/stair_in_fireplace.json"
 pub const stair_in_shaft: Str = embed "old_saves/stair_in_shaft.json"
 
+// Widow’s End with a crypt locked on its second floor, as an earlier version of the page saved it.
+pub const crypt_upstairs: Str = embed "old_saves/crypt_upstairs.json"
+
+pub const old_saves: [Str; 3] = [crypt_upstairs, stair_in_fireplace, stair_in_shaft]
+
 // A save whose study has the shaft's column, a stair from below and a stair to the room above.
 pub fn crowded_study() -> Text {
   rooms: List<Room> = [
@@ -69,6 +88,8 @@ pub fn open_saved(save: Str) -> BrowserTab {
   tab.visit("/")
   tab
 }
+
+pub fn open_tale(tale: Tale) -> BrowserTab { open_saved(json.encode(Saved.of(tale))) }
 
 pub fn open_on_phone() -> BrowserTab {
   tab = open_blank_tab()
@@ -120,4 +141,28 @@ const syllables: [Str; 10] = [
 pub fn any_name(edit rng: Rng) -> Text {
   word = "{syllables[rng.below(syllables.size)]}{syllables[rng.below(syllables.size)]}"
   unicode.first_graphemes(word.repeat(40), rng.between(1, 40))
+}
+
+// The position of the listed room of this kind.
+pub fn position_of(house: House, kind: Kind) -> Size {
+  house.rooms.find_where(it => it.kind == kind and it.wish is not none) else panic("no such room")
+}
+
+pub fn toggle_lock_of(edit tale: Tale, kind: Kind) {
+  tale.toggle_lock(position_of(tale.house, kind))
+}
+
+// Toggles the locks of about this share of the rooms, or else of a random share, which is often
+// small.
+pub fn lock_at_random(edit house: House, edit rng: Rng, share: F64? = none) {
+  chance = share else (rng.float() * rng.float())
+  for position in 0..house.rooms.size {
+    if rng.chance(chance) { house.toggle_lock(position) }
+  }
+}
+
+pub fn lock_tale_at_random(edit tale: Tale, edit rng: Rng, share: F64) {
+  var house = copy tale.house
+  lock_at_random(edit house, edit rng, share: share)
+  tale = Tale.of(tale.title, tale.brief, house, tale.names)
 }

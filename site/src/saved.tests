@@ -7,8 +7,8 @@ import ./places/place { Place }
 import ./rules/house { inspect }
 import ./scene/furnishing { furnish }
 import ./helpers {
-  labels, open_example, open_saved, open_shelved, room, saved_by, shelved, spoiled,
-  stair_in_fireplace, stair_in_shaft,
+  crypt_upstairs, labels, old_saves, open_example, open_saved, open_shelved, room, saved_by,
+  shelved, spoiled, stair_in_fireplace, stair_in_shaft, warning,
 }
 
 with test_tabs
@@ -56,8 +56,6 @@ test "a damaged save is never drawn" {
   tab.reload()
   expect labels(tab) == first
 }
-
-const warning = css("[data-kind='warning']")
 
 test "a save whose plan is damaged is set aside, and the page says so" {
   damaged = json.encode(Saved.of(Example.palace.tale())).replace(`"width":4`, `"width":9`)
@@ -113,9 +111,6 @@ test "the page goes on working when the storage is full" {
   expect labels(tab).count(name => name == "Landing") == 5
 }
 
-// Widow’s End with a crypt locked on its second floor, as an earlier version of the page saved it.
-const crypt_upstairs: Str = embed "old_saves/crypt_upstairs.json"
-
 test "a crypt that was saved upstairs stays there for as long as it's locked" {
   tab = open_saved(crypt_upstairs)
   expect labels(tab).join(", ")
@@ -161,7 +156,7 @@ test "a save whose stair leads nowhere is damaged" {
 }
 
 test "a room that an earlier version of the page locked keeps all that it had" {
-  save = json.decode<Saved>(each(crypt_upstairs, stair_in_fireplace, stair_in_shaft))
+  save = json.decode<Saved>(each(old_saves))
   as_saved = reopen(save.plan)
   var tale = save.restore() else panic("an old save has to open")
   for seed in 0..20 {
@@ -175,7 +170,7 @@ test "a room that an earlier version of the page locked keeps all that it had" {
 }
 
 test "a save from before there were places opens with none" {
-  save = json.decode<Saved>(each(crypt_upstairs, stair_in_fireplace, stair_in_shaft))
+  save = json.decode<Saved>(each(old_saves))
   expect save.restore() is some(tale) and tale.brief.wishes.all(it => it.place == Place {})
 }
 
@@ -218,7 +213,7 @@ test "a crypt that was saved upstairs goes down when it gets a neighbor, unless 
 }
 
 test "a save from before there was a choice of fireplace opens with Any, and the fires that it had" {
-  save = json.decode<Saved>(each(crypt_upstairs, stair_in_fireplace, stair_in_shaft))
+  save = json.decode<Saved>(each(old_saves))
   tale = save.restore() else panic("an old save has to open")
   expect tale.brief.wishes.all(it => it.fireplace is none)
   expect tale.house.rooms.map(it => it.fireplace) == save.plan.rooms.map(it => it.fireplace)

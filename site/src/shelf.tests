@@ -3,13 +3,12 @@ import test_tabs { BoundingBox, BrowserTab, css, open_blank_tab, open_tab, role,
 import ./examples { Example }
 import ./helpers {
   any_name, expect_whole_controls, fits_across, open_example, open_shelved, saved_by, shelved,
-  spoiled, stair_in_shaft,
+  spoiled, stair_in_shaft, warning,
 }
 
 with test_tabs
 
 const name_field = "Name of the house"
-const warning = css("[data-kind='warning']")
 
 fn lock(tab: BrowserTab, title: Str) {
   tab.click(role(:tab, "Rooms"))

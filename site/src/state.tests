@@ -1,7 +1,7 @@
 import json
 import random
 import test_tabs { BrowserTab, css, open_tab, role, wait }
-import ./helpers { labels, open_saved, room, saved_by, shelved }
+import ./helpers { drag, labels, open_saved, open_tale, room, saved_by, shelved, warning }
 import ./rules/plan { Stair }
 
 with test_tabs
@@ -52,21 +52,16 @@ test "a rebuild or a change to the list that's refused leaves all as it was" {
 
 test "dragging a dial through a refusal leaves it at the last level that fitted" {
   tab = open_with_attic(1)
-  width = tab.bounding_box("Height").width
-  tab.point_at("Height", width * 0.2, 40.0)
-  tab.pointer_down()
-  for share in [0.02, 0.5, 0.98] { tab.point_at("Height", width * share, 40.0) }
-  tab.pointer_up()
+  drag(tab, "Height", [0.2, 0.02, 0.5, 0.98])
   expect tab.value("Height") == "0" and tab.texts(css(".reading"))[3] == "1 floor"
-  expect tab.count(css("[data-kind='warning']")) >= 1
+  expect tab.count(warning) >= 1
 }
 
 test "Undo brings back a house that an example replaced, two hundred changes later" {
   set_time_limit(120s)
   tab = open_tab("/")
   tab.type("Name of the house", "Gormley")
-  tab.click(role(:tab, "Other houses"))
-  tab.click("Open Widow’s End")
+  helpers.open_example(tab, "Widow’s End")
   tab.press_in(room("Kitchen"), "enter")
   for _ in 0..200 { tab.press("l") }
   for _ in 0..201 { tab.press("ctrl+z") }
@@ -79,8 +74,7 @@ fn make_any_change(tab: BrowserTab, edit rng: random.Rng) {
     0 => tab.click("Rebuild")
     1 => tab.type("Clutter", "{rng.below(3)}")
     2 => {
-      tab.click(role(:tab, "Other houses"))
-      tab.click("Open Widow’s End")
+      helpers.open_example(tab, "Widow’s End")
       tab.click(role(:tab, "Rooms"))
     }
     3..=5 => tab.click("Lock Kitchen")
@@ -95,7 +89,7 @@ fn make_any_change(tab: BrowserTab, edit rng: random.Rng) {
 test "Undo goes back through every change of a long visit, and Redo forward again" {
   set_time_limit(180s)
   var rng = random.new(0)
-  tab = open_saved(json.encode(Saved.of(Example.cottage.tale())))
+  tab = open_tale(Example.cottage.tale())
   var saves: List<Saved> = [saved_by(tab)]
   while saves.size <= 300 {
     make_any_change(tab, edit rng)
@@ -111,15 +105,6 @@ test "Undo goes back through every change of a long visit, and Redo forward agai
     tab.click("Redo")
     expect saved_by(tab) == save
   }
-}
-
-// Presses a dial at the first of these shares of its width, and lets go at the last.
-fn drag(tab: BrowserTab, dial: Str, shares: [F64]) {
-  width = tab.bounding_box(dial).width
-  tab.point_at(dial, width * shares[0], 40.0)
-  tab.pointer_down()
-  for share in shares[1..] { tab.point_at(dial, width * share, 40.0) }
-  tab.pointer_up()
 }
 
 test "dragging a dial away and back leaves Undo and Redo as they were" {
@@ -260,7 +245,7 @@ fn take_any_step(tab: BrowserTab, edit model: Model, edit rng: random.Rng) {
 test "no opening, Undo or Redo loses or doubles a house, in either tab or after a reload" {
   set_time_limit(180s)
   var rng = random.new(each(0..4))
-  tabs = [open_saved(json.encode(Saved.of(Example.cottage.tale()))), open_tab("/")]
+  tabs = [open_tale(Example.cottage.tale()), open_tab("/")]
   var model = Model { now: Houses { open: Named { example: :cottage, title: "Widow’s End" } } }
   for turn in 0..4 {
     for _ in 0..15 {

@@ -3,7 +3,7 @@ import random
 import ./brief { Dials }
 import ./builder/builder { expect_as_asked }
 import ./examples { Example }
-import ./helpers { crowded_study, stair_in_fireplace, stair_in_shaft }
+import ./helpers { crowded_study, stair_in_fireplace, stair_in_shaft, toggle_lock_of }
 import ./places/clashes { is_possible }
 import ./places/place { Storey, Wing }
 import ./rules/plan { Floor, Plan, Stair, Width, plot_reach }
@@ -56,7 +56,7 @@ test "no change is refused, and what's saved after it opens again" (
 
 test "the clutter dial reaches every room but the locked ones" {
   var tale = Tale("", Brief(1, Dials { clutter: 2 }, [:parlor]))
-  tale.toggle_lock(tale.house.rooms.find_where(it => it.kind == :parlor) else panic("no parlor"))
+  toggle_lock_of(edit tale, :parlor)
   level = each(0, 5)
   tale.turn(:clutter, level)
   for room in tale.house.rooms {
@@ -66,7 +66,7 @@ test "the clutter dial reaches every room but the locked ones" {
 
 test "the kitchen can't be struck from the list, and so keeps its lock" {
   var tale = Example.cottage.tale()
-  tale.toggle_lock(tale.house.rooms.find_where(it => it.kind == :kitchen) else panic("no kitchen"))
+  toggle_lock_of(edit tale, :kitchen)
   tale.remove_room(0)
   expect tale.house.rooms.filter(it => it.is_locked).map(it => it.kind) == [:kitchen]
 }
@@ -238,7 +238,7 @@ test "removing a room clears each 'Next to' that names it, even a locked room's,
   for (id, next_to) in [(2, 3), (4, 3), (5, 4)] { tale.ask(id, :next_to(next_to)) }
 
   tale.ask(2, :wing(:left))
-  tale.toggle_lock(tale.house.rooms.find_where(it => it.wish == 2) else panic("no parlor"))
+  toggle_lock_of(edit tale, :parlor)
   tale.remove_room(3)
   tale.add_room(:study)
   expect tale.brief.wishes.filter(it => it.place.is_asked()).map(it => (it.id, it.place))
@@ -248,19 +248,17 @@ test "removing a room clears each 'Next to' that names it, even a locked room's,
 test "the house isn't lowered if that would leave a locked room's neighbor in a turret" {
   var tale = Example.manor.tale()
   tale.ask(2, :next_to(1))
-  tale.toggle_lock(tale.house.rooms.find_where(it => it.wish == 2) else panic("no parlor"))
+  toggle_lock_of(edit tale, :parlor)
   expect tale.turn(:height, 0) fails Clash { reason: :turret_neighbor, .. }
   expect tale.turn(:height, 1) succeeds
 }
 
 test "rooms that locks left side by side in a turret may be neighbors, and can still be rebuilt" {
   var tale = Example.manor.tale()
-  for id in [1, 2] {
-    tale.toggle_lock(tale.house.rooms.find_where(it => it.wish == id) else panic("no such room"))
-  }
+  for kind in [Kind.dining_room, :parlor] { toggle_lock_of(edit tale, kind) }
 
   tale.turn(:height, 0)
-  tale.toggle_lock(tale.house.rooms.find_where(it => it.wish == 2) else panic("no parlor"))
+  toggle_lock_of(edit tale, :parlor)
   expect tale.ask(2, :next_to(1)) fails Clash { reason: :turret_neighbor, .. }
 
   tale.unlock_all()
@@ -268,8 +266,7 @@ test "rooms that locks left side by side in a turret may be neighbors, and can s
   tale.ask(2, :next_to(1))
   expect tale.house == before
 
-  id = each(1, 2)
-  tale.toggle_lock(tale.house.rooms.find_where(it => it.wish == id) else panic("no such room"))
+  toggle_lock_of(edit tale, each(Kind.dining_room, :parlor))
   tale.reshuffle(u32(each(0..8)))
   expect_as_asked(tale.house, tale.brief)
 }

@@ -2,6 +2,7 @@ import codec
 import random
 import sha256
 import ../brief { Dials }
+import ../helpers { lock_at_random, position_of }
 import ../places/clashes { change_any_place, check_locks, is_possible }
 import ../places/fires { Fire }
 import ../places/place { Place, Storey }
@@ -54,11 +55,7 @@ fn lock_and_rebuild_at_random(seed: u32, kinds: [Kind]) {
   var rng = random.stream(seed, kinds.size)
   var house = build(Brief(seed, any_dials(edit rng), kinds))
   for _ in 0..8 {
-    share = rng.float() * rng.float()
-    for i in 0..house.rooms.size {
-      if rng.chance(share) { house.toggle_lock(i) }
-    }
-
+    lock_at_random(edit house, edit rng)
     brief = Brief(u32.wrap(rng.next()), any_dials(edit rng), kinds)
     after = rebuild(house, brief)
     expect_well_built(after, brief)
@@ -168,7 +165,7 @@ test "the stairs leave a kitchen a place for its range" {
 
 test "a plan is refused if it loses, changes or adds a locked room, or moves the shaft in one" {
   var house = build(Brief(1, Dials {}, []))
-  house.toggle_lock(house.rooms.find_where(it => it.kind == :kitchen) else panic("no kitchen"))
+  house.toggle_lock(position_of(house, :kitchen))
   (plan, shaft) = (house.plan(), house.shaft)
   [kitchen] = plan.rooms.filter(it => it.is_locked) else panic("expected one lock")
   expect approve(plan, [kitchen], shaft) succeeds
@@ -197,10 +194,7 @@ test "dials and a list with no places grow the same houses as ever, around any l
       }
 
       plans.add("{house.shaft.column} {house.stairs.map(it => "{it.column}").join(" ")}\n")
-      for i in 0..house.rooms.size {
-        if rng.chance(0.15) { house.toggle_lock(i) }
-      }
-
+      lock_at_random(edit house, edit rng, share: 0.15)
       house = rebuild(house, Brief(u32.wrap(rng.next()), any_dials(edit rng), kinds))
     }
   }
@@ -285,13 +279,6 @@ test "an observatory that's asked only for a wing keeps its turret" {
   house = build(brief)
   expect_as_asked(house, brief)
   expect house.rooms.any(room => room.kind == :observatory and room.floor > 2)
-}
-
-fn lock_at_random(edit house: House, edit rng: random.Rng) {
-  share = rng.float() * rng.float()
-  for i in 0..house.rooms.size {
-    if rng.chance(share) { house.toggle_lock(i) }
-  }
 }
 
 // Asks some rooms for the floor, the wing or a neighbor that they have in this house.

@@ -4,7 +4,9 @@ import random
 import test_tabs { BoundingBox, BrowserTab, css, open_blank_tab, open_tab, role, wait }
 import ../brief { Brief, Dial, Dials }
 import ../examples { Example }
-import ../helpers { add_room, any_name, expect_whole_controls, open_on_phone, open_saved }
+import ../helpers {
+  add_room, any_name, expect_whole_controls, open_on_phone, open_saved, open_tale,
+}
 import ../places/fires { Fire }
 import ../places/place { Storey, Wing }
 import ../rules/kinds { Kind }
@@ -109,7 +111,7 @@ test "a click on a dial's last notch turns it all the way up" {
 test "each notch of a dial gives its own level, in any window" {
   set_time_limit(120s)
   (width, dial) = each((320, Dial.clutter), (600, :family), (890, :wealth), (1280, :grandeur))
-  tab = open_saved(json.encode(Saved.of(Example.cottage.tale())))
+  tab = open_tale(Example.cottage.tale())
   tab.set_reduced_motion(true)
   tab.resize(width, 1000)
   for level in [0, 1, 2, 3, 4, 5, 4, 3, 2, 1, 0] {

@@ -1,11 +1,9 @@
-import json
 import random
 import test_tabs { BrowserTab, css, open_tab }
 import ../brief { Brief, Dials }
 import ../examples { Example }
-import ../helpers { add_room, any_name, fits_across, labels, open_saved }
+import ../helpers { add_room, any_name, fits_across, labels, open_saved, open_tale }
 import ../rules/kinds { Kind }
-import ../saved { Saved }
 import ../scene/bounds { frame_around }
 
 with test_tabs
@@ -85,7 +83,7 @@ test "any name stays in its own room, in any house" {
   var brief = Brief(u32.wrap(rng.next()), dials, Kind.all.filter(_ => rng.chance(0.6)))
   for edit wish in brief.wishes { wish.name = any_name(edit rng) }
 
-  tab = open_saved(json.encode(Saved.of(Tale("", brief))))
+  tab = open_tale(Tale("", brief))
   expect labels(tab).any(label => label.ends_with("…"))
   expect_names_between_walls(tab)
   tab.click("Rebuild")

@@ -1,11 +1,9 @@
 // The browser has an Undo of its own, for what was typed. These tests keep Ctrl+Z to the page's.
-import json
 import test_tabs { BrowserTab, open_tab, role }
 import ../brief { Brief, Dials }
 import ../examples { Example }
-import ../helpers { add_room, labels, open_saved, saved_by }
+import ../helpers { add_room, labels, open_saved, open_tale, saved_by }
 import ../rules/kinds { Kind }
-import ../saved { Saved }
 import ../tale { Tale }
 
 with test_tabs
@@ -64,7 +62,7 @@ test "wherever the focus is, the keys do just what the Undo and Redo buttons do"
   set_time_limit(180s)
   (section, field) = each(("Rooms", "Rename Parlor"), ("Residents", "Rename Cordelia"))
   names = ["Name of the house", field]
-  tab = open_saved(json.encode(Saved.of(Example.cottage.tale())))
+  tab = open_tale(Example.cottage.tale())
   tab.click("Find Kitchen")
   tab.click(role(:tab, section))
   tab.click("Rebuild")
@@ -145,7 +143,7 @@ test "the keys go on working once Undo has removed the field that had the focus"
 }
 
 test "Ctrl+Z takes back the room that filled the list, though Add a room has gone" {
-  tab = open_saved(json.encode(Saved.of(Tale("", Brief(1, Dials {}, [Kind.study; 21])))))
+  tab = open_tale(Tale("", Brief(1, Dials {}, [Kind.study; 21])))
   tab.type("Add a room", "crypt")
   tab.press("enter")
   expect labels(tab).has("Crypt") and not tab.is_visible("Add a room")

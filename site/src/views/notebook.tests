@@ -1,6 +1,6 @@
 import test_tabs { BrowserTab, css, open_tab, role }
 import ../examples { Example }
-import ../helpers { add_room, drawn, labels }
+import ../helpers { add_room, drawn, labels, open_example }
 
 with test_tabs
 
@@ -92,9 +92,8 @@ test "the family comes down to dinner, and goes up to bed" {
 
 test "each example opens, and Undo brings the last house back" {
   tab = open_tab("/")
-  tab.click(role(:tab, "Other houses"))
   for example in Example.all {
-    tab.click("Open {example.title}")
+    open_example(tab, example.title)
     expect tab.value("Name of the house") == example.title
   }
 

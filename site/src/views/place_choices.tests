@@ -5,14 +5,12 @@ import ../brief { Dial }
 import ../examples { Example }
 import ../helpers {
   add_room, crowded_study, drawn, labels, open_example, open_saved, open_shelved, room, saved_by,
-  shelved,
+  shelved, warning,
 }
 import ../rules/kinds { Kind }
 import ../rules/plan { Room }
 
 with test_tabs
-
-const warning = css("[data-kind='warning']")
 
 fn open_highmarch() -> BrowserTab {
   tab = open_tab("/")

@@ -6,15 +6,14 @@
 //   Parlor  | Dining room  | Landing       | Music room
 //   Library | Conservatory | Front hall    | Museum  | Nook
 //             Kitchen      | Cellar stairs | Laundry | Pantry
-import json
 import random
 import test_tabs { BoundingBox, BrowserTab, css, open_tab, role }
 import ../brief { Brief, Dial, Dials }
 import ../helpers {
-  add_room, any_name, expect_whole_controls, fits_across, labels, open_on_phone, open_saved, room,
+  add_room, any_name, expect_whole_controls, fits_across, labels, open_example, open_on_phone,
+  open_saved, open_tale, room,
 }
 import ../rules/kinds { Kind }
-import ../saved { Saved }
 import ../tale { Tale }
 
 with test_tabs
@@ -127,8 +126,7 @@ test "a locked room can still be removed from the list" {
 
 test "a listed crypt is in the cellar, even under a tall, thin house" {
   tab = open_tab("/")
-  tab.click(role(:tab, "Other houses"))
-  tab.click("Open Widow’s End")
+  open_example(tab, "Widow’s End")
   tab.click(role(:tab, "Rooms"))
   add_room(tab, "Crypt")
   tab.type("Height", "3")
@@ -138,8 +136,7 @@ test "a listed crypt is in the cellar, even under a tall, thin house" {
 
 test "the wine cellar that wealth brings is in the cellar" {
   tab = open_tab("/")
-  tab.click(role(:tab, "Other houses"))
-  tab.click("Open Nine, Pepper Street")
+  open_example(tab, "Nine, Pepper Street")
   tab.type("Wealth", "4")
   expect tab.is_visible("Wine cellar, Cellar")
 }
@@ -198,7 +195,7 @@ test "that's so for a full list with long names and choices, and a card that was
     tale.ask(id, :next_to(if id == 2 { 3 } else { id - 1 }))
   }
 
-  tab = open_saved(json.encode(Saved.of(tale)))
+  tab = open_tale(tale)
   tab.set_reduced_motion(true)
   tab.resize(width, height)
   for row in [1, 24, 12, 2] {

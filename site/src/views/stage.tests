@@ -3,7 +3,7 @@ import json
 import random
 import test_tabs { BoundingBox, BrowserTab, css, open_tab }
 import ../brief { Brief, Dial, Dials }
-import ../helpers { drawn, open_saved, room, saved_by, stair_in_shaft }
+import ../helpers { drawn, lock_tale_at_random, open_saved, room, saved_by, stair_in_shaft }
 import ../rules/kinds { Kind }
 import ../rules/plan { Plan, room_at }
 import ../saved { Saved }
@@ -175,10 +175,7 @@ test "any house is drawn as it's planned, around any locks" {
   tab = open_tab("/")
   for _ in 0..3 {
     for dial in Dial.all.filter(it => it != :height) { tale.turn(dial, rng.below(6)) }
-    for position in 0..tale.house.rooms.size {
-      if rng.chance(0.25) { tale.toggle_lock(position) }
-    }
-
+    lock_tale_at_random(edit tale, edit rng, 0.25)
     tale.turn(:height, rng.below(6))
     tale.reshuffle(u32.wrap(rng.next()))
     expect tale.house.rooms.any(it => it.is_locked)
