@@ -120,6 +120,10 @@ pub fn spoiled(save: Str, edit rng: Rng, opens: fn(Str) -> Bool) -> Text {
   }
 }
 
+pub fn window_of(width: Int, height: Int) -> BoundingBox {
+  BoundingBox { x: 0.0, y: 0.0, width: F64(width), height: F64(height) }
+}
+
 pub fn fits_across(thing: BoundingBox, place: BoundingBox) -> Bool {
   place.x <= thing.x and thing.x + thing.width <= place.x + place.width
 }

@@ -1,10 +1,7 @@
 import random
 import test_tabs { BoundingBox, BrowserTab, css, open_blank_tab, open_tab, role, wait }
 import ./examples { Example }
-import ./helpers {
-  any_name, expect_whole_controls, fits_across, open_example, open_shelved, saved_by, shelved,
-  spoiled, stair_in_shaft, warning,
-}
+import ./helpers { any_name, expect_whole_controls, fits_across, open_example, open_shelved, saved_by, shelved, spoiled, stair_in_shaft, warning, window_of }
 
 with test_tabs
 
@@ -321,7 +318,7 @@ test "no number of shelved houses, and no name of one, moves a dial or hides a c
   expect tab.count(css(".shelf li")) == 41 and tab.bounding_boxes(css(".dial")) == dials
   expect_whole_controls(tab)
 
-  window = BoundingBox { x: 0.0, y: 0.0, width: F64(width), height: 640.0 }
+  window = window_of(width, 640)
   tab.press_in(css(".shelf li:first-child .icon"), "enter")
   expect_whole(tab, "dialog", window)
   tab.click("Keep it")

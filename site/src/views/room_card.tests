@@ -11,7 +11,7 @@ import test_tabs { BoundingBox, BrowserTab, css, open_tab, role }
 import ../brief { Brief, Dial, Dials }
 import ../helpers {
   add_room, any_name, expect_whole_controls, fits_across, labels, open_example, open_on_phone,
-  open_saved, open_tale, room,
+  open_saved, open_tale, room, window_of,
 }
 import ../rules/kinds { Kind }
 import ../tale { Tale }
@@ -154,19 +154,28 @@ fn is_within(thing: BoundingBox, place: BoundingBox) -> Bool {
     and thing.y + thing.height <= place.y + place.height + 0.5
 }
 
-fn expect_card_in_sight(tab: BrowserTab, width: Int, height: Int) {
-  window = BoundingBox { x: 0.0, y: 0.0, width: F64(width), height: F64(height) }
+fn name_and_choices(tab: BrowserTab) -> List<BoundingBox> {
+  tab.bounding_boxes(css(".room-card :is(h2, select)"))
+}
+
+// The picture shows, and so do the card's name and any choices that it has.
+fn expect_card_in_sight(tab: BrowserTab, window: BoundingBox) {
   (card, stage) = (tab.bounding_box(css(".room-card")), tab.bounding_box(css(".stage")))
-  parts = tab.bounding_boxes(css(".room-card :is(h2, select)"))
-  expect parts.size == if tab.texts(css(".room-card h2")) == ["Kitchen"] { 4 } else { 5 }
-  expect not parts[0].overlaps(tab.bounding_box(css(".choices")))
-  for part in parts {
+  expect is_within(stage, window)
+  for part in name_and_choices(tab) {
     expect is_within(part, window) and is_within(part, card) and not part.overlaps(stage)
   }
+}
 
-  if width < 800 { return }
+// Find is for a listed room, so the card has all its choices. A laptop shows the list too.
+fn expect_found(tab: BrowserTab, window: BoundingBox) {
+  expect_card_in_sight(tab, window)
+  parts = name_and_choices(tab)
+  expect parts.size == if tab.texts(css(".room-card h2")) == ["Kitchen"] { 4 } else { 5 }
+  expect not parts[0].overlaps(tab.bounding_box(css(".choices")))
+  if window.width < 800.0 { return }
 
-  controls = tab.bounding_box(css(".controls"))
+  (card, controls) = (tab.bounding_box(css(".room-card")), tab.bounding_box(css(".controls")))
   expect is_within(controls, window) and not controls.overlaps(card)
   expect is_within(tab.bounding_box(css(".entries .chosen")), controls)
   expect tab.bounding_boxes(css(".entries li")).count(row => is_within(row, controls)) >= 3
@@ -179,7 +188,7 @@ test "after Find, the card's name and choices are in sight, and on a laptop so a
   tab.resize(width, height)
   for title in ["Observatory", "Kitchen", "Music room"] {
     tab.click("Find {title}")
-    expect_card_in_sight(tab, width, height)
+    expect_found(tab, window_of(width, height))
     expect is_within(tab.bounding_box(css(".directions")), tab.bounding_box(css(".room-card")))
   }
 }
@@ -200,7 +209,7 @@ test "that's so for a full list with long names and choices, and a card that was
   tab.resize(width, height)
   for row in [1, 24, 12, 2] {
     tab.click(css(".entries li:nth-child({row}) [aria-label^='Find']"))
-    expect_card_in_sight(tab, width, height)
+    expect_found(tab, window_of(width, height))
     expect_whole_controls(tab)
     tab.scroll_by(css(".room-card"), 0.0, 150.0)
   }
@@ -209,36 +218,23 @@ test "that's so for a full list with long names and choices, and a card that was
 // How far the page has been scrolled down.
 fn scrolled(tab: BrowserTab) -> F64 { -tab.bounding_box(css(".masthead")).y }
 
-fn name_and_choices(tab: BrowserTab) -> List<BoundingBox> {
-  tab.bounding_boxes(css(".room-card :is(h2, select)"))
-}
-
-fn expect_card_and_picture(tab: BrowserTab, width: Int, height: Int) {
-  window = BoundingBox { x: 0.0, y: 0.0, width: F64(width), height: F64(height) }
-  (card, stage) = (tab.bounding_box(css(".room-card")), tab.bounding_box(css(".stage")))
-  expect is_within(stage, window)
-  for part in name_and_choices(tab) {
-    expect is_within(part, window) and is_within(part, card) and not part.overlaps(stage)
-  }
-}
-
 test "on a phone, a room that's picked in the picture or under Residents has its card in sight" {
   tab = open_on_phone()
   tab.tap(room("Library"))
   expect tab.texts(css(".room-card h2")) == ["Library"] and scrolled(tab) == 0.0
-  expect_card_and_picture(tab, 390, 800)
+  expect_card_in_sight(tab, window_of(390, 800))
 
   tab.hover(css(".notebook .aside"))
   expect scrolled(tab) > 500.0
   tab.tap(room("Parlor"))
   expect tab.texts(css(".room-card h2")) == ["Parlor"] and name_and_choices(tab).size == 5
-  expect_card_and_picture(tab, 390, 800)
+  expect_card_in_sight(tab, window_of(390, 800))
 
   tab.tap(role(:tab, "Residents"))
   tab.hover(css(".residents li:last-child"))
   tab.tap(css(".residents .place", text: "Bathroom"))
   expect tab.texts(css(".room-card h2")) == ["Bathroom"]
-  expect_card_and_picture(tab, 390, 800)
+  expect_card_in_sight(tab, window_of(390, 800))
 }
 
 // Each run takes seconds, so this draws its own few cases.
@@ -271,7 +267,7 @@ test "however a room is picked, its card is in sight, and the page scrolls only 
       tab.fire_event(way, "click")
     }
 
-    expect_card_and_picture(tab, width, height)
+    expect_card_in_sight(tab, window_of(width, height))
     moved = scrolled(tab) - top
     expect moved == 0.0
       or name_and_choices(tab)

@@ -23,50 +23,6 @@ fn stands_in(thing: BoundingBox, place: BoundingBox) -> Bool {
   spans(place, middle(thing)) and place.y < thing.y + thing.height / 2.0 < place.y + place.height
 }
 
-fn expect_sound_picture(tab: BrowserTab) {
-  rooms = tab.bounding_boxes(css(".room"))
-  (fires, flues) = (boxes(tab, "a fireplace"), boxes(tab, "a flue"))
-  expect fires.size >= 3
-  for fire in fires {
-    above = rooms.filter(it => spans(it, middle(fire)))
-    expect rooms.count(it => stands_in(fire, it)) == 1
-    expect flues.any(
-      flue => flue.overlaps(fire)
-        and spans(flue, middle(fire))
-        and above.all(it => flue.y < it.y - it.height / 2.0)
-    )
-  }
-
-  shaft = boxes(tab, "the dumbwaiter")[0]
-  for title in ["Kitchen", "Dining room"] {
-    served = tab.bounding_box(room(title))
-    expect spans(served, middle(shaft))
-      and shaft.y < served.y + served.height / 2.0 < shaft.y + shaft.height
-  }
-
-  // A stair has its foot in one room, and the top of its rail in another.
-  for stair in boxes(tab, "a spiral stair") + boxes(tab, "a flight of stairs") {
-    foot = BoundingBox { ..stair, y: stair.y + stair.height * 0.8, height: 0.0 }
-    head = BoundingBox { ..stair, height: 0.0 }
-    expect rooms.count(it => stands_in(foot, it) or stands_in(head, it)) == 2
-  }
-
-  // There's one way into each room but the hall.
-  ways = drawn(tab, "a doorway") + drawn(tab, "a flight of stairs") + drawn(tab, "a spiral stair")
-  expect ways == rooms.size - 1
-  expect stands_in(boxes(tab, "the front door")[0], tab.bounding_box(room("Front hall")))
-}
-
-test "the flues, the shaft and the doors are drawn where they lead" {
-  set_time_limit(120s)
-  tab = open_tab("/")
-  for eccentricity in ["0", "4", "5"] {
-    tab.type("Eccentricity", eccentricity)
-    expect_sound_picture(tab)
-    tab.click("Rebuild")
-  }
-}
-
 // Where a cell is on the screen, as a part of the room that's drawn around it.
 fn cell(plan: Plan, rooms: [BoundingBox], floor: Int, column: Int) -> BoundingBox {
   i = room_at(plan.rooms, floor, column) else panic("that cell is out of doors")
@@ -89,6 +45,11 @@ fn expect_flues_drawn(tab: BrowserTab, plan: Plan, rooms: [BoundingBox]) {
   expect fires.size == hearths.size
     and hearths.all(hearth => fires.any(it => stands_in(it, hearth)))
 
+  flues = boxes(tab, "a flue")
+  for fire in fires {
+    expect flues.any(it => it.overlaps(fire) and spans(it, middle(fire)))
+  }
+
   // This is just the brickwork, since smoke would make a flue seem taller.
   stacks = tab.bounding_boxes(css("[data-name='a flue'] > :nth-child(1 of :not(.drift))"))
   expect stacks.size == Set.of(plan.rooms.filter_map(it => it.fireplace)).size
@@ -108,6 +69,11 @@ fn expect_shaft_drawn(tab: BrowserTab, plan: Plan, rooms: [BoundingBox]) {
     [Kind.kitchen, :dining_room].map(kind => plan.rooms.filter(it => it.kind == kind)[0].floor)
   expect stands_in(foot_of(shaft), cell(plan, rooms, min(floors[0], floors[1]), plan.shaft.column))
   expect stands_in(head_of(shaft), cell(plan, rooms, max(floors[0], floors[1]), plan.shaft.column))
+  for title in ["Kitchen", "Dining room"] {
+    served = tab.bounding_box(room(title))
+    expect spans(served, middle(shaft))
+      and shaft.y < served.y + served.height / 2.0 < shaft.y + shaft.height
+  }
 
   style = tab.attribute(css("[data-name='the dumbwaiter']"), "style") else ""
   expect style.contains("--travel: {(floors[1] - floors[0]) * storey_height};")
@@ -136,6 +102,8 @@ fn expect_doorways_drawn(tab: BrowserTab, plan: Plan, rooms: [BoundingBox]) {
   for next in beyond {
     expect doorways.any(it => stands_in(it, cell(plan, rooms, next.floor, next.left)))
   }
+
+  expect stands_in(boxes(tab, "the front door")[0], tab.bounding_box(room("Front hall")))
 }
 
 fn expect_saved_plan_drawn(tab: BrowserTab) {
@@ -145,6 +113,21 @@ fn expect_saved_plan_drawn(tab: BrowserTab) {
   expect_shaft_drawn(tab, plan, rooms)
   expect_stairs_drawn(tab, plan, rooms)
   expect_doorways_drawn(tab, plan, rooms)
+}
+
+test "the flues, the shaft and the doors are drawn where they lead" {
+  set_time_limit(120s)
+  tab = open_tab("/")
+  for eccentricity in ["0", "4", "5"] {
+    tab.type("Eccentricity", eccentricity)
+    expect_saved_plan_drawn(tab)
+    expect drawn(tab, "a fireplace") >= 3
+
+    // With no room locked, there's one way into each room but the hall.
+    ways = ["a doorway", "a flight of stairs", "a spiral stair"].sum(name => drawn(tab, name))
+    expect ways == tab.count(css(".room")) - 1
+    tab.click("Rebuild")
+  }
 }
 
 test "a house that's lowered and raised around locked rooms is drawn as it's planned" {
