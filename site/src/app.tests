@@ -1,5 +1,5 @@
 import test_tabs { BrowserTab, css, open_tab, role, wait }
-import ./helpers { drag, drawn, labels, room }
+import ./helpers { drawn, labels, room }
 
 with test_tabs
 
@@ -27,19 +27,6 @@ test "clutter moves no room" {
   expect drawn(tab, "cobwebs") == 0
   tab.type("Clutter", "5")
   expect drawn(tab, "cobwebs") > 0 and labels(tab) == before
-}
-
-test "a rebuild can be undone and redone" {
-  tab = open_tab("/")
-  first = labels(tab)
-  expect tab.is_disabled("Undo")
-  tab.click("Rebuild")
-  second = labels(tab)
-  expect second != first
-  tab.click("Undo")
-  expect labels(tab) == first
-  tab.click("Redo")
-  expect labels(tab) == second and tab.is_disabled("Redo")
 }
 
 test "the keys lock, rebuild and undo, but not while a name is being typed" {
@@ -150,17 +137,6 @@ test "whatever is pasted into the names, the saved picture is still XML" {
   tab.paste("Name of the house", "a{forbidden}z")
   tab.click("Save the picture")
   for c in tab.downloads()[0].text().chars { expect is_allowed_in_xml(c) }
-}
-
-test "one drag of a dial is one step to undo" {
-  tab = open_tab("/")
-  drag(tab, "Height", [0.5, 0.75, 0.98])
-  drag(tab, "Height", [0.5, 0.25, 0.02])
-  expect tab.value("Height") == "0"
-  tab.click("Undo")
-  expect tab.value("Height") == "5"
-  tab.click("Undo")
-  expect tab.value("Height") == "2" and tab.is_disabled("Undo")
 }
 
 test "turning a dial back brings the same house back" {

@@ -1,26 +1,61 @@
+// Opening, shelving and removing houses, and what becomes of one that is damaged on the shelf.
 import random
 import test_tabs { BoundingBox, BrowserTab, css, open_blank_tab, open_tab, role, wait }
 import ./examples { Example }
-import ./helpers { any_name, expect_whole_controls, fits_across, open_example, open_shelved, saved_by, shelved, spoiled, stair_in_shaft, warning, window_of }
+import ./helpers {
+  any_name, expect_whole_controls, fits_across, labels, open_example, open_shelved, open_tale,
+  saved_by, shelved, spoiled, stair_in_shaft, warning, window_of,
+}
 
 with test_tabs
 
-const name_field = "Name of the house"
+pub const name_field = "Name of the house"
 
-fn lock(tab: BrowserTab, title: Str) {
+pub fn lock(tab: BrowserTab, title: Str) {
   tab.click(role(:tab, "Rooms"))
   tab.click("Lock {title}")
 }
 
-fn shelved_names(tab: BrowserTab) -> List<Text> { shelved(tab).map(row => "{row.cut(':').0}") }
+pub fn shelved_names(tab: BrowserTab) -> List<Text> { shelved(tab).map(row => "{row.cut(':').0}") }
+
+// The open house and then the shelf, as a new tab finds them.
+pub fn stored_houses() -> List<Text> {
+  tab = open_tab("/")
+  [tab.value(name_field)] + shelved_names(tab)
+}
 
 // A is on the shelf, and B is open.
-fn open_b_after_a() -> BrowserTab {
+pub fn open_b_after_a() -> BrowserTab {
   tab = open_tab("/")
   tab.type(name_field, "A")
   open_example(tab, "Highmarch")
   tab.type(name_field, "B")
   tab
+}
+
+test "a house outlasts a look at an example and a reload" {
+  tab = open_tab("/")
+  tab.type("Rename Library", "Where he died")
+  tab.click("Lock Library")
+  (rooms, save) = (labels(tab), saved_by(tab))
+  open_example(tab, "Highmarch")
+  tab.reload()
+  expect shelved(tab) == ["Thistledown Manor: 20 rooms"]
+
+  open_shelved(tab, 0)
+  expect labels(tab) == rooms and saved_by(tab) == save
+  expect tab.is_visible("Where he died, Ground floor, locked") and shelved(tab) == []
+}
+
+test "each example opens, and Undo brings the last house back" {
+  tab = open_tab("/")
+  for example in Example.all {
+    open_example(tab, example.title)
+    expect tab.value("Name of the house") == example.title
+  }
+
+  tab.click("Undo")
+  expect tab.value("Name of the house") == "Highmarch" and tab.value("Wealth") == "5"
 }
 
 test "only changed houses are shelved, last first, and two may share a name" {
@@ -69,163 +104,6 @@ test "Undo and Redo of an opening swap the houses back" {
   expect tab.value(name_field) == "B" and shelved_names(tab) == ["A"]
 }
 
-test "a house that can't be shelved stays open, and the page says so" {
-  tab = open_tab("/")
-  tab.type(name_field, "A")
-  tab.set_storage_full(true)
-  open_example(tab, "Highmarch")
-  expect tab.has_text(warning, "couldn’t keep “A” on the shelf")
-  expect tab.value(name_field) == "A" and shelved(tab) == []
-  tab.reload()
-  expect tab.value(name_field) == "A" and shelved(tab) == []
-}
-
-test "a house stays on the shelf if it can't be saved as the open one" {
-  tab = open_tab("/")
-  tab.type(name_field, "A")
-  open_example(tab, "Widow’s End")
-  tab.set_storage_full(true)
-  each(open_shelved(tab, 0), tab.click("Undo"))
-  expect tab.has_text(warning, "couldn’t open “A”")
-  expect tab.value(name_field) == "Widow’s End" and shelved_names(tab) == ["A"]
-  tab.reload()
-  expect tab.value(name_field) == "Widow’s End" and shelved_names(tab) == ["A"]
-}
-
-test "an Undo or a Redo that can't be stored waits until it can" {
-  tab = open_b_after_a()
-  open_shelved(tab, 0)
-  for (button, before, after) in [("Undo", "A", "B"), ("Redo", "B", "A")] {
-    tab.set_storage_full(true)
-    tab.click(button)
-    expect tab.value(name_field) == before and shelved_names(tab) == [after]
-    tab.set_storage_full(false)
-    tab.click(button)
-    expect tab.value(name_field) == after and shelved_names(tab) == [before]
-  }
-}
-
-// The open house and then the shelf, as a new tab finds them.
-fn stored_houses() -> List<Text> {
-  tab = open_tab("/")
-  [tab.value(name_field)] + shelved_names(tab)
-}
-
-// Does what another tab would to open A and shelve B, and this tab doesn't hear of it.
-fn swap_unheard(tab: BrowserTab) {
-  other = open_blank_tab(browser: "other")
-  for key in tab.stored_keys(:local) {
-    other.store(:local, key, tab.stored(:local, key))
-    tab.store(:local, key, none, is_heard: false)
-  }
-
-  other.visit("/")
-  open_shelved(other, 0)
-  for key in other.stored_keys(:local) {
-    tab.store(:local, key, other.stored(:local, key), is_heard: false)
-  }
-}
-
-test "a tab that hasn't heard of an opening loses and doubles no house" {
-  set_time_limit(120s)
-  tab = open_b_after_a()
-  tab.click("Rebuild")
-  tab.click("Undo")
-  swap_unheard(tab)
-  match each("change", "undo", "redo", "shelved", "example") {
-    "change" => tab.type("Height", "1")
-    "undo" => tab.click("Undo")
-    "redo" => tab.click("Redo")
-    "shelved" => open_shelved(tab, 0)
-    else => {
-      open_example(tab, "Widow’s End")
-      expect stored_houses() == ["Widow’s End", "A", "B"]
-      return
-    }
-  }
-
-  expect stored_houses() == ["A", "B"]
-  expect tab.value(name_field) == "A" and shelved_names(tab) == ["B"] and tab.is_disabled("Undo")
-
-  // This saves the very house that the tab last knew to be saved.
-  open_shelved(tab, 0)
-  expect stored_houses() == ["B", "A"]
-}
-
-test "a house whose save has gone is shelved once, when any tab opens another" {
-  set_time_limit(120s)
-  (one, two) = (open_tab("/"), open_tab("/"))
-  one.type(name_field, "A")
-  wait(100ms)
-  one.store(:local, "tale", each(some("damaged"), none))
-  wait(100ms)
-  open_example(each(two, open_tab("/")), "Widow’s End")
-  wait(100ms)
-  expect stored_houses() == ["Widow’s End", "A"] and one.value(name_field) == "Widow’s End"
-}
-
-test "a change that couldn't be saved neither costs a house nor is lost when another tab opens one" {
-  set_time_limit(120s)
-  one = open_b_after_a()
-  other = open_tab("/")
-  one.set_storage_full(true)
-  one.type(name_field, "C")
-  is_still_full = each(false, true)
-  one.set_storage_full(is_still_full)
-  if is_still_full { swap_unheard(one) } else { open_shelved(other, 0) }
-  wait(100ms)
-  if is_still_full {
-    one.click("Rebuild")
-    expect one.has_text(warning, "couldn’t keep “C” on the shelf") and one.value(name_field) == "C"
-    one.set_storage_full(false)
-  }
-
-  one.click("Rebuild")
-  expect one.value(name_field) == "A" and stored_houses() == ["A", "C", "B"]
-}
-
-test "a house is removed from every tab's shelf, once the page has asked and been told yes" {
-  (one, other) = (open_tab("/"), open_tab("/"))
-  one.type(name_field, "A")
-  open_example(one, "Highmarch")
-  wait(100ms)
-  expect other.value(name_field) == "Highmarch" and shelved_names(other) == ["A"]
-
-  other.click("Remove A from the shelf")
-  expect other.is_visible("Remove “A” from the shelf?")
-  other.click("Keep it")
-  wait(1s)
-  expect shelved_names(one) == ["A"] and shelved_names(other) == ["A"]
-
-  other.click("Remove A from the shelf")
-  other.click("Remove")
-  wait(1s)
-  expect shelved(one) == [] and shelved(other) == [] and one.is_disabled("Undo")
-  one.reload()
-  expect shelved(one) == []
-}
-
-test "removing one of two houses of a name leaves the other, even when the storage is full" {
-  tab = open_b_after_a()
-  tab.type(name_field, "A")
-  open_example(tab, "Widow’s End")
-  tab.set_storage_full(true)
-  tab.click(css(".shelf li:first-child .icon"))
-  tab.click("Remove")
-  tab.reload()
-  expect shelved(tab) == ["A: 20 rooms"]
-}
-
-test "a yes does nothing to a house that another tab opened while the page was asking" {
-  one = open_b_after_a()
-  other = open_tab("/")
-  one.click("Remove A from the shelf")
-  open_shelved(other, 0)
-  wait(100ms)
-  one.click("Remove")
-  expect stored_houses() == ["A", "B"]
-}
-
 // Shelves a cottage of each name, under its position in the list.
 fn store_shelf(tab: BrowserTab, names: [Text]) {
   cottage = Saved.of(Example.cottage.tale())
@@ -235,7 +113,7 @@ fn store_shelf(tab: BrowserTab, names: [Text]) {
   }
 }
 
-fn open_with_shelf(names: [Text]) -> BrowserTab {
+pub fn open_with_shelf(names: [Text]) -> BrowserTab {
   tab = open_blank_tab()
   store_shelf(tab, names)
   tab.visit("/")
@@ -328,119 +206,83 @@ test "no number of shelved houses, and no name of one, moves a dial or hides a c
   expect_whole(tab, "[data-kind='warning']", window)
 }
 
-const unsaved = css("[role='alert']", showing: "Your changes couldn't be saved on this device.")
+// A plain model of the shelf. Each house is a small example, which may have been renamed.
+data Named { example: Example, title: Text }
+data Houses { open: Named, shelf: List<Named> = [] }
+data Model { now: Houses, past: List<Houses> = [], future: List<Houses> = [] }
 
-// The simulated storage is either full or not, so the test says whether this makes room.
-fn remove_top_house(tab: BrowserTab, makes_room: Bool = true) {
-  tab.click(role(:tab, "Other houses"))
-  tab.click(css(".shelf li:first-child .icon"))
-  tab.set_storage_full(not makes_room)
-  tab.click("Remove")
+fn Named.row(self) -> Text { "{@title}: {@example.tale().house.rooms.size} rooms" }
+
+fn Model.step_to(edit self, next: Houses) {
+  @past.push(@now)
+  @future.clear()
+  @now = next
 }
 
-test "each change that can't be saved is reported, until removing a house makes room for them" {
-  set_time_limit(120s)
-  tab = open_tab("/")
-  tab.type("Rename Parlor", "den")
-  open_example(tab, "Highmarch")
-  tab.click(role(:tab, "Rooms"))
-  tab.set_storage_full(true)
-  tab.type("Rename Library", "archive")
-  expect tab.count(unsaved) == 1
-  tab.click("Dismiss")
-  expect tab.count(unsaved) == 0
-  tab.type("Rename Study", "snug")
-  expect tab.count(unsaved) == 1
-
-  remove_top_house(tab, makes_room: true)
-  expect tab.count(unsaved) == 0
-  tab.reload()
-  expect tab.value("Rename Library") == "archive" and tab.value("Rename Study") == "snug"
-  expect tab.value(name_field) == "Highmarch" and shelved(tab) == []
+fn Model.open(edit self, house: Named, others: [Named]) {
+  left = @now.open
+  kept: List<Named> = if left.title == left.example.title { [] } else { [left] }
+  @step_to(Houses { open: house, shelf: kept + others })
 }
 
-// The open house's name, its clutter and how many of its rooms are locked.
-fn shown_house(tab: BrowserTab) -> (Text, Text, Int) {
-  (tab.value(name_field), tab.value("Clutter"), tab.count(css(".padlock")))
-}
-
-fn is_saved(tab: BrowserTab) -> Bool {
-  save = saved_by(tab)
-  shown_house(tab)
-    == (save.title, "{save.brief.dials.clutter}", save.plan.rooms.count(it => it.is_locked))
-}
-
-// Each run takes seconds, so this draws its own few visits.
-test "the notice follows every change that isn't saved, and never shows for a house that is" {
-  set_time_limit(180s)
-  var rng = random.new(each(0..4))
-  tab = open_with_shelf(["A", "B", "C", "D", "E", "F"])
-  open_shelved(tab, 0)
-  var is_full = false
-  for turn in 0..50 {
-    if rng.chance(0.3) { is_full = rng.chance(0.7) }
-    tab.set_storage_full(is_full)
-    (house, houses) = (shown_house(tab), shelved(tab).size)
-    match rng.below(12) {
-      0..=1 => tab.paste(name_field, "{turn}")
-      2 => tab.type("Clutter", "{rng.below(6)}")
-      3 => lock(tab, "Kitchen")
-      4..=6 => tab.press("ctrl+z")
-      7..=8 => tab.press("ctrl+shift+z")
-      9 => open_example(tab, ["Widow’s End", "Nine, Pepper Street"][rng.below(2)])
-      10 if houses > 0 => open_shelved(tab, 0)
-      11 if houses > 0 => {
-        is_full = is_full and rng.chance(0.3)
-        remove_top_house(tab, makes_room: not is_full)
+fn take_any_step(tab: BrowserTab, edit model: Model, edit rng: random.Rng) {
+  Houses { open, shelf } = copy model.now
+  match rng.below(13) {
+    0..=2 => {
+      title = ["A", "A", "B"][rng.below(3)]
+      tab.type("Name of the house", title)
+      if title != open.title {
+        model.step_to(Houses { open: Named { ..open, title }, shelf })
       }
-      else => {}
     }
-
-    has_changed = shown_house(tab) != house or shelved(tab).size < houses
-    if has_changed and not is_full { expect is_saved(tab) }
-    if has_changed or is_saved(tab) {
-      expect tab.count(unsaved) == if is_saved(tab) { 0 } else { 1 }
+    3..=4 => {
+      example = [Example.cottage, :townhouse][rng.below(2)]
+      open_example(tab, example.title)
+      fresh = Named { example, title: example.title }
+      if fresh != open { model.open(fresh, shelf) }
     }
-
-    if tab.count(unsaved) == 1 and rng.chance(0.6) { tab.click(css("[role='alert'] button")) }
-
-    wait(10s)  // Any refusal's toast goes.
+    5..=6 if not shelf.is_empty() => {
+      row = rng.below(shelf.size)
+      open_shelved(tab, row)
+      model.open(shelf[row], shelf[..row] + shelf[row + 1..])
+    }
+    7..=8 if not model.past.is_empty() => {
+      tab.click("Undo")
+      model.future.push(replace(edit model.now, model.past.remove(model.past.size - 1)))
+    }
+    9..=11 if not model.future.is_empty() => {
+      tab.click("Redo")
+      model.past.push(replace(edit model.now, model.future.remove(model.future.size - 1)))
+    }
+    12 if not shelf.is_empty() => {
+      row = rng.below(shelf.size)
+      tab.click(role(:tab, "Other houses"))
+      tab.click(css(".shelf li:nth-child({row + 1}) .icon"))
+      tab.click("Remove")
+      model.step_to(Houses { open, shelf: shelf[..row] + shelf[row + 1..] })
+    }
+    else => {}
   }
 }
 
-// A is on the shelf. B was saved, and its new name, C, couldn't be.
-fn open_unsaved() -> BrowserTab {
-  tab = open_with_shelf(["A", "B"])
-  open_shelved(tab, 0)
-  tab.set_storage_full(true)
-  tab.type(name_field, "C")
-  tab
-}
+// Each run takes seconds, so this draws its own few visits.
+test "no opening, Undo or Redo loses or doubles a house, in either tab or after a reload" {
+  set_time_limit(180s)
+  var rng = random.new(each(0..4))
+  tabs = [open_tale(Example.cottage.tale()), open_tab("/")]
+  var model = Model { now: Houses { open: Named { example: :cottage, title: "Widow’s End" } } }
+  for turn in 0..4 {
+    for _ in 0..15 {
+      take_any_step(tabs[turn % 2], edit model, edit rng)
+      wait(100ms)
+      for tab in tabs {
+        expect shelved(tab) == model.now.shelf.map(it => it.row())
+        expect "{tab.value("Name of the house")}: {labels(tab).size} rooms" == model.now.open.row()
+      }
+    }
 
-test "making room costs neither the open house nor one that another tab has saved" {
-  set_time_limit(120s)
-  (theirs, is_heard, makes_room) = (each("C", "D"), each(false, true), each(true, false))
-  tab = open_unsaved()
-  tab.store(
-    :local,
-    "tale",
-    json.encode(Saved { ..saved_by(tab), title: theirs }),
-    is_heard: is_heard,
-  )
-  wait(10s)
-  remove_top_house(tab, makes_room: makes_room)
-
-  is_stuck = theirs == "D" and not makes_room
-  expect tab.count(unsaved) == tab.count(warning) == if is_stuck { 1 } else { 0 }
-  expect tab.value(name_field) == if is_stuck { "C" } else { theirs }
-  expect stored_houses() == if theirs == "D" and makes_room { ["D", "C"] } else { [theirs] }
-}
-
-test "a removal that's redone makes room too" {
-  tab = open_unsaved()
-  remove_top_house(tab, makes_room: false)
-  tab.set_storage_full(false)
-  tab.click("Undo")
-  tab.click("Redo")
-  expect stored_houses() == ["C"] and tab.count(unsaved) == 0
+    if rng.chance(0.5) { tabs[rng.below(2)].reload() }
+    model = Model { now: model.now }
+    expect tabs[(turn + 1) % 2].is_disabled("Undo")
+  }
 }

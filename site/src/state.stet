@@ -7,7 +7,7 @@ import extra/undo
 import widgets/toasts
 import ./brief { Dial }
 import ./builder/builder { BrokenLock, CellarUpstairs }
-import ./desk { Desk, Shelved }
+import ./desk { Desk }
 import ./examples { Example }
 import ./household { Resident }
 import ./places/clashes { Clash }

@@ -6,7 +6,7 @@ import ../helpers { lock_at_random, position_of }
 import ../places/clashes { change_any_place, check_locks, is_possible }
 import ../places/fires { Fire }
 import ../places/place { Place, Storey }
-import ../rules/plan { Stair, is_indoors, room_at }
+import ../rules/plan { is_indoors, room_at }
 
 // What a house owes its brief, beyond the rules that every House keeps.
 fn expect_well_built(house: House, brief: Brief) {

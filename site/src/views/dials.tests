@@ -4,9 +4,7 @@ import random
 import test_tabs { BoundingBox, BrowserTab, css, open_blank_tab, open_tab, role, wait }
 import ../brief { Brief, Dial, Dials }
 import ../examples { Example }
-import ../helpers {
-  add_room, any_name, expect_whole_controls, open_on_phone, open_saved, open_tale,
-}
+import ../helpers { add_room, any_name, expect_whole_controls, open_on_phone, open_tale }
 import ../places/fires { Fire }
 import ../places/place { Storey, Wing }
 import ../rules/kinds { Kind }

@@ -2,7 +2,7 @@ import random
 import test_tabs { BrowserTab, css, open_tab }
 import ../brief { Brief, Dials }
 import ../examples { Example }
-import ../helpers { add_room, any_name, fits_across, labels, open_saved, open_tale }
+import ../helpers { add_room, any_name, fits_across, labels, open_tale }
 import ../rules/kinds { Kind }
 import ../scene/bounds { frame_around }
 

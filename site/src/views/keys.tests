@@ -2,7 +2,7 @@
 import test_tabs { BrowserTab, open_tab, role }
 import ../brief { Brief, Dials }
 import ../examples { Example }
-import ../helpers { add_room, labels, open_saved, open_tale, saved_by }
+import ../helpers { add_room, labels, open_tale, saved_by }
 import ../rules/kinds { Kind }
 import ../tale { Tale }
 

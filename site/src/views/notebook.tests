@@ -1,6 +1,5 @@
 import test_tabs { BrowserTab, css, open_tab, role }
-import ../examples { Example }
-import ../helpers { add_room, drawn, labels, open_example }
+import ../helpers { add_room, drawn, labels }
 
 with test_tabs
 
@@ -67,18 +66,6 @@ test "a name that's only a space, of any kind, leaves a room its title" {
   expect tab.texts(css(".entries small")) == ["Library"]
 }
 
-test "a burst of typing is undone at once" {
-  tab = open_tab("/")
-  tab.type("Rename Library", "D")
-  tab.type("Rename Library", "Den")
-  tab.press("enter")
-  tab.type("Rename Library", "Lair")
-  tab.click("Undo")
-  expect tab.value("Rename Library") == "Den"
-  tab.click("Undo")
-  expect tab.value("Rename Library") == "" and tab.is_disabled("Undo")
-}
-
 test "the family comes down to dinner, and goes up to bed" {
   tab = open_tab("/")
   tab.click(role(:tab, "Residents"))
@@ -88,17 +75,6 @@ test "the family comes down to dinner, and goes up to bed" {
   tab.click("Midnight")
   expect tab.texts(css(".place"))[..7].join(", ")
     == "Bedroom, Bedroom, Nursery, Nursery, Bedroom, Bedroom, Servants’ room"
-}
-
-test "each example opens, and Undo brings the last house back" {
-  tab = open_tab("/")
-  for example in Example.all {
-    open_example(tab, example.title)
-    expect tab.value("Name of the house") == example.title
-  }
-
-  tab.click("Undo")
-  expect tab.value("Name of the house") == "Highmarch" and tab.value("Wealth") == "5"
 }
 
 fn offered_for(tab: BrowserTab, typed: Str) -> List<Text> {

@@ -11,7 +11,7 @@ import test_tabs { BoundingBox, BrowserTab, css, open_tab, role }
 import ../brief { Brief, Dial, Dials }
 import ../helpers {
   add_room, any_name, expect_whole_controls, fits_across, labels, open_example, open_on_phone,
-  open_saved, open_tale, room, window_of,
+  open_tale, room, window_of,
 }
 import ../rules/kinds { Kind }
 import ../tale { Tale }
