@@ -1,13 +1,81 @@
-// The browser has an Undo of its own, for what was typed. These tests keep Ctrl+Z to the page's.
 import test_tabs { BrowserTab, open_tab, role }
 import ../brief { Brief, Dials }
 import ../examples { Example }
-import ../helpers { add_room, labels, open_tale, saved_by }
+import ../helpers { add_room, labels, open_tale, room, saved_by }
 import ../rules/kinds { Kind }
 import ../tale { Tale }
 
 with test_tabs
 
+test "the keys lock, rebuild and undo, but not while a name is being typed" {
+  tab = open_tab("/")
+  first = labels(tab)
+  tab.press_in(room("Library"), "enter")
+  tab.press("l")
+  tab.press("r")
+  expect labels(tab) != first and tab.is_visible("Library, Ground floor, locked")
+  tab.press("ctrl+z")
+  tab.press("escape")
+  expect labels(tab) == first and tab.is_visible("Rebuilding keeps 1 locked room.")
+  tab.press_in("Name of the house", "r")
+  expect labels(tab) == first
+}
+
+fn hold(tab: BrowserTab, key: Str, repeats: Int) {
+  tab.key_down(key)
+  for _ in 0..repeats { tab.key_repeat(key) }
+  tab.key_up(key)
+}
+
+test "holding R rebuilds once" {
+  tab = open_tab("/")
+  first = labels(tab)
+  hold(tab, "r", 2)
+  expect labels(tab) != first
+  tab.click("Undo")
+  expect labels(tab) == first and tab.is_disabled("Undo")
+}
+
+test "holding L locks once" {
+  tab = open_tab("/")
+  tab.press_in(room("Library"), "enter")
+  hold(tab, "l", 1)
+  expect tab.is_visible("Library, Ground floor, locked")
+}
+
+// It tries every letter, and so covers a shortcut that's added later.
+test "a letter that's held makes as many steps to undo as one that's tapped" {
+  set_time_limit(120s)
+  tab = open_tab("/")
+  for letter in "abcdefghijklmnopqrstuvwxyz".chars {
+    var steps = [0, 0, 0]
+    for repeats in 0..steps.size {
+      tab.press_in("Find Library", "enter")
+      hold(tab, "{letter}", repeats)
+      while not tab.is_disabled("Undo") {
+        tab.click("Undo")
+        steps[repeats] += 1
+      }
+    }
+
+    expect steps == [steps[0]; 3]
+  }
+}
+
+test "the keys for Undo and Redo repeat" {
+  tab = open_tab("/")
+  for _ in 0..3 { tab.click("Lock Kitchen") }
+
+  tab.key_down("ctrl")
+  hold(tab, "z", 2)
+  expect tab.is_disabled("Undo")
+  tab.key_down("shift")
+  hold(tab, "z", 2)
+  expect tab.is_disabled("Redo")
+}
+
+// The browser has an Undo of its own, for what was typed. The tests from here on keep Ctrl+Z to the
+// page's.
 fn open_with_den() -> BrowserTab {
   tab = open_tab("/")
   tab.type("Rename Parlor", "den")
