@@ -51,7 +51,7 @@ fn any_dials(edit rng: random.Rng) -> Dials {
   }
 }
 
-fn lock_and_rebuild_at_random(seed: u32, kinds: [Kind]) {
+pub fn lock_and_rebuild_at_random(seed: u32, kinds: [Kind]) {
   var rng = random.stream(seed, kinds.size)
   var house = build(Brief(seed, any_dials(edit rng), kinds))
   for _ in 0..8 {
@@ -68,11 +68,6 @@ fn lock_and_rebuild_at_random(seed: u32, kinds: [Kind]) {
 
 test "a house can be rebuilt around any locks" (seed: u32, kinds: List<Kind>) {
   lock_and_rebuild_at_random(seed, kinds)
-}
-
-test "a list may have any share of crypts and wine cellars" (seed: u32, picks: List<u8>) {
-  kinds = [Kind.crypt, :wine_cellar, :pantry, :study]
-  lock_and_rebuild_at_random(seed, picks.map(pick => kinds[pick % 4]))
 }
 
 test "a dining room in a turret keeps clear of the stairwell, which may grow" {
@@ -107,14 +102,6 @@ test "a small house keeps its kitchen and dining room beside the stairs" (seed: 
   for room in rooms.filter(it => it.kind.use == :essential) {
     expect room.left == 2 or room.right() == -2
   }
-}
-
-test "a whole list of crypts and wine cellars fits in the cellar" {
-  level = each(0, 3, 5)
-  dials = Dials { wealth: level, eccentricity: level, grandeur: level, height: each(0, 5) }
-  kinds = List.filled(11, Kind.crypt) + List.filled(11, Kind.wine_cellar)
-  cellar = build(Brief(2, dials, kinds)).rooms.filter(room => room.floor == -1)
-  expect cellar.count(room => room.kind is :crypt | :wine_cellar) == 22
 }
 
 // A house of one floor, whose shaft is in column 2 and whose locked rooms are the only ones above.

@@ -1,3 +1,4 @@
+// The names in the picture, on the page and in the saved file.
 import random
 import test_tabs { BrowserTab, css, open_tab }
 import ../brief { Brief, Dials }
@@ -5,6 +6,7 @@ import ../examples { Example }
 import ../helpers { add_room, any_name, fits_across, labels, open_tale }
 import ../rules/kinds { Kind }
 import ../scene/bounds { frame_around }
+import ../tale { Tale }
 
 with test_tabs
 
@@ -26,6 +28,35 @@ fn saved_length(tab: BrowserTab, words: Str) -> F64? {
     svg.split_text("<text").list().filter(it => it.contains(words)) else panic("expected one line")
   value = try line.cut_text(`textLength="`).1
   value.cut('"').0.to_float()
+}
+
+test "a room's name is written on it, and shortened to fit" {
+  tab = open_tab("/")
+  tab.type("Rename Library", "The Red Room")
+  expect labels(tab).has("The Red Room") and not labels(tab).has("Library")
+  tab.type("Rename Observatory", "é".repeat(40))
+  expect labels(tab).any(name => name.starts_with("é") and name.ends_with("é…"))
+  tab.type("Rename Library", "  ")
+  expect labels(tab).has("Library")
+}
+
+test "a name is shortened by whole letters, however they're spelled" {
+  letter = each("e\u{301}", "🇬🇧", "कि")
+  tab = open_tab("/")
+
+  // The conservatory has space for 28.
+  tab.paste("Rename Conservatory", "{"i".repeat(26)}{letter.repeat(3)}")
+  expect labels(tab).has("{"i".repeat(26)}{letter}…")
+}
+
+// A Japanese keyboard's space bar types U+3000.
+test "a name that's only a space, of any kind, leaves a room its title" {
+  tab = open_tab("/")
+  tab.paste("Rename Library", each(" ", "\u{3000}", "\u{a0}"))
+  expect labels(tab).has("Library")
+
+  // The field isn't empty, so its placeholder has gone.
+  expect tab.texts(css(".entries small")) == ["Library"]
 }
 
 test "names in capitals stay in their own rooms, and are whole on their cards" {
