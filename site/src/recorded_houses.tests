@@ -1,13 +1,12 @@
 // Compares the houses that grow today with a record of those that grew before. If a digest changes,
-// then the same changes no longer give a storyteller the same house.
-//
-// The changes are drawn here and not by a shared helper, since a new way of drawing them would
-// spoil the record.
+// either the same changes no longer give the same house, or the tests draw them in a new way.
 import codec
 import random { Rng }
 import sha256
-import ./brief { Dial }
+import ./brief { Brief, Dial }
+import ./builder/builder { any_dials, build, rebuild }
 import ./examples { Example }
+import ./helpers { lock_at_random }
 import ./places/clashes { Clash }
 import ./places/fires { Fire }
 import ./places/place { Storey, Wing }
@@ -82,4 +81,25 @@ test "random changes to the examples give the houses, furniture and refusals tha
   }
 
   expect (refusals, digest(record)) == recorded
+}
+
+// The digest is of what the builder grew before there were places.
+test "dials and a list with no places grow the same houses as ever, around any locks" {
+  var rng = random.new(0), plans = ""
+  for _ in 0..150 {
+    kinds = Kind.all.filter(_ => rng.chance(0.25))
+    var house = build(Brief(u32.wrap(rng.next()), any_dials(edit rng), kinds))
+    for _ in 0..3 {
+      for room in house.rooms {
+        plans.add("{room.kind.name} {room.floor} {room.left} {room.width} {room.decor.seed} ")
+        plans.add("{room.fireplace else 999} {room.wish else 999} {room.aisles.size}\n")
+      }
+
+      plans.add("{house.shaft.column} {house.stairs.map(it => "{it.column}").join(" ")}\n")
+      lock_at_random(edit house, edit rng, share: 0.15)
+      house = rebuild(house, Brief(u32.wrap(rng.next()), any_dials(edit rng), kinds))
+    }
+  }
+
+  expect digest(plans) == "34df833ee38f51de"
 }

@@ -3,7 +3,8 @@ import ../brief { Dials }
 import ../rules/kinds { Kind }
 import ./place { Place, Wing }
 
-// A plain model of the ticket's list of refusals. It tries each floor and each wing for each room.
+// A plain model of the places that README.md says are refused. It tries each floor and each wing
+// for each room.
 fn are_linked(a: Wish, b: Wish) -> Bool { a.place.next_to == b.id or b.place.next_to == a.id }
 
 fn group_of(wish: Wish, wishes: [Wish]) -> List<Wish> {
@@ -68,7 +69,7 @@ pub fn change_any_place(edit brief: Brief, edit rng: Rng) {
   }
 }
 
-test "places are refused just if the ticket's list says so" (seed: u32) {
+test "places are refused just if the plain model finds them impossible" (seed: u32) {
   var rng = random.new(seed)
   kinds = [Kind.crypt, :wine_cellar, :study, :study, :parlor, :library, :armory, :pantry]
   var brief = Brief(1, Dials { height: rng.below(6) }, kinds.filter(_ => rng.chance(0.8)))

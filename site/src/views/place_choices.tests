@@ -1,14 +1,12 @@
-// The ticket's cases for places and fireplaces, and what else the page does with them.
+// Asking on a room's card for a floor, a wing or a neighbor.
 import json
 import test_tabs { BrowserTab, css, open_tab, role, wait }
 import ../brief { Dial }
 import ../examples { Example }
-import ../helpers {
-  add_room, crowded_study, drawn, labels, open_example, open_saved, open_shelved, room, saved_by,
-  shelved, warning,
-}
+import ../helpers { add_room, labels, open_example, open_shelved, saved_by, shelved, warning }
 import ../rules/kinds { Kind }
 import ../rules/plan { Room }
+import ./room_choices { asked, built, grant, refuse, shown, take_warning }
 
 with test_tabs
 
@@ -17,47 +15,6 @@ fn open_highmarch() -> BrowserTab {
   open_example(tab, "Highmarch")
   tab.click(role(:tab, "Rooms"))
   tab
-}
-
-fn choose(tab: BrowserTab, title: Str, choice: Str, option: Str) {
-  tab.press_in("Find {title}", "enter")
-  tab.type(choice, option)
-}
-
-fn grant(tab: BrowserTab, title: Str, choice: Str, option: Str) {
-  choose(tab, title, choice, option)
-  expect tab.count(warning) == 0 and shown(tab, choice) == option
-}
-
-fn shown(tab: BrowserTab, choice: Str) -> Text {
-  position = ["Floor", "Wing", "Next to", "Fireplace"].find(choice) else panic("no such choice")
-  tab.texts(css(".choices label:nth-child({position + 1}) option[value='{tab.value(choice)}']"))[0]
-}
-
-// Gives the message, and clears it away.
-fn take_warning(tab: BrowserTab) -> Text {
-  [message] = tab.texts(warning) else panic("expected one message")
-  tab.click(css("[data-kind='warning'] button"))
-  wait(1s)
-  message
-}
-
-fn refuse(tab: BrowserTab, title: Str, choice: Str, option: Str) -> Text {
-  tab.press_in("Find {title}", "enter")
-  (save, rooms, was) = (tab.stored(:local, "tale"), labels(tab), tab.value(choice))
-  tab.type(choice, option)
-  expect tab.stored(:local, "tale") == save and labels(tab) == rooms and tab.value(choice) == was
-  take_warning(tab)
-}
-
-// What the room's row says was asked.
-fn asked(tab: BrowserTab, title: Str) -> List<Text> {
-  tab.texts(css("li:has([aria-label='Find {title}']) .asked"))
-}
-
-fn built(tab: BrowserTab, kind: Kind) -> Room {
-  saved_by(tab).plan.rooms.first_where(it => it.kind == kind and it.wish is not none)
-    else panic("no such room")
 }
 
 fn share_a_wall(a: Room, b: Room) -> Bool {
@@ -249,16 +206,6 @@ test "rooms that share a name have the same number in the list, on the card and 
   expect tab.texts(css(".room-card h2")) == ["Library 1"]
 }
 
-test "only a listed room has choices, and their letters don't rebuild or lock" {
-  tab = open_tab("/")
-  tab.press_in(room("Museum"), "enter")
-  expect not tab.is_visible("Floor")
-  tab.press_in("Find Library", "enter")
-  for letter in ["r", "l"] { tab.press_in("Floor", letter) }
-
-  expect tab.is_visible("Floor") and tab.is_disabled("Undo")
-}
-
 test "a locked room that the dumbwaiter passes through is named, if it leaves no space" {
   tab = open_tab("/")
   tab.click("Lock Conservatory")
@@ -267,130 +214,4 @@ test "a locked room that the dumbwaiter passes through is named, if it leaves no
   )
   tab.click("Lock Conservatory")
   grant(tab, "Kitchen", "Wing", "Right")
-}
-
-// Whether a fire is drawn in the room. Its card has to agree.
-fn has_fire(tab: BrowserTab, title: Str) -> Bool {
-  tab.press_in("Find {title}", "enter")
-  walls = tab.bounding_box(room(title))
-  is_drawn = tab.bounding_boxes(css("[data-name='a fireplace']")).any(
-    it => walls.x < it.x + it.width / 2.0 < walls.x + walls.width
-      and walls.y < it.y + it.height / 2.0 < walls.y + walls.height
-  )
-  expect tab.has_text(css(".inventory"), "a fireplace") == is_drawn
-  is_drawn
-}
-
-// The whole drawing, as the page would save it.
-fn picture(tab: BrowserTab) -> Text {
-  tab.click("Save the picture")
-  tab.downloads().last()?.text() else panic("nothing was saved")
-}
-
-test "the music room gets a fireplace and keeps its piano, as one step of Undo" {
-  set_time_limit(120s)
-  tab = open_tab("/")
-  (first, rooms) = (picture(tab), tab.bounding_boxes(css(".room")))
-  expect not has_fire(tab, "Music room") and shown(tab, "Fireplace") == "Any"
-
-  grant(tab, "Music room", "Fireplace", "Yes")
-  expect has_fire(tab, "Music room") and asked(tab, "Music room") == ["With a fireplace"]
-  expect tab.has_text(css(".inventory"), "a grand piano") and drawn(tab, "a grand piano") == 1
-  expect tab.bounding_boxes(css(".room")) == rooms
-
-  second = picture(tab)
-  tab.click("Undo")
-  expect picture(tab) == first and tab.is_disabled("Undo") and shown(tab, "Fireplace") == "Any"
-  tab.click("Redo")
-  expect picture(tab) == second and has_fire(tab, "Music room")
-}
-
-test "the library stays cold, however it's rebuilt and however rich the house" {
-  set_time_limit(180s)
-  tab = open_tab("/")
-  expect has_fire(tab, "Library")
-  grant(tab, "Library", "Fireplace", "No")
-  expect not has_fire(tab, "Library") and asked(tab, "Library") == ["No fireplace"]
-  expect has_fire(tab, "Parlor")
-  for _ in 0..20 {
-    tab.click("Rebuild")
-    expect not has_fire(tab, "Library")
-  }
-
-  for level in 0..6 {
-    tab.type("Wealth", "{level}")
-    expect tab.value("Wealth") == "{level}" and not has_fire(tab, "Library")
-  }
-}
-
-test "a penniless house's workshop gets a fireplace, and keeps it when the dials turn" {
-  set_time_limit(120s)
-  tab = open_tab("/")
-  open_example(tab, "Widow’s End")
-  tab.click(role(:tab, "Rooms"))
-  grant(tab, "Workshop", "Fireplace", "Yes")
-  expect has_fire(tab, "Workshop") and not has_fire(tab, "Dining room")
-  for (dial, level) in [("Clutter", "0"), ("Wealth", "1")] {
-    tab.type(dial, level)
-    expect tab.value(dial) == level and has_fire(tab, "Workshop")
-  }
-}
-
-test "a fire burns on after going back to Any, until the house regrows" {
-  set_time_limit(120s)
-  tab = open_tab("/")
-  grant(tab, "Music room", "Floor", "Second floor")
-  grant(tab, "Music room", "Fireplace", "Yes")
-  expect asked(tab, "Music room") == ["Second floor, with a fireplace"]
-  lit = picture(tab)
-  grant(tab, "Music room", "Fireplace", "Any")
-  expect asked(tab, "Music room") == ["Second floor"] and has_fire(tab, "Music room")
-  expect picture(tab) == lit
-  tab.click("Rebuild")
-  expect not has_fire(tab, "Music room")
-}
-
-test "a fireplace that's already so changes no picture, and is kept, shelved and in every tab" {
-  set_time_limit(120s)
-  tab = open_tab("/")
-  first = picture(tab)
-  grant(tab, "Parlor", "Fireplace", "Yes")
-  grant(tab, "Conservatory", "Fireplace", "No")
-  expect picture(tab) == first
-
-  open_example(tab, "Highmarch")
-  tab.reload()
-  expect shelved(tab) == ["Thistledown Manor: 20 rooms"]
-  second = open_tab("/")
-  open_shelved(tab, 0)
-  tab.click(role(:tab, "Rooms"))
-  wait(100ms)
-  for it in [tab, second] {
-    expect asked(it, "Parlor") == ["With a fireplace"]
-    expect asked(it, "Conservatory") == ["No fireplace"]
-  }
-}
-
-test "the kitchen has no choice of fireplace, and a locked room's can't be changed" {
-  tab = open_tab("/")
-  for (title, choices) in [("Kitchen", 3), ("Museum", 0), ("Dining room", 4)] {
-    tab.press_in(room(title), "enter")
-    expect tab.count(css(".room-card select")) == choices
-  }
-
-  grant(tab, "Music room", "Fireplace", "Yes")
-  tab.click("Lock")
-  locked = built(tab, :music_room)
-  tab.type("Wealth", "0")
-  expect tab.is_disabled("Fireplace") and shown(tab, "Fireplace") == "Yes"
-  expect built(tab, :music_room) == locked
-}
-
-test "a fireplace that there's no cell for is refused, and the page names the room" {
-  tab = open_saved(crowded_study())
-  tab.type("Rename Study", "Den")
-  expect refuse(tab, "Study", "Fireplace", "Yes")
-    .contains("That won’t work for Den. Stairs or the dumbwaiter leave no space for a fireplace.")
-  tab.click("Undo")
-  expect tab.value("Rename Study") == "" and tab.is_disabled("Undo")
 }
