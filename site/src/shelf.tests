@@ -91,6 +91,17 @@ test "an example that was changed and changed back isn't shelved" {
   expect shelved(tab) == []
 }
 
+test "a house with no name is called that in its picture's file, on the shelf and when it's removed" {
+  tab = open_tab("/")
+  tab.type(name_field, "")
+  tab.click("Save the picture")
+  expect tab.downloads().map(file => file.name) == ["A house with no name.svg"]
+  open_example(tab, "Highmarch")
+  expect shelved(tab) == ["A house with no name: 20 rooms"]
+  tab.click("Remove A house with no name from the shelf")
+  expect tab.is_visible("Remove “A house with no name” from the shelf?")
+}
+
 test "Undo and Redo of an opening swap the houses back" {
   tab = open_b_after_a()
   open_shelved(tab, 0)
@@ -171,6 +182,15 @@ test "a save that's damaged, or from before there was a shelf, leaves the shelf 
   tab.store(:local, "tale", save, is_heard: false)
   tab.reload()
   expect tab.value(name_field) == title and shelved_names(tab) == names
+}
+
+test "damage to both the shelf and the save is reported, in that order" {
+  tab = open_blank_tab()
+  for key in ["tale", "shelf/0"] { tab.store(:local, key, "damaged") }
+
+  tab.visit("/")
+  [first, second] = tab.texts(warning) else panic("expected two messages")
+  expect first.contains("A house on your shelf") and second.contains("Your saved house")
 }
 
 fn expect_whole(tab: BrowserTab, part: Str, window: BoundingBox) {

@@ -59,3 +59,17 @@ test "removing one of two houses of a name leaves the other, even when the stora
   tab.reload()
   expect shelved(tab) == ["A: 20 rooms"]
 }
+
+test "Undo brings back a removed house only once there's room for it" {
+  tab = open_tab("/")
+  tab.type(name_field, "A")
+  open_example(tab, "Highmarch")
+  tab.click("Remove A from the shelf")
+  tab.click("Remove")
+  tab.set_storage_full(true)
+  tab.click("Undo")
+  expect tab.has_text(warning, "couldn’t keep “A” on the shelf") and shelved(tab) == []
+  tab.set_storage_full(false)
+  tab.click("Undo")
+  expect shelved_names(tab) == ["A"] and tab.value(name_field) == "Highmarch"
+}

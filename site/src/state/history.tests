@@ -1,7 +1,7 @@
 // What counts as a step of Undo. The keys for it are in views/keys.tests.
 import json
 import random
-import test_tabs { BrowserTab, open_tab, role }
+import test_tabs { BrowserTab, css, open_tab, role }
 import ../brief { Dial }
 import ../examples { Example }
 import ../helpers { drag, labels, open_example, open_saved, open_tale, room, saved_by }
@@ -168,4 +168,17 @@ test "typing in any name is one step if it ends with a new name, and otherwise n
   for typed in ["Jo", "", name + added] { tab.type(field, typed) }
 
   expect count_steps(tab) == if added.is_empty() { (1, 1) } else { (2, 0) }
+}
+
+test "the hour isn't a step, stays through Undo and another house, and isn't saved" {
+  tab = open_tab("/")
+  hour = css("[aria-label='Time of day'] [aria-pressed='true']")
+  tab.click("Midnight")
+  expect tab.is_disabled("Undo")
+  tab.click("Lock Library")
+  tab.click("Undo")
+  open_example(tab, "Highmarch")
+  expect tab.texts(hour) == ["Midnight"]
+  tab.reload()
+  expect tab.value("Name of the house") == "Highmarch" and tab.texts(hour) == ["Afternoon"]
 }

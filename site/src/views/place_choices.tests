@@ -168,6 +168,20 @@ test "neighbors form a row, which a crypt takes down to the cellar" {
   expect refuse(tab, "Music room", "Floor", "Ground floor").contains("Crypt")
 }
 
+test "neighbors are refused if they're asked onto different floors, or into different wings" {
+  tab = open_tab("/")
+  grant(tab, "Library", "Floor", "Ground floor")
+  grant(tab, "Library", "Wing", "Left")
+  grant(tab, "Parlor", "Floor", "Second floor")
+  expect refuse(tab, "Parlor", "Next to", "Library")
+    .contains("That won’t work for Parlor and Library. Neighbors have to be on the same floor.")
+  grant(tab, "Parlor", "Floor", "Any")
+  grant(tab, "Parlor", "Wing", "Right")
+  expect refuse(tab, "Parlor", "Next to", "Library")
+    .contains("That won’t work for Parlor and Library. Neighbors have to be in the same wing.")
+  expect shown(tab, "Next to") == "Any"
+}
+
 test "a room goes next to a locked one, and forgets it when that's removed" {
   tab = open_tab("/")
   tab.click("Lock Library")

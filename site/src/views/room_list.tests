@@ -1,5 +1,6 @@
 import test_tabs { BrowserTab, css, open_tab, role }
 import ../helpers { add_room, drawn, labels }
+import ./room_choices { grant }
 
 with test_tabs
 
@@ -35,6 +36,19 @@ test "a full list says so, until a room is removed" {
   expect tab.is_visible("The list holds 24 rooms. Remove one to add another.")
   tab.click("Remove Parlor")
   expect tab.is_visible("Add a room")
+}
+
+test "a row gives the floor and the wing on one line, and the neighbor and the fire on the next" {
+  tab = open_tab("/")
+  tab.resize(1366, 650)
+  grant(tab, "Library", "Floor", "Ground floor")
+  grant(tab, "Library", "Wing", "Left")
+  grant(tab, "Library", "Next to", "Conservatory")
+  grant(tab, "Library", "Fireplace", "No")
+  lines = css(".asked > span")
+  expect tab.texts(lines) == ["Ground floor, left wing,", "next to Conservatory, no fireplace"]
+  [upper, lower] = tab.bounding_boxes(lines) else panic("expected two lines")
+  expect lower.y == upper.y + upper.height and lower.height == upper.height
 }
 
 fn offered_for(tab: BrowserTab, typed: Str) -> List<Text> {

@@ -123,3 +123,18 @@ test "a removal that's redone makes room too" {
   tab.click("Redo")
   expect stored_houses() == ["C"] and tab.count(unsaved) == 0
 }
+
+test "on a phone, the notice and a refusal to open a house both show, and neither covers the other" {
+  tab = open_tab("/")
+  tab.set_reduced_motion(true)
+  tab.resize(390, 800)
+  tab.set_storage_full(true)
+  tab.type("Rename Parlor", "den")
+  open_example(tab, "Highmarch")
+  expect tab.value(name_field) == "Thistledown Manor"
+  expect tab.has_text(
+    warning,
+    "The page couldn’t keep “Thistledown Manor” on the shelf, since this browser won’t store any more.",
+  )
+  expect not tab.bounding_box(warning).overlaps(tab.bounding_box(unsaved))
+}
