@@ -2,7 +2,6 @@
 import json
 import random
 import test_tabs { BrowserTab, css, open_tab, role }
-import ../brief { Dial }
 import ../examples { Example }
 import ../helpers { drag, labels, open_example, open_saved, open_tale, room, saved_by }
 import ../saved { Saved }

@@ -1,7 +1,7 @@
 // Each dial is a drawing with an invisible slider over it, which gives it the pointer and the keys.
 import ../brief { Dial }
 import ../rules/plan { Level }
-import ../state
+import ../state/state
 
 // How many pixels a finger has to go sideways before it's taken to be turning a dial.
 const least_drag = 8.0

@@ -1,7 +1,8 @@
 // The keyboard's shortcuts.
 import browser
 import widgets/shortcuts { Command, Listener, keys_of }
-import ../state
+import ../state/selection
+import ../state/state
 
 type Shortcut = rebuild | lock | close | undo | redo
 
@@ -28,8 +29,8 @@ pub fn press(key: KeyEvent) {
 
   match shortcut {
     :rebuild => state.rebuild()
-    :lock => state.toggle_chosen_lock()
-    :close => state.choose(none)
+    :lock => selection.toggle_lock()
+    :close => selection.choose(none)
     :undo => state.step_back()
     :redo => state.step_forward()
   }

@@ -1,6 +1,6 @@
 // The tabs under the dials.
 import widgets/tabs
-import ../state
+import ../state/state
 import ./other_houses { OtherHouses }
 import ./room_card
 import ./room_list { RoomList }

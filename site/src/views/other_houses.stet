@@ -3,7 +3,7 @@ import icons { Icon }
 import widgets/dialog
 import ../desk { Shelved }
 import ../examples { Example }
-import ../state
+import ../state/state
 
 action ask_to_remove(id: Text, name: Text) {
   skip if running

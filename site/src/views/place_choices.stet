@@ -2,7 +2,7 @@
 import ../brief { Wish }
 import ../places/fires { Fire }
 import ../places/place { Storey, Wing }
-import ../state
+import ../state/state
 
 // "Any" has an empty value, which is no other option's name or id.
 pub view PlaceChoices(wish: Wish, is_locked: Bool) {

@@ -2,7 +2,7 @@
 import browser
 import ../art/paint { Paint }
 import ../scene/bounds { Bounds, frame_around }
-import ../state
+import ../state/state
 import ./illustration { Illustration }
 import ./lettering { Lettering }
 

@@ -2,7 +2,8 @@
 import icons { Icon }
 import page
 import ../describe
-import ../state
+import ../state/selection
+import ../state/state
 import ./place_choices { PlaceChoices }
 
 // In a narrow window, style.css puts the card below the picture, and the whole page scrolls.
@@ -12,7 +13,7 @@ pub fn is_below_picture() -> Bool { Window.matches_media("(max-width: 56rem)") }
 pub action pick(position: Size) {
   restart if running
 
-  state.choose(position)
+  selection.choose(position)
   Window.scroll("room-card", 0, 0)
   if not is_below_picture() { return }
 
@@ -38,7 +39,7 @@ pub view RoomCard() {
     aria-live="polite"
     tabindex="-1"
   >
-    if state.chosen is some(position) {
+    if selection.chosen is some(position) {
       <Description position={position}/>
     } else {
       <Hint/>
@@ -76,13 +77,13 @@ view Description(position: Size) {
         class.locked={room.is_locked}
         data-tip="A locked room stays as it is"
         data-tip-keys="L"
-        on.click={state.toggle_chosen_lock()}
+        on.click={selection.toggle_lock()}
       >
         <Icon name={if room.is_locked { icons.lock } else { icons.lock_open }}/>
         if room.is_locked { "Unlock" } else { "Lock" }
       </button>
     }
-    <button class="ghost icon small" aria-label="Close" on.click={state.choose(none)}>
+    <button class="ghost icon small" aria-label="Close" on.click={selection.choose(none)}>
       <Icon name={icons.x}/>
     </button>
   </header>

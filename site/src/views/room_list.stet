@@ -6,7 +6,8 @@ import widgets/combobox
 import ../brief { Wish, max_wishes }
 import ../places/wording { Line, summary }
 import ../rules/kinds { Kind }
-import ../state
+import ../state/selection
+import ../state/state
 import ./keys
 import ./room_card
 
@@ -65,7 +66,7 @@ view Entry(wish: Wish, asked: [Line]) {
   is_locked = state.tale.house.rooms[position].is_locked
   is_needed = wish.kind.use == :essential
 
-  <li id="entry-{wish.id}" class.chosen={state.chosen == position}>
+  <li id="entry-{wish.id}" class.chosen={selection.chosen == position}>
     <input
       class="quiet"
       aria-label="Rename {wish.kind.title}"

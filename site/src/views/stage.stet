@@ -5,7 +5,8 @@ import ../rules/plan { Room }
 import ../scene/bounds { frame_around }
 import ../scene/figure { edge_x, floor_y, room_height, storey_height }
 import ../scene/trail { trail_to }
-import ../state
+import ../state/selection
+import ../state/state
 import ./illustration { Illustration }
 import ./room_card
 
@@ -22,7 +23,9 @@ pub view Stage() {
         for position, room in state.tale.house.rooms key position {
           <RoomButton room={room} position={position}/>
         }
-        if state.chosen is some(position) { <Trail points={trail_to(state.tale.house, position)}/> }
+        if selection.chosen is some(position) {
+          <Trail points={trail_to(state.tale.house, position)}/>
+        }
       </svg>
     </Zoomable>
   </div>
@@ -30,7 +33,7 @@ pub view Stage() {
 
 // It covers the room's floor too, where its name is written.
 view RoomButton(room: Room, position: Size) {
-  live is_chosen = state.chosen == position
+  live is_chosen = selection.chosen == position
   live lock_note = if room.is_locked { ", locked" } else { "" }
 
   <g transform="translate({edge_x(room.left)} {-floor_y(room.floor) - room_height})">

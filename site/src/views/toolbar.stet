@@ -1,5 +1,5 @@
 import icons { Icon }
-import ../state
+import ../state/state
 import ../whereabouts { Hour }
 import ./poster
 

@@ -1,5 +1,5 @@
 // Says that the open house isn't saved. It isn't a toast, since it has to go once the house is.
-import ../state
+import ../state/state
 
 pub view UnsavedNotice() {
   if state.shows_unsaved_notice {

@@ -3,28 +3,25 @@
 import json
 import page
 import storage
-import extra/undo
 import widgets/toasts
-import ./brief { Dial }
-import ./builder/builder { BrokenLock, CellarUpstairs }
-import ./desk { Desk }
-import ./examples { Example }
-import ./household { Resident }
-import ./places/clashes { Clash }
-import ./places/fires { Fire }
-import ./places/place { Choice }
-import ./places/wording
-import ./rules/house { Fault }
-import ./rules/kinds { Kind }
-import ./rules/plan { Level, Room }
-import ./saved { Saved }
-import ./shelf
-import ./tale { Tale }
-import ./whereabouts { Hour, whereabouts }
-
-// The changes of one drag, or of one burst of typing, are undone together.
-type Gesture = turning(Dial) | naming_house | naming_room(id: Int) | naming_resident(Resident)
-data UnderWay { gesture: Gesture, start: Desk }
+import ../brief { Dial }
+import ../builder/builder { BrokenLock, CellarUpstairs }
+import ../desk { Desk }
+import ../examples { Example }
+import ../household { Resident }
+import ../places/clashes { Clash }
+import ../places/fires { Fire }
+import ../places/place { Choice }
+import ../places/wording
+import ../rules/house { Fault }
+import ../rules/kinds { Kind }
+import ../rules/plan { Level }
+import ../saved { Saved }
+import ../shelf
+import ../tale { Tale }
+import ../whereabouts { Hour, whereabouts }
+import ./history { Gesture }
+import ./selection
 
 const save_key = "tale"
 
@@ -49,20 +46,9 @@ live is_unsaved = @store.has_failed and tale_in(@last_save) != @tale
 var is_notice_dismissed = false
 pub live shows_unsaved_notice = @is_unsaved and not @is_notice_dismissed
 
-// A gesture goes into the history only when it ends, since it may end where it began.
-var under_way: UnderWay? = none
-live has_pending_step = @under_way is some(it) and it.start.tale != @tale
-
-// It forgets nothing, so any house of this visit can be had back.
-var history = undo.History<Desk>.new(max_steps: Size.largest())
-
-// The room as it was when it was chosen. It stays chosen for as long as it can be found again.
-var chosen_room: Room? = none
-
-pub live chosen = if @chosen_room is some(room) { @tale.find_again(room) } else { none }
 pub live everyone = whereabouts(@tale.house.rooms, @tale.brief, @hour)
-pub live can_undo = @history.can_undo() or @has_pending_step
-pub live can_redo = @history.can_redo() and not @has_pending_step
+pub live can_undo = history.can_go_back(@tale)
+pub live can_redo = history.can_go_forward(@tale)
 
 fn save_text() -> Text? { Storage.get(:local, save_key) }
 
@@ -114,8 +100,7 @@ fn catch_up(is_quiet: Bool = false) -> Bool {
 // The history has to go, or Undo would erase the other tab's work.
 fn follow(take theirs: Desk) {
   @desk = theirs
-  @history.clear()
-  @under_way = none
+  history.clear()
 }
 
 // Returns false if the browser won't store it.
@@ -206,12 +191,7 @@ fn change(
 }
 
 fn keep(take changed: Tale, part_of: Gesture?) {
-  if part_of != @under_way?.gesture { end_gesture() }
-  match part_of {
-    none => @history.record(@desk)
-    some(gesture) => if @under_way is none { @under_way = UnderWay { gesture, start: @desk } }
-  }
-
+  history.record(@desk, part_of: part_of)
   @desk.tale = changed
   _ = save(@tale)
 }
@@ -225,21 +205,18 @@ fn rearrange(make_change: fn(edit Desk)) -> Bool {
   if next == before { return true }
   if not move_to(next) { return false }
 
-  @history.record(before)
+  history.record(before)
   true
 }
 
-pub fn end_gesture() {
-  if @under_way is some(it) and it.start.tale != @tale { @history.record(it.start) }
-  @under_way = none
-}
+pub fn end_gesture() { history.end_gesture(@tale) }
 
 pub fn step_back() {
   if not catch_up() { return }
 
   end_gesture()
   var earlier = copy @desk
-  if @history.undo(edit earlier) and not move_to(earlier) { @history.redo(edit earlier) }
+  if history.go_back(edit earlier) and not move_to(earlier) { history.go_forward(edit earlier) }
 }
 
 pub fn step_forward() {
@@ -247,7 +224,7 @@ pub fn step_forward() {
 
   end_gesture()
   var later = copy @desk
-  if @history.redo(edit later) and not move_to(later) { @history.undo(edit later) }
+  if history.go_forward(edit later) and not move_to(later) { history.go_back(edit later) }
 }
 
 pub fn set_hour(chosen: Hour) { @hour = chosen }
@@ -283,7 +260,7 @@ pub fn open_example(example: Example) {
   if not catch_up() { return }
 
   new_id = page.uuid()
-  if rearrange(it => it.open(example.tale(), new_id)) { choose(none) }
+  if rearrange(it => it.open(example.tale(), new_id)) { selection.choose(none) }
 }
 
 pub fn open_shelved(id: Str) {
@@ -291,7 +268,7 @@ pub fn open_shelved(id: Str) {
 
   position = @shelved.find_where(house => house.id == id) else return
   new_id = page.uuid()
-  if rearrange(it => it.take_down(position, new_id)) { choose(none) }
+  if rearrange(it => it.take_down(position, new_id)) { selection.choose(none) }
 }
 
 pub fn remove_shelved(id: Str) {
@@ -301,10 +278,6 @@ pub fn remove_shelved(id: Str) {
   _ = catch_up()
 }
 
-pub fn choose(position: Size?) { @chosen_room = position.map(it => @tale.house.rooms[it]) }
-
 pub fn toggle_lock(position: Size) { change(it => it.toggle_lock(position)) }
-
-pub fn toggle_chosen_lock() { toggle_lock(@chosen else return) }
 
 pub fn unlock_all() { change(it => it.unlock_all()) }
