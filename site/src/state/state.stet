@@ -1,6 +1,5 @@
 // What the page knows. Every change to the tale goes through `change`, and every change to the
 // shelf through `rearrange`, so that they can be undone.
-import json
 import page
 import storage
 import widgets/toasts
@@ -16,46 +15,27 @@ import ../places/wording
 import ../rules/house { Fault }
 import ../rules/kinds { Kind }
 import ../rules/plan { Level }
-import ../saved { Saved }
 import ../shelf
 import ../tale { Tale }
 import ../whereabouts { Hour, whereabouts }
+import ./autosave
 import ./history { Gesture }
 import ./selection
 
-const save_key = "tale"
-
-// Before it writes over a save that `Saved.read` refuses, the slot copies that to "tale.unread".
-// Its own notice would come for only the first of several saves that fail.
-live store =
-  storage.slot(save_key, Saved.of(Example.manor.tale()), from_text: Saved.read, shows_notice: false)
-
-// The save's text when this tab last read or wrote it. The slot can't be asked what other tabs have
-// saved, since it stops following them once a save of its own has failed.
-var last_save = save_text()
 live other_tabs = storage.watch("", on.outside_change: _ = catch_up())
 
-var desk = Desk { tale: tale_in(save_text()) else Example.manor.tale(), shelf: shelf.read([]) }
+var desk = Desk { tale: autosave.read() else Example.manor.tale(), shelf: shelf.read([]) }
 pub live tale = @desk.tale
 pub live labels = wording.labels_of(@tale)
 pub live shelved = @desk.shelf
 pub var hour = Hour.afternoon
 
-// A save that fails does no harm if that very house is stored already.
-live is_unsaved = @store.has_failed and tale_in(@last_save) != @tale
-var is_notice_dismissed = false
-pub live shows_unsaved_notice = @is_unsaved and not @is_notice_dismissed
-
 pub live everyone = whereabouts(@tale.house.rooms, @tale.brief, @hour)
 pub live can_undo = history.can_go_back(@tale)
 pub live can_redo = history.can_go_forward(@tale)
 
-fn save_text() -> Text? { Storage.get(:local, save_key) }
-
-fn tale_in(text: Str?) -> Tale? { json.try_decode<Saved>(try text)?.restore() }
-
 task report_damaged_save {
-  if @store.is_unreadable {
+  if autosave.is_damaged {
     toasts.show(
       "Your saved house couldn’t be opened, so here’s an example.",
       kind: :warning,
@@ -78,10 +58,9 @@ fn catch_up(is_quiet: Bool = false) -> Bool {
   houses = shelf.read(@shelved)
   if shelf.ids(houses) != shelf.ids(@shelved) { follow(Desk { tale: @tale, shelf: houses }) }
 
-  text = save_text()
-  if text != @last_save and tale_in(text) is some(theirs) and theirs != @tale {
+  if autosave.has_news() and autosave.read() is some(theirs) and theirs != @tale {
     // If the save was damaged or couldn't be written, this tab may have the only copy of its house.
-    is_stored = tale_in(@last_save) == @tale or houses.any(it => it.tale.value == @tale)
+    is_stored = autosave.held(@tale) or houses.any(it => it.tale.value == @tale)
     var next = @desk
     if is_stored { next.tale = theirs } else { next.open(theirs, page.uuid()) }
     if not put_on_shelf(next) {
@@ -90,10 +69,10 @@ fn catch_up(is_quiet: Bool = false) -> Bool {
     }
 
     follow(next)
-    if @store.has_failed { _ = save(theirs) }
+    if autosave.has_failed { _ = autosave.write(theirs) }
   }
 
-  @last_save = save_text()
+  autosave.mark_seen()
   true
 }
 
@@ -103,16 +82,6 @@ fn follow(take theirs: Desk) {
   history.clear()
 }
 
-// Returns false if the browser won't store it.
-fn save(open: Tale) -> Bool {
-  @store.set(Saved.of(open))
-  @last_save = save_text()
-  @is_notice_dismissed = false
-  not @store.has_failed
-}
-
-pub fn dismiss_unsaved_notice() { @is_notice_dismissed = true }
-
 // Stores the houses that are new to this desk's shelf, and returns false if the browser won't.
 fn put_on_shelf(next: Desk) -> Bool { shelf.put(shelf.difference(next.shelf, @shelved)) }
 
@@ -120,7 +89,7 @@ fn put_on_shelf(next: Desk) -> Bool { shelf.put(shelf.difference(next.shelf, @sh
 // new place before it leaves its old one.
 fn move_to(take next: Desk) -> Bool {
   // The open house isn't written over unless the shelf has been stored.
-  claim before save(_) { shelf.put returned true }
+  claim before autosave.write(_) { shelf.put returned true }
   claim if shelf.put returned false { not result }
   claim result or toasts.show called
 
@@ -130,9 +99,11 @@ fn move_to(take next: Desk) -> Bool {
   }
 
   // While the shelf stays as it is, the page can go on without its save.
-  if next.tale != @tale and not save(next.tale) and shelf.ids(next.shelf) != shelf.ids(@shelved) {
+  if next.tale != @tale
+      and not autosave.write(next.tale)
+      and shelf.ids(next.shelf) != shelf.ids(@shelved) {
     refuse(next)
-    _ = save(@tale)  // Or the slot would hold on to the other house.
+    _ = autosave.write(@tale)  // Or the slot would hold on to the other house.
     return false
   }
 
@@ -140,8 +111,8 @@ fn move_to(take next: Desk) -> Bool {
   shelf.erase(leaving)
   @desk = next
 
-  // There may now be room for the open house, but never in place of one that another tab has saved.
-  if not leaving.is_empty() and @is_unsaved and save_text() == @last_save { _ = save(@tale) }
+  // There may now be room for the open house.
+  if not leaving.is_empty() { autosave.retry(@tale) }
   true
 }
 
@@ -172,7 +143,7 @@ fn change(
   // If the change is refused, the page says so, and nothing is kept or saved.
   claim after attempt(_, _) failed _ { toasts.show called }
   claim before keep(_, _) { attempt returned _ }
-  claim before save(_) { attempt returned _ }
+  claim before autosave.write(_) { attempt returned _ }
 
   seen = copy @tale
   var draft = seen
@@ -193,7 +164,7 @@ fn change(
 fn keep(take changed: Tale, part_of: Gesture?) {
   history.record(@desk, part_of: part_of)
   @desk.tale = changed
-  _ = save(@tale)
+  _ = autosave.write(@tale)
 }
 
 // Returns false if the browser won't store the change.
