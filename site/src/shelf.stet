@@ -41,11 +41,14 @@ pub fn set_aside_damaged(sound: [Shelved]) -> Int {
   damaged.size
 }
 
-// Returns false if the browser won't store them all.
+// If the browser won't store them all, this stores none, and returns false.
 pub fn put(houses: [Shelved]) -> Bool {
   for house in houses {
     entry = Entry { order: house.order, house: Saved.of(house.tale.value) }
-    if not Storage.set(:local, prefix + house.id, json.encode(entry)) { return false }
+    if not Storage.set(:local, prefix + house.id, json.encode(entry)) {
+      erase(houses)
+      return false
+    }
   }
 
   true

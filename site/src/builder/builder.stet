@@ -1,7 +1,7 @@
 // Grows a house from a brief. The same brief always gives the same house.
 import random
 import ../brief { Brief }
-import ../places/clashes { Clash, check_places, clash }
+import ../places/clashes { check_places, clash }
 import ../places/fires { check_fires, is_heated_as_asked }
 import ../places/fit { fits, is_as_asked }
 import ../places/place { Wing }
@@ -56,7 +56,7 @@ pub spec fn keeps_locks(before: House, after: House) -> Bool {
     })
 }
 
-pub fn build(brief: Brief) -> House fails Fault | CellarUpstairs | BrokenLock | Clash {
+pub fn build(brief: Brief) -> House {
   claim if succeeds { is_as_asked(brief.wishes, brief.dials.height, result.rooms) }
   claim if succeeds { is_heated_as_asked(brief.wishes, result.rooms) }
   claim if succeeds { is_up_to_date(result) }
@@ -68,8 +68,7 @@ pub fn build(brief: Brief) -> House fails Fault | CellarUpstairs | BrokenLock | 
 }
 
 // Builds a new house around the locked rooms of this one.
-pub fn rebuild(before: House, brief: Brief) -> House
-    fails Fault | CellarUpstairs | BrokenLock | Clash {
+pub fn rebuild(before: House, brief: Brief) -> House {
   claim if succeeds { is_as_asked(brief.wishes, brief.dials.height, result.rooms) }
   claim if succeeds { is_heated_as_asked(brief.wishes, result.rooms) }
   claim if succeeds { is_up_to_date(result) and keeps_locks(before, result) }

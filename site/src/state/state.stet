@@ -1,5 +1,8 @@
-// What the page knows. Every change to the tale goes through `change`, and every change to the
-// shelf through `rearrange`, so that they can be undone.
+// The desk that the page shows, and all that the storyteller can do to it. It changes in four ways:
+// - `change` edits the open house, as a step of Undo.
+// - `rearrange` opens or removes a house, as a step of Undo.
+// - `step_back` and `step_forward` bring back the desk of another step.
+// - `catch_up` follows another tab, which may shelve this tab's house, and can't be undone.
 import page
 import storage
 import widgets/toasts
@@ -20,60 +23,44 @@ import ../tale { Tale }
 import ../whereabouts { Hour, whereabouts }
 import ./autosave
 import ./history { Gesture }
+import ./other_tabs
 import ./selection
+import ./storing
 
-live other_tabs = storage.watch("", on.outside_change: _ = catch_up())
+// It fails if the places or the locked rooms rule it out.
+type Change = fn(edit Tale) fails Fault | CellarUpstairs | BrokenLock | Clash
+
+live outside_writes = storage.watch("", on.outside_change: _ = catch_up())
 
 var desk = Desk { tale: autosave.read() else Example.manor.tale(), shelf: shelf.read([]) }
 pub live tale = @desk.tale
 pub live labels = wording.labels_of(@tale)
 pub live shelved = @desk.shelf
 pub var hour = Hour.afternoon
-
 pub live everyone = whereabouts(@tale.house.rooms, @tale.brief, @hour)
 pub live can_undo = history.can_go_back(@tale)
 pub live can_redo = history.can_go_forward(@tale)
 
-task report_damaged_save {
-  if autosave.is_damaged {
-    toasts.show(
-      "Your saved house couldn’t be opened, so here’s an example.",
-      kind: :warning,
-      duration: 0s,
-    )
-  }
-}
-
-task report_damaged_shelf {
+task report_damage {
+  if autosave.is_damaged { storing.report_damaged_save() }
   damaged = shelf.set_aside_damaged(@shelved)
-  if damaged > 0 {
-    houses = if damaged == 1 { "A house" } else { "{damaged} houses" }
-    toasts.show("{houses} on your shelf couldn’t be opened.", kind: :warning, duration: 0s)
-  }
+  if damaged > 0 { storing.report_damaged_shelf(damaged) }
 }
 
-// Takes in what other tabs have stored, which has to be done before this one stores anything.
-// Returns false if that would cost this tab's house, and says why unless it `is_quiet`.
-fn catch_up(is_quiet: Bool = false) -> Bool {
-  houses = shelf.read(@shelved)
-  if shelf.ids(houses) != shelf.ids(@shelved) { follow(Desk { tale: @tale, shelf: houses }) }
-
-  if autosave.has_news() and autosave.read() is some(theirs) and theirs != @tale {
-    // If the save was damaged or couldn't be written, this tab may have the only copy of its house.
-    is_stored = autosave.held(@tale) or houses.any(it => it.tale.value == @tale)
-    var next = @desk
-    if is_stored { next.tale = theirs } else { next.open(theirs, page.uuid()) }
-    if not put_on_shelf(next) {
-      if not is_quiet { refuse(next) }
-      return false
-    }
-
-    follow(next)
-    if autosave.has_failed { _ = autosave.write(theirs) }
+// This has to be done before this tab stores anything. If it can't be, the page says why, and this
+// returns false.
+fn catch_up() -> Bool {
+  follow_other_tabs() catch no_room {
+    storing.report_no_room(no_room)
+    return false
   }
 
-  autosave.mark_seen()
   true
+}
+
+fn follow_other_tabs() {
+  if other_tabs.take_in_shelf(@desk) is some(theirs) { follow(theirs) }
+  if other_tabs.take_in_house(@desk) is some(theirs) { follow(theirs) }
 }
 
 // The history has to go, or Undo would erase the other tab's work.
@@ -82,64 +69,26 @@ fn follow(take theirs: Desk) {
   history.clear()
 }
 
-// Stores the houses that are new to this desk's shelf, and returns false if the browser won't.
-fn put_on_shelf(next: Desk) -> Bool { shelf.put(shelf.difference(next.shelf, @shelved)) }
-
-// Stores this desk and shows it, or else says why not and returns false. A house is stored in its
-// new place before it leaves its old one.
+// Stores this desk and shows it, or else says why not and returns false.
 fn move_to(take next: Desk) -> Bool {
   // The open house isn't written over unless the shelf has been stored.
   claim before autosave.write(_) { shelf.put returned true }
   claim if shelf.put returned false { not result }
   claim result or toasts.show called
 
-  if not put_on_shelf(next) {
-    refuse(next)
+  storing.store_move(@desk, next) catch no_room {
+    storing.report_no_room(no_room)
     return false
   }
 
-  // While the shelf stays as it is, the page can go on without its save.
-  if next.tale != @tale
-      and not autosave.write(next.tale)
-      and shelf.ids(next.shelf) != shelf.ids(@shelved) {
-    refuse(next)
-    _ = autosave.write(@tale)  // Or the slot would hold on to the other house.
-    return false
-  }
-
-  leaving = shelf.difference(@shelved, next.shelf)
-  shelf.erase(leaving)
   @desk = next
-
-  // There may now be room for the open house.
-  if not leaving.is_empty() { autosave.retry(@tale) }
   true
 }
 
-fn refuse(next: Desk) {
-  arriving = shelf.difference(next.shelf, @shelved)
-  shelf.erase(arriving)
-  deed = if arriving.first() is some(house) {
-    "keep “{house.tale.house_name()}” on the shelf"
-  } else {
-    "open “{next.tale.house_name()}”"
-  }
-
-  toasts.show("The page couldn’t {deed}, since this browser won’t store any more.", kind: :warning)
-}
-
 // A claim can't name a callback's call, so `change` makes it through this.
-fn attempt(
-  make_change: fn(edit Tale) fails Fault | CellarUpstairs | BrokenLock | Clash,
-  edit draft: Tale,
-) {
-  make_change(edit draft)
-}
+fn attempt(make_change: Change, edit draft: Tale) { make_change(edit draft) }
 
-fn change(
-  make_change: fn(edit Tale) fails Fault | CellarUpstairs | BrokenLock | Clash,
-  part_of: Gesture? = none,
-) {
+fn change(make_change: Change, part_of: Gesture? = none) {
   // If the change is refused, the page says so, and nothing is kept or saved.
   claim after attempt(_, _) failed _ { toasts.show called }
   claim before keep(_, _) { attempt returned _ }
@@ -243,9 +192,11 @@ pub fn open_shelved(id: Str) {
 }
 
 pub fn remove_shelved(id: Str) {
-  // This goes ahead even if the tab is behind, since it makes the room to catch up.
-  _ = catch_up(is_quiet: true)
+  // This goes ahead even if there's no room to catch up, since it may make that room.
+  follow_other_tabs() catch _ {}
   _ = rearrange(it => it.remove(id))
+
+  // So it tries again, and only now would the page say that there's no room.
   _ = catch_up()
 }
 
