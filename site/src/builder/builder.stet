@@ -187,7 +187,7 @@ fn propose(
   add_stairwell(edit plot)
 
   total_width = orders.sum(order => order.width) + locked.sum(room => room.width)
-  wing = total_width / (plot.storeys() + 1) / 2
+  wing_length = total_width / (plot.storeys() + 1) / 2
   for room in approach.staying {
     order = orders.remove(orders.find_where(it => it.wish == room.wish) else continue)
     plot.rooms.push(Order { ..order, width: room.width }.built_at(room.floor, room.left))
@@ -210,7 +210,7 @@ fn propose(
   }
 
   has_places = not approach.rows.is_empty()
-  shaft = add_dumbwaiter(edit plot, ends, wing, previous_shaft, has_places) else {
+  shaft = add_dumbwaiter(edit plot, ends, wing_length, previous_shaft, has_places) else {
     if not has_places { fail Fault.bad_shaft }
 
     // The shaft has to stay in each locked room that it passes through.
@@ -224,15 +224,15 @@ fn propose(
 
   var aloft = List<(Order, Wing)>()
   for suite in suites {
-    (floor, side) = suite.leaning(approach.guide)
+    (floor, wing) = suite.leaning(approach.guide)
     if floor < plot.storeys() {
-      add_suite(edit plot, suite, floor, side)
+      add_suite(edit plot, suite, floor, wing)
     } else {
-      aloft.push((suite.orders()[0], side))
+      aloft.push((suite.orders()[0], wing))
     }
   }
 
-  add_turrets(edit plot, edit orders, aloft, wing * 3 / 4)
+  add_turrets(edit plot, edit orders, aloft, wing_length * 3 / 4)
   loop {
     plan = finish(plot, orders, shaft)
 

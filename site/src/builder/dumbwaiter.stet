@@ -7,8 +7,8 @@ import ./plot { Plot }
 import ./stairwell
 import ./suites { Suite, awkwardness, lay_around }
 
-// A room needs this many columns for its hatch, its fire and its table.
-const least_width = 4
+// The kitchen and the dining room each need this many columns, for a hatch, a fire and a table.
+const narrowest_end = 4
 
 // A place where the kitchen or the dining room could go, with any neighbors that it has to have.
 // The lower its cost, the better it is.
@@ -21,38 +21,44 @@ pub data Ends { kitchen: End, dining_room: End }
 
 data Option { shaft: Shaft, rooms: List<Room>, cost: Int }
 
-// `wing` is roughly how many columns the house will reach on each side of the stairs. The previous
-// shaft is always among the options, so there's one that fits however many rooms are locked. But
-// places may rule that one out, and then the shaft goes as far as it has to.
+// `wing_length` is roughly how many columns the house will reach on each side of the stairs. The
+// previous shaft is always among the options, so there's one that fits however many rooms are
+// locked. But places may rule that one out, and then the shaft goes as far as it has to.
 pub fn add_dumbwaiter(
   edit plot: Plot,
   ends: Ends,
-  wing: Int,
+  wing_length: Int,
   previous: Shaft?,
   has_places: Bool,
 ) -> Shaft? {
-  ideal = ideal_shaft(edit plot, wing)
+  ideal = ideal_shaft(edit plot, wing_length)
   shafts = if has_places {
     nearest = try every_shaft(plot, ends, ideal, previous else ideal)
-      .first_where(shaft => option_for(shaft, ends, plot.rooms, wing, previous) is not none)
+      .first_where(shaft => option_for(shaft, ends, plot.rooms, wing_length, previous) is not none)
     shafts_near(nearest, nearest)
   } else {
     shafts_near(ideal, previous else ideal)
   }
 
-  options = shafts.filter_map(shaft => option_for(shaft, ends, plot.rooms, wing, previous))
+  options = shafts.filter_map(shaft => option_for(shaft, ends, plot.rooms, wing_length, previous))
   best = try options.min_by(option => option.cost + distance_between(option.shaft, ideal))
   plot.rooms.extend(best.rooms)
   best.shaft
 }
 
-fn option_for(shaft: Shaft, ends: Ends, rooms: [Room], wing: Int, previous: Shaft?) -> Option? {
+fn option_for(
+  shaft: Shaft,
+  ends: Ends,
+  rooms: [Room],
+  wing_length: Int,
+  previous: Shaft?,
+) -> Option? {
   if previous is some(before) and rooms.any(room => disturbs(shaft, before, room)) { return none }
 
   cooking = try seat_for(ends.kitchen, :kitchen, rooms, shaft.kitchen_floor, shaft.column)
   eating = try seat_for(ends.dining_room, :dining_room, rooms, shaft.dining_floor, shaft.column)
   laid = cooking.rooms + eating.rooms
-  sprawl = laid.sum(room => overreach(room, wing))
+  sprawl = laid.sum(room => overreach(room, wing_length))
   Option { shaft, rooms: laid, cost: cooking.cost + eating.cost + 2 * sprawl }
 }
 
@@ -109,9 +115,9 @@ fn shafts_near(ideal: Shaft, previous: Shaft) -> List<Shaft> {
 
 // How far past the end of the wing a room is pushed. The builder would have to pad the house out to
 // it.
-fn overreach(room: Room, wing: Int) -> Int {
+fn overreach(room: Room, wing_length: Int) -> Int {
   reach = max(stairwell.left - room.left, room.right() - stairwell.right)
-  max(0, reach - max(wing, room.width))
+  max(0, reach - max(wing_length, room.width))
 }
 
 // Being on the right floors matters much more than being in the right column.
@@ -139,9 +145,9 @@ fn seat_for(end: End, kind: Kind, rooms: [Room], floor: Int, column: Int) -> Sea
 
 // The kitchen is usually in the cellar. A grand house dines upstairs, and a very odd one may cook
 // in the attic.
-fn ideal_shaft(edit plot: Plot, wing: Int) -> Shaft {
+fn ideal_shaft(edit plot: Plot, wing_length: Int) -> Shaft {
   top = plot.storeys() - 1
-  distance = plot.rng.below(wing.clamp(5, plot_reach - stairwell.right))
+  distance = plot.rng.below(wing_length.clamp(5, plot_reach - stairwell.right))
   column = if plot.rng.chance(0.5) {
     stairwell.right + distance
   } else {
@@ -160,7 +166,7 @@ fn ideal_shaft(edit plot: Plot, wing: Int) -> Shaft {
 fn best_seat(rooms: [Room], suite: Suite, kind: Kind, floor: Int, column: Int) -> Seat? {
   (position, order) = try suite.find(kind)
   var seats = List<Seat>()
-  for width in least_width..=suite.most_width(order) {
+  for width in narrowest_end..=suite.most_width(order) {
     for left in column - width + 1..=column {
       room = Order { ..order, width }.built_at(floor, left) catch _ { continue }
       if stairwell.is_in_the_way(room) or rooms.any(other => other.overlaps(room)) { continue }

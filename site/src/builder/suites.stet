@@ -84,14 +84,13 @@ pub fn no_space(ids: [Int]) -> Clash { Clash { reason: :no_space, ids } }
 
 // Builds the suite on a main floor or in the cellar, against the stairs or another room. There's
 // always space past the last of those, unless the plot is full.
-pub fn add_suite(edit plot: Plot, suite: Suite, floor: Int, wing: Wing) {
+pub fn add_suite(edit plot: Plot, suite: Suite, floor: Int, favored: Wing) {
   var options = List<(Int, List<Room>)>()
-  for side in suite.wings {
-    is_leftward = side == :left
-    for room in plot.rooms_on(floor).filter(it => side.has(it) or it.kind.use == :stairwell) {
-      wall = if is_leftward { Int(room.left) } else { room.right() }
-      laid = lay_out(suite.members, floor, wall, is_leftward, plot.rooms) else continue
-      cost = wall.abs() + awkwardness(suite, laid, plot.rooms) + if side == wing { 0 } else { 4 }
+  for wing in suite.wings {
+    for room in plot.rooms_on(floor).filter(it => wing.has(it) or it.kind.use == :stairwell) {
+      wall = if wing == :left { Int(room.left) } else { room.right() }
+      laid = lay_out(suite.members, floor, wall, wing, plot.rooms) else continue
+      cost = wall.abs() + awkwardness(suite, laid, plot.rooms) + if wing == favored { 0 } else { 4 }
       options.push((cost, laid))
     }
   }
@@ -134,30 +133,24 @@ pub fn lay_around(
   before = suite.members[..position].reversed()
   after: List<Member> = suite.members[position + 1..]
   (on_left, on_right) = if is_mirrored { (after, before) } else { (before, after) }
-  left = try lay_out(on_left, pivot.floor, pivot.left, true, rooms)
-  left + try lay_out(on_right, pivot.floor, pivot.right(), false, rooms)
+  left = try lay_out(on_left, pivot.floor, pivot.left, :left, rooms)
+  left + try lay_out(on_right, pivot.floor, pivot.right(), :right, rooms)
 }
 
-// Lines the rooms up, going away from a wall, and squeezes them if something is in the way. Those
-// that come before a built member have to fill the gap up to it.
-fn lay_out(
-  members: [Member],
-  floor: Int,
-  wall: Int,
-  is_leftward: Bool,
-  rooms: [Room],
-) -> List<Room>? {
+// Lines the rooms up from a wall, toward the far end of one wing, and squeezes them if something is
+// in the way. Those that come before a built member have to fill the gap up to it.
+fn lay_out(members: [Member], floor: Int, wall: Int, toward: Wing, rooms: [Room]) -> List<Room>? {
   count = members.find_where(member => member is :built(_)) else members.size
-  space = space_from(wall, floor, is_leftward, rooms)
+  space = space_from(wall, floor, toward, rooms)
   var laid = List<Room>(), edge = wall
   for order in try fitted(orders_of(members[..count]), space, count < members.size) {
-    left = if is_leftward { edge - order.width } else { edge }
+    left = if toward == :left { edge - order.width } else { edge }
     laid.push(order.built_at(floor, left) catch _ { return none })
-    edge = if is_leftward { left } else { left + order.width }
+    edge = if toward == :left { left } else { left + order.width }
   }
 
   some(:built(next)) = members.get(count) else return laid
-  (near, far) = if is_leftward {
+  (near, far) = if toward == :left {
     (next.right(), Int(next.left))
   } else {
     (Int(next.left), next.right())
@@ -165,14 +158,14 @@ fn lay_out(
 
   if next.floor != floor or near != edge { return none }
 
-  laid + try lay_out(members[count + 1..], floor, far, is_leftward, rooms)
+  laid + try lay_out(members[count + 1..], floor, far, toward, rooms)
 }
 
 // How many columns there are before the next room, the main stairs or the edge of the plot.
-fn space_from(wall: Int, floor: Int, is_leftward: Bool, rooms: [Room]) -> Int {
+fn space_from(wall: Int, floor: Int, toward: Wing, rooms: [Room]) -> Int {
   var obstacles = rooms.filter(it => it.floor == floor).map(it => (Int(it.left), it.right()))
   obstacles.push((stairwell.left, stairwell.right))
-  if is_leftward {
+  if toward == :left {
     wall - (obstacles.filter(it => it.0 < wall).map(it => it.1).max() else -plot_reach)
   } else {
     (obstacles.filter(it => it.1 > wall).map(it => it.0).min() else plot_reach + 1) - wall

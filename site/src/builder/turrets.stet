@@ -16,7 +16,12 @@ const tallest_turret = 3
 // Moves the loftiest orders into one or two turrets, near the ends of wings of this length. There's
 // a room for each level of eccentricity, if the house can spare that many. Those that
 // were `asked` for go up whatever the level, and count toward it.
-pub fn add_turrets(edit plot: Plot, edit orders: List<Order>, asked: [(Order, Wing)], wing: Int) {
+pub fn add_turrets(
+  edit plot: Plot,
+  edit orders: List<Order>,
+  asked: [(Order, Wing)],
+  wing_length: Int,
+) {
   standing = plot.rooms.count(room => room.floor >= plot.storeys()) + asked.size
   wanted = min(plot.brief.dials.eccentricity - standing, (orders.size + 1) / 3)
   var chosen = List<Order>()
@@ -25,13 +30,13 @@ pub fn add_turrets(edit plot: Plot, edit orders: List<Order>, asked: [(Order, Wi
     chosen.insert(0, orders.remove(next))
   }
 
-  first_side: Wing = if plot.rng.chance(0.5) { :left } else { :right }
+  first_wing: Wing = if plot.rng.chance(0.5) { :left } else { :right }
   split = if chosen.size > most_rooms_in_one { chosen.size / 2 } else { 0 }
-  for side in Wing.all.sorted_by(it => it != first_side) {
-    share = if side == first_side { chosen[split..] } else { chosen[..split] }
-    stack = asked.filter(it => it.1 == side).map(it => it.0) + share
+  for wing in Wing.all.sorted_by(it => it != first_wing) {
+    share = if wing == first_wing { chosen[split..] } else { chosen[..split] }
+    stack = asked.filter(it => it.1 == wing).map(it => it.0) + share
     for turret in stack.sorted_by(order => order.loft).chunks(tallest_turret) {
-      add_turret(edit plot, turret, side == :left, wing)
+      add_turret(edit plot, turret, wing, wing_length)
     }
   }
 }
@@ -42,20 +47,20 @@ fn find_loftiest(orders: [Order], fits: fn(Kind) -> Bool) -> Size? {
 }
 
 // A turret that leans needs its full width, since its stairs can't keep to one wall.
-fn add_turret(edit plot: Plot, orders: [Order], is_on_left: Bool, wing: Int) {
+fn add_turret(edit plot: Plot, orders: [Order], wing: Wing, wing_length: Int) {
   is_slim = plot.overhang() == 0 and orders.all(order => order.kind.width < widest_turret)
   width = if is_slim { widest_turret - 1 } else { widest_turret }
-  var distance = max(0, wing - width)
-  while not is_clear(plot, left_at(distance, width, is_on_left), width) { distance += 1 }
+  var distance = max(0, wing_length - width)
+  while not is_clear(plot, left_at(distance, width, wing), width) { distance += 1 }
   for i, order in orders {
-    left = left_at(distance + i % 2 * plot.overhang(), width, is_on_left)
+    left = left_at(distance + i % 2 * plot.overhang(), width, wing)
     plot.rooms.push(Order { ..order, width }.built_at(plot.storeys() + i, left))
   }
 }
 
 // The first column of a room that's this far from the stairwell.
-fn left_at(distance: Int, width: Int, is_on_left: Bool) -> Int {
-  if is_on_left { stairwell.left - distance - width } else { stairwell.right + distance }
+fn left_at(distance: Int, width: Int, wing: Wing) -> Int {
+  if wing == :left { stairwell.left - distance - width } else { stairwell.right + distance }
 }
 
 // A turret needs two columns on each side, to lean into and for its eaves.
