@@ -9,6 +9,7 @@ import ../places/rows { Row, rows_of }
 import ../rules/house { Fault, House, has_clear_ends, inspect }
 import ../rules/kinds { Kind }
 import ../rules/plan { Plan, Room, Shaft, door_column, is_indoors }
+import ./commission { Commission }
 import ./dumbwaiter { End, Ends, add_dumbwaiter }
 import ./fireplaces { add_fireplaces }
 import ./orders { Order, orders_for }
@@ -64,7 +65,7 @@ pub fn build(brief: Brief) -> House {
     every room in result.rooms { not room.is_locked }
   }
 
-  grow(brief, [], none, [])
+  grow(Commission { brief }, [])
 }
 
 // Builds a new house around the locked rooms of this one.
@@ -76,47 +77,31 @@ pub fn rebuild(before: House, brief: Brief) -> House {
   locked = before.rooms.filter(room => room.is_locked)
   if locked.is_empty() { return build(brief) }
 
-  grow(brief, locked, before.shaft, before.rooms)
+  grow(Commission { brief, locked, previous_shaft: before.shaft }, before.rooms)
 }
 
 // The places come into it only if the house that would grow without them doesn't fit.
-fn grow(brief: Brief, locked: [Room], previous_shaft: Shaft?, previous_rooms: [Room]) -> House {
-  claim if succeeds { is_approved(result, locked, previous_shaft) }
-  claim if succeeds { is_as_asked(brief.wishes, brief.dials.height, result.rooms) }
-  claim if succeeds { is_heated_as_asked(brief.wishes, result.rooms) }
+fn grow(commission: Commission, previous_rooms: [Room]) -> House {
+  claim if succeeds { fulfills(result, commission) }
 
+  brief = commission.brief
   check_places(brief)
-  plain = propose(brief, locked, previous_shaft)
-  if fits(brief.wishes, brief.dials.height, plain.rooms) {
-    check_fires(brief.wishes, plain.rooms)
-    return approve(plain, locked, previous_shaft)
-  }
+  plain = propose(commission)
+  if accept(plain, commission) is some(house) { return house }
 
-  rows = rows_of(brief, locked).filter(row => row.is_asked())
+  rows = rows_of(brief, commission.locked).filter(row => row.is_asked())
   var approach = Approach { rows, guide: plain.rooms }, rng = random.new(brief.seed)
   for attempt in 0..tries {
     approach.shuffle(edit rng)
     approach.is_tight = 2 * attempt >= tries
-    return grow_by(approach, brief, locked, previous_shaft) catch _ { continue }
+    found = accept(propose(commission, approach: approach), commission) catch _ { continue }
+    if found is some(house) { return house }
   }
 
   // There's always space for a row where it already is, so Rebuild isn't refused for its sake.
   approach.staying = rows.flat_map(row => able_to_stay(row, brief, previous_rooms))
-  grow_by(approach, brief, locked, previous_shaft)
-}
-
-fn grow_by(approach: Approach, brief: Brief, locked: [Room], previous_shaft: Shaft?) -> House {
-  claim if succeeds { is_approved(result, locked, previous_shaft) }
-  claim if succeeds { is_as_asked(brief.wishes, brief.dials.height, result.rooms) }
-  claim if succeeds { is_heated_as_asked(brief.wishes, result.rooms) }
-
-  plan = propose(brief, locked, previous_shaft, approach: approach)
-  if not fits(brief.wishes, brief.dials.height, plan.rooms) {
-    fail clash(:no_space, approach.rows.flat_map(row => row.wishes))
-  }
-
-  check_fires(brief.wishes, plan.rooms)
-  approve(plan, locked, previous_shaft)
+  accept(propose(commission, approach: approach), commission)
+    else fail clash(:no_space, approach.rows.flat_map(row => row.wishes))
 }
 
 // The row's unlocked rooms, if they're in their place. A crypt doesn't stay upstairs, and no room
@@ -138,8 +123,27 @@ fn Approach.shuffle(edit self, edit rng: random.Rng) {
   }
 }
 
-// The house has just these locked rooms, and the dumbwaiter is where it was in each of them.
-spec fn is_approved(house: House, locked: [Room], previous_shaft: Shaft?) -> Bool {
+spec fn fulfills(house: House, commission: Commission) -> Bool {
+  is_approved(house, commission)
+    and is_as_asked(commission.brief.wishes, commission.brief.dials.height, house.rooms)
+    and is_heated_as_asked(commission.brief.wishes, house.rooms)
+}
+
+// Gives none if a room isn't in its place, and fails if the plan has any other fault.
+fn accept(take plan: Plan, commission: Commission) -> House? {
+  claim if succeeds and result is some(house) { fulfills(house, commission) }
+
+  Brief { wishes, dials, .. } = commission.brief
+  if not fits(wishes, dials.height, plan.rooms) { return none }
+
+  check_fires(wishes, plan.rooms)
+  approve(plan, commission)
+}
+
+// The house has just the commission's locked rooms, and the dumbwaiter is where it was in each of
+// them.
+spec fn is_approved(house: House, commission: Commission) -> Bool {
+  Commission { locked, previous_shaft, .. } = commission
   is_up_to_date(house)
     and (every room in house.rooms {
       if room.is_locked { locked.has(room) }
@@ -152,11 +156,12 @@ spec fn is_approved(house: House, locked: [Room], previous_shaft: Shaft?) -> Boo
     })
 }
 
-fn approve(take plan: Plan, locked: [Room], previous_shaft: Shaft?) -> House {
+fn approve(take plan: Plan, commission: Commission) -> House {
   claim if succeeds {
-    result.rooms == plan.rooms and is_approved(result, locked, previous_shaft)
+    result.rooms == plan.rooms and is_approved(result, commission)
   }
 
+  Commission { locked, previous_shaft, .. } = commission
   if plan.rooms.any(room => room.kind.is_underground() and room.floor >= 0 and not room.is_locked) {
     fail CellarUpstairs {}
   }
@@ -172,12 +177,8 @@ fn approve(take plan: Plan, locked: [Room], previous_shaft: Shaft?) -> House {
   inspect(plan)
 }
 
-fn propose(
-  brief: Brief,
-  locked: [Room],
-  previous_shaft: Shaft?,
-  approach: Approach = Approach {},
-) -> Plan {
+fn propose(commission: Commission, approach: Approach = Approach {}) -> Plan {
+  Commission { brief, locked, previous_shaft } = commission
   var plot = Plot(brief, locked)
   var orders = orders_for(brief, locked)
   if locked.any(room => room.floor < plot.storeys() and is_in_the_way(room)) {

@@ -102,7 +102,8 @@ test "a small house keeps its kitchen and dining room beside the stairs" (seed: 
 
 // For locked rooms that no earlier house had. Those that are `staying` aren't locked.
 pub fn grown_around(brief: Brief, locked: [Room], shaft: Shaft?, staying: [Room] = []) -> House {
-  approve(propose(brief, locked, shaft, approach: Approach { staying }), locked, shaft)
+  commission = Commission { brief, locked, previous_shaft: shaft }
+  approve(propose(commission, approach: Approach { staying }), commission)
 }
 
 // A house of one floor, whose shaft is in column 2 and whose locked rooms are the only ones above.
@@ -152,21 +153,27 @@ test "the stairs leave a kitchen a place for its range" {
 }
 
 test "a plan is refused if it loses, changes or adds a locked room, or moves the shaft in one" {
-  var house = build(Brief(1, Dials {}, []))
+  brief = Brief(1, Dials {}, [])
+  var house = build(brief)
   house.toggle_lock(position_of(house, :kitchen))
   (plan, shaft) = (house.plan(), house.shaft)
   [kitchen] = plan.rooms.filter(it => it.is_locked) else panic("expected one lock")
-  expect approve(plan, [kitchen], shaft) succeeds
+  asked = Commission { brief, locked: [kitchen], previous_shaft: shaft }
+  expect approve(plan, asked) succeeds
 
   moved = Shaft {
     ..shaft,
     column: if kitchen.left == shaft.column { shaft.column + 1 } else { shaft.column - 1 },
   }
 
-  expect approve(plan, [kitchen, Room { ..kitchen, floor: 5 }], shaft) fails BrokenLock {}
-  expect approve(plan, [Room { ..kitchen, fireplace: none }], shaft) fails BrokenLock {}
-  expect approve(plan, [], shaft) fails BrokenLock {}
-  expect approve(plan, [kitchen], moved) fails BrokenLock {}
+  for unmet in [
+    Commission { ..asked, locked: [kitchen, Room { ..kitchen, floor: 5 }] },
+    Commission { ..asked, locked: [Room { ..kitchen, fireplace: none }] },
+    Commission { ..asked, locked: [] },
+    Commission { ..asked, previous_shaft: moved },
+  ] {
+    expect approve(plan, unmet) fails BrokenLock {}
+  }
 }
 
 // Read off the rooms, with none of the code that the builder checks itself by.
