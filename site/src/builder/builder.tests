@@ -2,7 +2,8 @@ import random
 import ../brief { Dials }
 import ../helpers { lock_at_random, position_of }
 import ../places/fires { Fire }
-import ../rules/plan { is_indoors, room_at }
+import ../rules/kinds { Kind }
+import ../rules/plan { Shaft, is_indoors, room_at }
 
 // What a house owes its brief, beyond the rules that every House keeps.
 pub fn expect_well_built(house: House, brief: Brief) {

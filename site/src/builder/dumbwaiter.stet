@@ -1,11 +1,13 @@
 // Chooses the dumbwaiter's column, and puts the kitchen and the dining room on it. This comes
 // before the other rooms, which can go anywhere.
+import ../rules/house { Fault }
 import ../rules/kinds { Kind }
 import ../rules/plan { Room, Shaft, plot_reach }
+import ./commission { Commission }
 import ./orders { Order }
 import ./plot { Plot }
 import ./stairwell
-import ./suites { Suite, awkwardness, lay_around }
+import ./suites { Suite, awkwardness, lay_around, no_space }
 
 // The kitchen and the dining room each need this many columns, for a hatch, a fire and a table.
 const narrowest_end = 4
@@ -21,38 +23,56 @@ pub data Ends { kitchen: End, dining_room: End }
 
 data Option { shaft: Shaft, rooms: List<Room>, cost: Int }
 
-// `wing_length` is roughly how many columns the house will reach on each side of the stairs. The
-// previous shaft is always among the options, so there's one that fits however many rooms are
-// locked. But places may rule that one out, and then the shaft goes as far as it has to.
+// What a shaft is judged by.
+data Search { ends: Ends, wing_length: Int, ideal: Shaft, previous: Shaft? }
+
+fn Search.new(edit plot: Plot, ends: Ends, wing_length: Int, previous: Shaft?) -> Search {
+  Search { ends, wing_length, ideal: ideal_shaft(edit plot, wing_length), previous }
+}
+
+// For a house with no places. The previous shaft is always among the options, so there's one that
+// fits however many rooms are locked.
 pub fn add_dumbwaiter(
   edit plot: Plot,
   ends: Ends,
   wing_length: Int,
-  previous: Shaft?,
-  has_places: Bool,
-) -> Shaft? {
-  ideal = ideal_shaft(edit plot, wing_length)
-  shafts = if has_places {
-    nearest = try every_shaft(plot, ends, ideal, previous else ideal)
-      .first_where(shaft => option_for(shaft, ends, plot.rooms, wing_length, previous) is not none)
-    shafts_near(nearest, nearest)
-  } else {
-    shafts_near(ideal, previous else ideal)
-  }
+  commission: Commission,
+) -> Shaft {
+  search = Search(edit plot, ends, wing_length, commission.previous_shaft)
+  shafts = shafts_near(search.ideal, search.previous else search.ideal)
+  add_best(edit plot, shafts, search) else fail Fault.bad_shaft
+}
 
-  options = shafts.filter_map(shaft => option_for(shaft, ends, plot.rooms, wing_length, previous))
-  best = try options.min_by(option => option.cost + distance_between(option.shaft, ideal))
+// Places may rule out the previous shaft, so this one goes as far as it has to.
+pub fn add_dumbwaiter_for_places(
+  edit plot: Plot,
+  ends: Ends,
+  wing_length: Int,
+  commission: Commission,
+) -> Shaft {
+  search = Search(edit plot, ends, wing_length, commission.previous_shaft)
+  found =
+    every_shaft(plot, search).first_where(it => option_for(it, plot.rooms, search) is not none)
+  shafts = if found is some(nearest) { shafts_near(nearest, nearest) } else { [] }
+  add_best(edit plot, shafts, search) else fail no_space(ids_concerned(ends, commission))
+}
+
+// The entries at the shaft's ends, and the locked ones that it has to stay in.
+fn ids_concerned(ends: Ends, commission: Commission) -> List<Int> {
+  holding = commission.locked.filter(room => commission.previous_shaft?.column_in(room) is not none)
+  ends.ids() + holding.filter_map(it => it.wish).filter(it => not ends.ids().has(it))
+}
+
+// Builds the ends of the best of these shafts, or gives none if there's no space for any.
+fn add_best(edit plot: Plot, shafts: [Shaft], search: Search) -> Shaft? {
+  options = shafts.filter_map(shaft => option_for(shaft, plot.rooms, search))
+  best = try options.min_by(option => option.cost + distance_between(option.shaft, search.ideal))
   plot.rooms.extend(best.rooms)
   best.shaft
 }
 
-fn option_for(
-  shaft: Shaft,
-  ends: Ends,
-  rooms: [Room],
-  wing_length: Int,
-  previous: Shaft?,
-) -> Option? {
+fn option_for(shaft: Shaft, rooms: [Room], search: Search) -> Option? {
+  Search { ends, wing_length, previous, .. } = search
   if previous is some(before) and rooms.any(room => disturbs(shaft, before, room)) { return none }
 
   cooking = try seat_for(ends.kitchen, :kitchen, rooms, shaft.kitchen_floor, shaft.column)
@@ -64,7 +84,9 @@ fn option_for(
 
 // Those nearest to the ideal come first. They go out far enough for both ends to clear all that's
 // built, and go up into a turret only as a last resort.
-fn every_shaft(plot: Plot, ends: Ends, ideal: Shaft, previous: Shaft) -> List<Shaft> {
+fn every_shaft(plot: Plot, search: Search) -> List<Shaft> {
+  Search { ends, ideal, .. } = search
+  previous = search.previous else ideal
   built = plot.rooms.map(room => max(-room.left, room.right())).max() else 0
   reach = min(built + ends.kitchen.width() + ends.dining_room.width(), plot_reach)
   floors = List.filled_by(max(plot.storeys(), previous.top() + 1) + 1, i => i - 1)
@@ -81,7 +103,7 @@ fn every_shaft(plot: Plot, ends: Ends, ideal: Shaft, previous: Shaft) -> List<Sh
 }
 
 // The entries of the list that the shaft has to find a place for.
-pub fn Ends.ids(self) -> List<Int> {
+fn Ends.ids(self) -> List<Int> {
   [@kitchen, @dining_room].flat_map(end => match end {
     :built(room) => [room.wish].filter_map(id => id)
     :free(suite) => suite.ids()
