@@ -1,6 +1,6 @@
 // What the storyteller asks for: a list of rooms, and the settings of six dials.
-import ./places/fires { Fire }
-import ./places/place { Place }
+import ./choices/fires { Fire }
+import ./choices/place { Place }
 import ./rules/kinds { Kind }
 import ./rules/plan { Level }
 

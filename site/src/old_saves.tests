@@ -1,11 +1,11 @@
 // The saves in old_saves/ were written by earlier versions of the page, and have to open.
 import json
 import test_tabs
+import ./choices/clashes { Clash }
+import ./choices/place { Place }
 import ./helpers {
   crypt_upstairs, labels, old_saves, open_saved, room, saved_by, stair_in_fireplace, stair_in_shaft,
 }
-import ./places/clashes { Clash }
-import ./places/place { Place }
 import ./rules/house { inspect, reopen }
 import ./saved { Saved }
 import ./scene/furnishing { furnish }

@@ -5,12 +5,12 @@ import random { Rng }
 import sha256
 import ./brief { Brief, Dial }
 import ./builder/builder { any_dials, build, rebuild }
+import ./choices/clashes { Clash }
+import ./choices/fires { Fire }
+import ./choices/place { Storey, Wing }
+import ./choices/wording { labels_of, refusal, summary }
 import ./examples { Example }
 import ./helpers { lock_at_random }
-import ./places/clashes { Clash }
-import ./places/fires { Fire }
-import ./places/place { Storey, Wing }
-import ./places/wording { labels_of, refusal, summary }
 import ./rules/kinds { Kind }
 import ./scene/furnishing { furnish }
 import ./tale { Tale }

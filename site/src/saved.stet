@@ -2,10 +2,10 @@
 // grown again from its brief alone.
 import json { Json }
 import ./brief { Brief }
+import ./choices/fires { check_fires }
+import ./choices/fit { fits }
+import ./choices/place_checks { check_places }
 import ./household { Resident }
-import ./places/clashes { check_places }
-import ./places/fires { check_fires }
-import ./places/fit { fits }
 import ./rules/house { is_relocked, reopen }
 import ./rules/plan { Plan }
 import ./tale { Tale }

@@ -1,8 +1,8 @@
 import random
 import test_tabs { open_tab, role, wait }
+import ./choices/fires { Fire }
+import ./choices/place { Place }
 import ./examples { Example }
-import ./places/fires { Fire }
-import ./places/place { Place }
 import ./helpers { crypt_upstairs, labels, open_saved, spoiled, stair_in_fireplace, warning }
 
 with test_tabs

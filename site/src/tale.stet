@@ -3,11 +3,12 @@ import unicode
 import ./brief { Brief, Dial, Wish }
 import ./builder/builder { build, is_kept, is_up_to_date, keeps_locks, rebuild }
 import ./builder/fireplaces { column_for }
+import ./choices/clashes { Clash }
+import ./choices/fires { Fire, check_fires, is_heated_as_asked }
+import ./choices/fit { fits, is_as_asked }
+import ./choices/place { Choice, Place }
+import ./choices/place_checks { check_locks, check_places }
 import ./household { Resident }
-import ./places/clashes { Clash, check_locks, check_places }
-import ./places/fires { Fire, check_fires, is_heated_as_asked }
-import ./places/fit { fits, is_as_asked }
-import ./places/place { Choice, Place }
 import ./rules/house { House, has_clear_ends, is_relocked }
 import ./rules/kinds { Kind }
 import ./rules/plan { Level, Room }

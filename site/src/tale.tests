@@ -2,15 +2,15 @@ import json
 import random
 import ./brief { Dials }
 import ./builder/builder { expect_as_asked }
+import ./choices/place { Storey, Wing }
+import ./choices/place_checks { is_possible }
 import ./examples { Example }
 import ./helpers { crowded_study, stair_in_fireplace, stair_in_shaft, toggle_lock_of }
-import ./places/clashes { is_possible }
-import ./places/place { Storey, Wing }
 import ./rules/plan { Floor, Plan, Stair, Width, plot_reach }
+import ./saved { Saved }
 import ./scene/floor_space { free_columns }
 import ./scene/furnishing { furnish }
 import ./scene/recipes { furniture_for }
-import ./saved { Saved }
 import ./scene/scene { compose }
 
 // What the storyteller can do. A number picks one of the rooms or of the list's entries.

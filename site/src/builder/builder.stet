@@ -1,10 +1,11 @@
 // Grows a house from a brief. The same brief always gives the same house.
 import random
 import ../brief { Brief }
-import ../places/clashes { check_places, clash }
-import ../places/fires { check_fires, is_heated_as_asked }
-import ../places/fit { fits, is_as_asked }
-import ../places/rows { Row, rows_of }
+import ../choices/clashes { clash }
+import ../choices/fires { check_fires, is_heated_as_asked }
+import ../choices/fit { fits, is_as_asked }
+import ../choices/place_checks { check_places }
+import ../choices/rows { Row, rows_of }
 import ../rules/house { House, has_clear_ends, inspect }
 import ../rules/plan { Plan, Room, door_column, is_indoors }
 import ./commission { Commission }

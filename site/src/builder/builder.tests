@@ -1,7 +1,7 @@
 import random
 import ../brief { Dials }
+import ../choices/fires { Fire }
 import ../helpers { lock_at_random, position_of }
-import ../places/fires { Fire }
 import ../rules/kinds { Kind }
 import ../rules/plan { Shaft, is_indoors, room_at }
 

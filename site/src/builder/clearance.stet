@@ -1,6 +1,6 @@
 // Keeps fireplaces and stairs from crowding out a room's furniture, or each other.
 import ../brief { Wish }
-import ../places/fires { Fire, fire_asked_of }
+import ../choices/fires { Fire, fire_asked_of }
 import ../rules/plan { Plan, Room }
 
 // Whether a fireplace, the shaft or a stair stands in this column of the room.

@@ -1,7 +1,7 @@
 // Gives fireplaces to the rooms that can afford them or were asked to have one, lined up so that
 // they share chimneys.
 import ../brief { Wish }
-import ../places/fires { Fire, fire_asked_of }
+import ../choices/fires { Fire, fire_asked_of }
 import ../rules/plan { Plan, Room }
 import ./clearance { hearth_columns, is_taken, leaves_space }
 

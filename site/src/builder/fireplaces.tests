@@ -1,7 +1,7 @@
 import random
 import ../brief { Brief, Dials }
+import ../choices/fires { Fire }
 import ../helpers { lock_at_random }
-import ../places/fires { Fire }
 import ../rules/kinds { Kind }
 import ../rules/plan { Room, Shaft }
 import ./builder {

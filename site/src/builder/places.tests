@@ -1,10 +1,11 @@
 // The builder gives the floors, wings and neighbors that were asked for.
 import random
 import ../brief { Brief, Dials }
+import ../choices/clashes { Clash }
+import ../choices/fires
+import ../choices/place { Place, Storey, Wing }
+import ../choices/place_checks { change_any_place, check_locks, is_possible }
 import ../helpers { lock_at_random }
-import ../places/clashes { Clash, change_any_place, check_locks, is_possible }
-import ../places/fires
-import ../places/place { Place, Storey, Wing }
 import ../rules/house { House }
 import ../rules/kinds { Kind }
 import ../rules/plan { Room, room_at }

@@ -1,8 +1,8 @@
 // Lays out a plan, from the rooms that have the least choice of site to those that have the most.
 // It may break a rule or miss a place, and builder.stet decides whether it will do.
 import random
-import ../places/place { Wing }
-import ../places/rows { Row }
+import ../choices/place { Wing }
+import ../choices/rows { Row }
 import ../rules/house { Fault }
 import ../rules/kinds { Kind }
 import ../rules/plan { Plan, Room, Shaft }

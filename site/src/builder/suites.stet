@@ -1,7 +1,7 @@
 // A suite is a row of rooms that has to go up in one piece, in the place that was asked for.
-import ../places/clashes { Clash }
-import ../places/place { Wing }
-import ../places/rows { Row }
+import ../choices/clashes { Clash }
+import ../choices/place { Wing }
+import ../choices/rows { Row }
 import ../rules/kinds { Kind }
 import ../rules/plan { Room, plot_reach, top_floor }
 import ./floors { least_width }

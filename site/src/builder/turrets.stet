@@ -1,7 +1,7 @@
 // Turrets stand on the top floor, away from the main stairs, so they have spiral stairs of their
 // own.
 import ../brief { Wish }
-import ../places/place { Wing }
+import ../choices/place { Wing }
 import ../rules/kinds { Kind }
 import ../rules/plan { Column, Plan, Room, Shaft, Stair, is_indoors, room_at, top_floor }
 import ./clearance { admits_stair, leaves_space }

@@ -8,13 +8,13 @@ import storage
 import widgets/toasts
 import ../brief { Dial }
 import ../builder/builder { BrokenLock, CellarUpstairs }
+import ../choices/clashes { Clash }
+import ../choices/fires { Fire }
+import ../choices/place { Choice }
+import ../choices/wording
 import ../desk { Desk }
 import ../examples { Example }
 import ../household { Resident }
-import ../places/clashes { Clash }
-import ../places/fires { Fire }
-import ../places/place { Choice }
-import ../places/wording
 import ../rules/house { Fault }
 import ../rules/kinds { Kind }
 import ../rules/plan { Level }

@@ -1,7 +1,7 @@
 // The choices on a listed room's card: three for its place, and one for its fireplace.
 import ../brief { Wish }
-import ../places/fires { Fire }
-import ../places/place { Storey, Wing }
+import ../choices/fires { Fire }
+import ../choices/place { Storey, Wing }
 import ../state/state
 
 // "Any" has an empty value, which is no other option's name or id.

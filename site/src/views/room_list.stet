@@ -4,7 +4,7 @@ import text_search
 import unicode
 import widgets/combobox
 import ../brief { Wish, max_wishes }
-import ../places/wording { Line, summary }
+import ../choices/wording { Line, summary }
 import ../rules/kinds { Kind }
 import ../state/selection
 import ../state/state

@@ -3,10 +3,10 @@ import json
 import random
 import test_tabs { BoundingBox, BrowserTab, css, open_blank_tab, open_tab, role }
 import ../brief { Brief, Dials }
+import ../choices/fires { Fire }
+import ../choices/place { Storey, Wing }
 import ../examples
 import ../helpers { add_room, any_name, expect_whole_controls }
-import ../places/fires { Fire }
-import ../places/place { Storey, Wing }
 import ../rules/kinds { Kind }
 import ../saved { Saved }
 import ../tale { Tale }

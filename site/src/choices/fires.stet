@@ -39,7 +39,7 @@ pub fn check_fires(wishes: [Wish], rooms: [Room]) fails Clash {
     if wish.kind == :kitchen { fail clash(:kitchen_range, [wish]) }
     if (fire == :yes and not rooms.any(room => room.wish == wish.id))
         or rooms.any(room => room.wish == wish.id and not fire.fits(room)) {
-      fail clash(:no_hearth, [wish])
+      fail clash(if fire == :yes { :no_hearth } else { :unwanted_fire }, [wish])
     }
   }
 }

@@ -93,4 +93,5 @@ table why(reason: Reason) -> Str {
   :kitchen_range       => "The kitchen always has its range."
   :locked_hearth       => "A locked room can’t gain or lose a fireplace. Try unlocking it."
   :no_hearth           => "Stairs or the dumbwaiter leave no space for a fireplace. Rebuild, and ask again."
+  :unwanted_fire       => "It would still have a fireplace."
 }

@@ -1,35 +1,11 @@
 // Finds the places that no house could give.
-import ../brief { Brief, Wish }
+import ../brief { Brief }
 import ../rules/plan { Room }
+import ./clashes { Clash, clash }
 import ./place { Storey }
 import ./rows { Row, rows_of }
 
 pub const most_in_turrets = 4
-
-pub type Reason =
-  | missing_floor
-  | out_of_cellar
-  | shaft_on_one_floor
-  | shaft_across_wings
-  | shaft_in_turret
-  | split_floors
-  | split_wings
-  | three_neighbors
-  | ring
-  | turret_neighbor
-  | too_many_in_turrets
-  | locked
-  | no_space
-  | kitchen_range
-  | locked_hearth
-  | no_hearth
-
-// `ids` are those of the entries concerned.
-pub data Clash { reason: Reason, ids: List<Int> }
-
-pub fn clash(reason: Reason, wishes: [Wish]) -> Clash {
-  Clash { reason, ids: wishes.map(wish => wish.id) }
-}
 
 // If this passes, the builder finds a house, so long as no room is locked.
 pub fn check_places(brief: Brief) fails Clash {

@@ -1,6 +1,7 @@
 import random { Rng }
-import ../brief { Dials }
+import ../brief { Dials, Wish }
 import ../rules/kinds { Kind }
+import ./clashes { Reason }
 import ./place { Place, Wing }
 
 // A plain model of the places that README.md says are refused. It tries each floor and each wing

@@ -40,7 +40,7 @@ pub fn Place.is_asked(self) -> Bool {
   @storey is not none or @wing is not none or @next_to is not none
 }
 
-// What one of a card's three choices is set to.
+// What one of the three parts of a place is set to.
 pub type Choice = storey(Storey?) | wing(Wing?) | next_to(Int?)
 
 pub fn Choice.is_any(self) -> Bool { self is :storey(none) | :wing(none) | :next_to(none) }
