@@ -4,7 +4,7 @@ import page
 import ../describe
 import ../state/selection
 import ../state/state
-import ./place_choices { PlaceChoices }
+import ./room_choices { RoomChoices }
 
 // In a narrow window, style.css puts the card below the picture, and the whole page scrolls.
 pub fn is_below_picture() -> Bool { Window.matches_media("(max-width: 56rem)") }
@@ -88,7 +88,7 @@ view Description(position: Size) {
     </button>
   </header>
   if room.wish is some(id) and state.tale.brief.wish(id) is some(wish) {
-    <PlaceChoices key={id} wish={wish} is_locked={room.is_locked}/>
+    <RoomChoices key={id} wish={wish} is_locked={room.is_locked}/>
   }
   <p class="directions">{describe.directions(state.tale, position)}</p>
   <p class="company">{describe.company(state.tale, state.everyone, position)}</p>
