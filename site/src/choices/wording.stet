@@ -42,35 +42,45 @@ fn label_of(id: Int, labels: Map<Int, Label>) -> Label {
 // A line of what a row says was asked. `name` is a neighbor's, which the row may shorten.
 pub data Line { before: Text, name: Text = "", after: Text = "" }
 
+fn Line.add(edit self, words: Str) {
+  if @name.is_empty() { @before.add(words) } else { @after.add(words) }
+}
+
 // As in "Ground floor, right wing, next to Library, with a fireplace". A neighbor begins a line, so
 // that where the lines break never depends on a name.
 pub fn summary(wish: Wish, labels: Map<Int, Label>) -> List<Line> {
-  place = wish.place
-  if not place.is_asked() and wish.fireplace is none { return [] }
-
-  var parts = List<Text>()
-  if place.storey is some(storey) { parts.push(storey.title) }
-  if place.wing is some(wing) {
-    parts.push("{if parts.is_empty() { wing.title } else { wing.name }} wing")
+  var lines = List<Line>()
+  for phrase in phrases(wish, labels) {
+    if lines.is_empty() {
+      lines.push(Line { ..phrase, before: capitalized(phrase.before) })
+    } else {
+      edit last = lines[lines.size - 1]
+      last.add(", ")
+      if phrase.name.is_empty() { last.add(phrase.before) } else { lines.push(phrase) }
+    }
   }
 
-  where_asked = parts.join(", ")
-  is_first = not place.is_asked()
-  fire: Text = match wish.fireplace {
-    some(:yes) => if is_first { "With a fireplace" } else { ", with a fireplace" }
-    some(:no) => if is_first { "No fireplace" } else { ", no fireplace" }
-    none => ""
-  }
-
-  id = place.next_to else return [Line { before: where_asked + fire }]
-  neighbor = label_of(id, labels)
-  after = if neighbor.number is some(number) { " {number}{fire}" } else { fire }
-  if where_asked.is_empty() {
-    return [Line { before: "Next to ", name: neighbor.name, after }]
-  }
-
-  [Line { before: "{where_asked}, " }, Line { before: "next to ", name: neighbor.name, after }]
+  lines
 }
+
+// There's one for each choice that was made, in lower case.
+fn phrases(wish: Wish, labels: Map<Int, Label>) -> List<Line> {
+  var said = List<Line>()
+  if wish.place.storey is some(storey) { said.push(Line { before: storey.title.lower_ascii() }) }
+  if wish.place.wing is some(wing) { said.push(Line { before: "{wing.name} wing" }) }
+  if wish.place.next_to is some(id) {
+    Label { name, number } = label_of(id, labels)
+    said.push(Line { before: "next to ", name, after: number.map(it => " {it}") else "" })
+  }
+
+  if wish.fireplace is some(fire) {
+    said.push(Line { before: if fire == :yes { "with a fireplace" } else { "no fireplace" } })
+  }
+
+  said
+}
+
+fn capitalized(words: Str) -> Text { words[..1].upper_ascii() + words[1..] }
 
 pub fn refusal(clash: Clash, labels: Map<Int, Label>) -> Text {
   "That won’t work for {listed(clash.ids.map(id => label_of(id, labels).text()))}. {why(clash.reason)}"

@@ -30,12 +30,12 @@ fn furniture_in(room: Room, house: House) -> List<Placed> {
   [Placed { piece: main_piece, x: crowded_x(main_piece, room) }]
 }
 
-// Only a fireplace that was asked for is ever in so crowded a room, and it has to show. So the
-// piece backs up to the wall that's farther from it.
+// A fireplace that was asked for has to show, so the piece backs up to the wall that's farther from
+// it. The builder lights no fire of its own in so crowded a room, apart from the kitchen's range.
+// Nobody asks for that, so the table may stand in front of it, as it does in houses already saved.
 fn crowded_x(piece: Piece, room: Room) -> Int {
-  if room.kind == :kitchen { return edge_x(room.left + 1) }
-
-  fire = room.fireplace else return edge_x(room.left + 1)
+  asked_fire = if room.kind == :kitchen { none } else { room.fireplace }
+  fire = asked_fire else return edge_x(room.left + 1)
   reach = wall_margin + piece.width / 2
   if 2 * fire + 1 < room.left + room.right() {
     edge_x(room.right()) - reach
