@@ -4,7 +4,7 @@ import ../choices/fires { Fire, fire_asked_of }
 import ../rules/plan { Plan, Room }
 
 // Whether a fireplace, the shaft or a stair stands in this column of the room.
-pub fn is_taken(column: Int, room: Room, plan: Plan) -> Bool {
+pub fn has_fixture(column: Int, room: Room, plan: Plan) -> Bool {
   room.has_fire_or_shaft(column, plan.shaft)
     or plan.stairs.any(stair => stair.column == column and stair.touches(room))
 }
@@ -13,7 +13,7 @@ pub fn is_taken(column: Int, room: Room, plan: Plan) -> Bool {
 pub fn hearth_columns(room: Room, plan: Plan) -> List<Int> {
   List
     .filled_by(room.width, i => room.left + i)
-    .filter(column => column != plan.shaft.column and not is_taken(column, room, plan))
+    .filter(column => column != plan.shaft.column and not has_fixture(column, room, plan))
 }
 
 // A stair can't stand in a fire or in the shaft, or take the last place for a kitchen's range or
@@ -32,7 +32,9 @@ pub fn admits_stair(column: Int, room: Room, plan: Plan, wishes: [Wish]) -> Bool
 pub fn leaves_space(column: Int, room: Room, plan: Plan) -> Bool {
   for start in room.left..room.right() - 1 {
     if [start, start + 1].all(
-      it => it != column and not is_taken(it, room, plan) and room.aisles.all(aisle => aisle != it)
+      it => it != column
+        and not has_fixture(it, room, plan)
+        and room.aisles.all(aisle => aisle != it)
     ) {
       return true
     }

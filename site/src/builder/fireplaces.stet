@@ -3,7 +3,7 @@
 import ../brief { Wish }
 import ../choices/fires { Fire, fire_asked_of }
 import ../rules/plan { Plan, Room }
-import ./clearance { hearth_columns, is_taken, leaves_space }
+import ./clearance { has_fixture, hearth_columns, leaves_space }
 
 pub fn add_fireplaces(edit plan: Plan, wishes: [Wish]) {
   for i in 0..plan.rooms.size {
@@ -41,7 +41,7 @@ fn best_column(room: Room, plan: Plan) -> Int? {
 }
 
 fn suits(column: Int, room: Room, plan: Plan) -> Bool {
-  not is_taken(column, room, plan) and leaves_space(column, room, plan)
+  not has_fixture(column, room, plan) and leaves_space(column, room, plan)
 }
 
 fn merit(column: Int, room: Room, plan: Plan) -> Int {

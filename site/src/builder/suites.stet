@@ -3,7 +3,7 @@ import ../choices/clashes { Clash }
 import ../choices/place { Wing }
 import ../choices/rows { Row }
 import ../rules/kinds { Kind }
-import ../rules/plan { Room, plot_reach, top_floor }
+import ../rules/plan { Room, all_floors, plot_reach }
 import ./floors { least_width }
 import ./orders { Order }
 import ./plot { Plot }
@@ -18,8 +18,7 @@ pub data Suite { members: List<Member>, floors: List<Int>, wings: List<Wing> }
 
 // For a room that may go anywhere.
 pub fn Suite.of(order: Order) -> Suite {
-  floors = List.filled_by(top_floor + 2, i => i - 1)
-  Suite { members: [:free(order)], floors, wings: Wing.all }
+  Suite { members: [:free(order)], floors: all_floors, wings: Wing.all }
 }
 
 // If it `is_tight`, its rooms are as narrow as they can be, to leave space for others.

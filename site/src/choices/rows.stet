@@ -1,6 +1,6 @@
 // Strings the listed rooms into rows of neighbors, and works out where each row could stand.
 import ../brief { Brief, Wish }
-import ../rules/plan { Room, top_floor }
+import ../rules/plan { Room, all_floors }
 import ./clashes { clash }
 import ./place { Wing }
 
@@ -41,7 +41,7 @@ fn neighbors_of(wish: Wish, wishes: [Wish]) -> List<Wish> {
 }
 
 fn row_of(wishes: [Wish], height: Int, locked: [Room]) -> Row {
-  var floors = List.filled_by(top_floor + 2, i => i - 1), wings: List<Wing> = Wing.all
+  var floors = all_floors, wings: List<Wing> = Wing.all
   if wishes.size > 1 { floors.retain(floor => floor <= height) }
   for wish in wishes {
     if wish.place.storey is some(storey) { floors.retain(floor => storey.has(floor, height)) }

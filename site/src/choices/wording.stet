@@ -2,6 +2,7 @@
 import unicode
 import ../brief { Wish }
 import ../describe { listed }
+import ../spaces
 import ../tale { Tale }
 import ./clashes { Clash, Reason }
 
@@ -32,8 +33,8 @@ pub fn labels_of(tale: Tale) -> Map<Int, Label> {
   labels
 }
 
-// The page shows a run of spaces as one.
-fn key_of(name: Str) -> Text { unicode.name_key(name).words().list().join(" ") }
+// Names that look alike on the page have the same key.
+fn key_of(name: Str) -> Text { spaces.as_drawn(unicode.name_key(name)) }
 
 fn label_of(id: Int, labels: Map<Int, Label>) -> Label {
   labels.get(id) else panic("a place names only listed rooms")

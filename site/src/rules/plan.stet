@@ -7,6 +7,7 @@ import ./kinds { Kind }
 // the cellar.
 pub const plot_reach = 300
 pub const top_floor = 9
+pub const all_floors: List<Int> = List.filled_by(top_floor + 2, i => i - 1)
 
 pub type Column = Int where -plot_reach <= it <= plot_reach
 pub type Floor = Int where -1 <= it <= top_floor

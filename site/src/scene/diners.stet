@@ -2,8 +2,7 @@
 import ../household { Resident }
 import ../rules/plan { Room }
 import ./figure { edge_x }
-
-const wall_margin = 6
+import ./floor_space { wall_margin }
 
 pub data Diner { resident: Resident, x: Int, faces_left: Bool }
 

@@ -6,19 +6,23 @@ import ../rules/plan { Column, Room, Stair, door_column }
 import ./figure { edge_x }
 import ./stairs { climbs_leftward }
 
+// Neither furniture nor a line of diners comes nearer than this to the middle of a wall.
 pub const wall_margin = 6
 
 pub data Placed { piece: Piece, x: Int, y: Int = 0, is_flipped: Bool = false }
 
 // The room's columns that have no fireplace, shaft, stair or front door in them.
 pub fn free_columns(room: Room, house: House) -> List<Int> {
-  List.filled_by(room.width, i => room.left + i).filter(column => not is_taken(column, room, house))
+  List
+    .filled_by(room.width, i => room.left + i)
+    .filter(column => not is_kept_clear(column, room, house))
 }
 
-fn is_taken(column: Column, room: Room, house: House) -> Bool {
-  room.fireplace == column
+// This goes by the room's aisles and not by its spiral stairs, so that a locked room's furniture
+// stays put as those come and go.
+fn is_kept_clear(column: Column, room: Room, house: House) -> Bool {
+  room.has_fire_or_shaft(column, house.shaft)
     or room.aisles.has(column)
-    or (house.shaft.crosses(room) and house.shaft.column == column)
     or (room.floor == 0 and column == door_column)
     or house.stairs.any(
       stair => not stair.is_spiral and stair.touches(room) and blocks(stair, room.floor, column)

@@ -1,5 +1,6 @@
 // Writes a line of text in the picture, and squeezes it if it's too wide for its space.
 import browser
+import ../spaces
 
 const typeface = "Georgia, 'Liberation Serif', serif"
 
@@ -47,6 +48,6 @@ fn length_for(text: Str, font: Str, space: F64) -> F64? {
   pen.font = font
 
   // SVG draws a run of spaces as one, and a canvas doesn't.
-  width = pen.measure_text(text.words().list().join(" ")).width
+  width = pen.measure_text(spaces.as_drawn(text)).width
   if width * widest_substitute <= space { none } else { min(width, space) }
 }

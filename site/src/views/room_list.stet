@@ -1,11 +1,11 @@
 // The storyteller's list of the rooms that she needs.
 import icons { Icon }
 import text_search
-import unicode
 import widgets/combobox
 import ../brief { Wish, max_wishes }
 import ../choices/wording { Line, summary }
 import ../rules/kinds { Kind }
+import ../spaces
 import ../state/selection
 import ../state/state
 import ./keys
@@ -33,7 +33,7 @@ pub view RoomList() {
 
 view RoomPicker() {
   var query = ""
-  live sought = unicode.words(@query).join(" ")
+  live sought = spaces.as_meant(@query)
   live matches =
     Kind.all.filter(kind => kind.use == :optional and text_search.contains(kind.title, @sought))
 
