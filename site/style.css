@@ -232,11 +232,6 @@ button.locked, button.locked:hover { background: #ffd94a; color: var(--walnut); 
   .choices .fireplace { grid-template-columns: auto minmax(0, 1fr); }
 }
 
-/* The card takes its space from the list, so a row that's found brings the next two with it. */
-@media (width > 56rem) {
-  .entries li.chosen { scroll-margin-bottom: 8rem; }
-}
-
 @media (max-width: 56rem) {
   :root { --stage-height: min(92vw, 50dvh); }
 
@@ -258,9 +253,4 @@ button.locked, button.locked:hover { background: #ffd94a; color: var(--walnut); 
   /* A tab brings the top of its panel with it. A panel that took the focus while out of sight would
      be centered, which puts its top under the picture. */
   .notebook [role="tab"] { scroll-margin-bottom: 3rem; }
-
-  /* The card has to clear the picture when a room is picked too, though a tap may not move the focus. */
-  .controls:not(:focus-within) ~ .room-card:not(:focus-within) {
-    scroll-margin-top: calc(var(--stage-height) + 0.5rem);
-  }
 }

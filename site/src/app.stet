@@ -12,7 +12,7 @@ import ./views/stage { Stage }
 import ./views/toolbar { Toolbar }
 import ./views/unsaved_notice { UnsavedNotice }
 
-const config = site.Config { base: "./" }
+const config = site.Config { base: "./", stylesheets: ["style.css", "src/views/picking.css"] }
 
 // No house is removed from the shelf until the storyteller has said yes.
 claim before Desk.remove(_, _) { dialog.confirm returned true }

@@ -2,7 +2,7 @@
 import widgets/tabs
 import ../state/state
 import ./other_houses { OtherHouses }
-import ./room_card
+import ./picking
 import ./room_list { RoomList }
 
 table Section | title: Str {
@@ -51,7 +51,7 @@ view ResidentList() {
           />
           <small>{resident.role}</small>
         </label>
-        <button class="link place" on.click={room_card.pick(presence.room)}>
+        <button class="link place" on.click={picking.pick(presence.room)}>
           {state.tale.room_name(state.tale.house.rooms[presence.room])}
         </button>
       </li>

@@ -1,35 +1,9 @@
 // Describes the chosen room, and has the button that locks it and the choices that she has for it.
 import icons { Icon }
-import page
 import ../describe
 import ../state/selection
 import ../state/state
 import ./room_choices { RoomChoices }
-
-// In a narrow window, style.css puts the card below the picture, and the whole page scrolls.
-pub fn is_below_picture() -> Bool { Window.matches_media("(max-width: 56rem)") }
-
-// Chooses a room, and brings its card's name and choices into sight.
-pub action pick(position: Size) {
-  restart if running
-
-  selection.choose(position)
-  Window.scroll("room-card", 0, 0)
-  if not is_below_picture() { return }
-
-  // When the card grows, the browser may scroll to hold the controls still. This puts that back.
-  Window.scroll("html", 0, (-box_of("html").y).round().to_int() else panic("a box is finite"))
-  await next_draw()
-  if not is_in_sight() { Window.scroll_into_view("room-card") }
-}
-
-fn box_of(selector: Str) -> page.Rect { page.rect(selector) else panic("it has been drawn") }
-
-fn is_in_sight() -> Bool {
-  (picture, name) = (box_of(".stage"), box_of(".room-card h2"))
-  last = page.rect(".choices > :last-child") else name
-  picture.y + picture.height <= name.y and last.y + last.height <= F64(Window.size().1)
-}
 
 pub view RoomCard() {
   <section

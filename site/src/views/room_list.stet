@@ -9,7 +9,7 @@ import ../spaces
 import ../state/selection
 import ../state/state
 import ./keys
-import ./room_card
+import ./picking
 
 pub view RoomList() {
   live others = state.tale.house.rooms.size - state.tale.brief.wishes.size
@@ -82,10 +82,7 @@ view Entry(wish: Wish, asked: [Line]) {
       class="ghost icon small"
       aria-label="Find {wish.kind.title}"
       data-tip="Show the way there"
-      on.click={
-        room_card.pick(position)
-        if not room_card.is_below_picture() { Window.scroll_into_view("entry-{wish.id}") }
-      }
+      on.click={picking.pick(position, row: "entry-{wish.id}")}
     >
       <Icon name={icons.footprints}/>
     </button>

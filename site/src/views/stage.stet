@@ -8,7 +8,7 @@ import ../scene/trail { trail_to }
 import ../state/selection
 import ../state/state
 import ./illustration { Illustration }
-import ./room_card
+import ./picking
 
 pub view Stage() {
   <div class="stage">
@@ -46,9 +46,9 @@ view RoomButton(room: Room, position: Size) {
       tabindex="0"
       aria-label="{state.tale.room_name(room)}, {floor_name(room.floor)}{@lock_note}"
       aria-pressed={@is_chosen}
-      on.click={room_card.pick(position)}
-      on.keydown.enter={room_card.pick(position)}
-      on.keydown.space.prevent={room_card.pick(position)}
+      on.click={picking.pick(position)}
+      on.keydown.enter={picking.pick(position)}
+      on.keydown.space.prevent={picking.pick(position)}
     />
     if room.is_locked {
       <g class="padlock" transform="translate({edge_x(room.width) - 20} 20)">
