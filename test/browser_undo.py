@@ -1,5 +1,5 @@
 #!/usr/bin/env python3
-"""Runs the Undo and Redo of the browser's own menus, which a page test can't reach (rule 31)."""
+"""Runs the Undo and Redo of the browser's own menus, which a page test can't reach (rule 16)."""
 from chromium import browser_and_address
 
 FIELDS = ["Name of the house", "Rename Parlor", "Rename Library", "Add a room"]

@@ -1,5 +1,5 @@
 #!/usr/bin/env python3
-"""Saves pictures from the built page, opens each file in Chromium, and measures its names (rule 8).
+"""Saves pictures from the built page, opens each file in Chromium, and measures its names (rule 26).
 
 A page test can read a download, but can't open one, so this drives Chromium itself.
 """

@@ -1,6 +1,27 @@
 import test_tabs { css, open_tab }
+import ./helpers { labels }
 
 with test_tabs
+
+test "the example in README.md runs as it's shown" {
+  tab = open_tab("/")
+  tab.type("Name of the house", "Gormley Hall")
+  tab.type("Add a room", "ballroom")
+  tab.press("enter")
+  tab.click("Find Ballroom")
+  expect tab.count(css(".trail")) == 1
+  tab.type("Floor", "Ground floor")
+  tab.type("Fireplace", "Yes")
+  tab.click("Lock")
+  (rooms, things) = (labels(tab), tab.texts(css(".inventory")))
+  tab.type("Height", "3")
+  tab.click("Rebuild")
+  expect tab.is_visible("4 floors") and labels(tab) != rooms
+  expect tab.is_visible("Ballroom, Ground floor, locked")
+  expect tab.texts(css(".inventory")) == things and things[0].contains("a fireplace")
+  tab.click("Save the picture")
+  expect tab.downloads().map(file => file.name) == ["Gormley Hall.svg"]
+}
 
 test "the page fits a phone" {
   tab = open_tab("/")

@@ -4,7 +4,7 @@ import ../rules/kinds { Kind }
 import ./clashes { Reason }
 import ./place { Place, Wing }
 
-// A plain model of the places that README.md says are refused. It tries each floor and each wing
+// A plain model of the places that rule 12 of README.md refuses. It tries each floor and each wing
 // for each room.
 fn are_linked(a: Wish, b: Wish) -> Bool { a.place.next_to == b.id or b.place.next_to == a.id }
 
